@@ -94,6 +94,7 @@ fn share_cents(paid: Cents, asks: [Cents]) -> List<Cents> {
     invariant 0 <= carry < whole and shares.sum() * whole + carry == paid * asks[..at].sum()
 
     invariant shares.size == at and every i in 0..at { shares[i] <= asks[i] }
+
     due = i128(paid) * i128(ask) + carry
     prove due < whole * (ask + 1)
     shares.push(Int(due / whole))

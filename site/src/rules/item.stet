@@ -1,0 +1,40 @@
+// One row of the sheet, as the family typed it. Almost any detail may still be blank.
+import json { Json }
+import time { Date }
+import ./amounts { Cents }
+import ./policy { Dollars, Percent, cents }
+
+pub type Tenths = Decimal(1)
+pub type Years = Tenths where 0 <= it <= 999, "must be a number of years, from 0 to 999"
+pub type Quantity = Int where 1 <= it <= 9999, "must be from 1 to 9,999"
+
+// `amount` is what was spent in all, on `quantity` of the row's things.
+pub data Receipt { date: Date, amount: Dollars, quantity: Quantity = 1, store: Text = "" }
+pub Receipt is Json
+
+pub data Item {
+  id: Int = 0,
+  room: Text = "",
+  name: Text = "",
+  category: Text = "",
+  quantity: Quantity = 1,
+  age: Years? = none,
+  price: Dollars? = none,        // This is what a new one costs today.
+  agreed_wear: Percent? = none,  // An adjuster's figure takes the place of the one from its age.
+  extended_to: Date? = none,     // The insurer may allow longer to replace this one.
+  receipts: List<Receipt> = [],
+}
+
+pub Item is Json
+
+pub fn Item.price_each(self) -> Cents { cents(@price) else 0 }
+
+pub fn Item.cost(self) -> Cents {
+  claim if @price is some(price) { result == price.units * @quantity } else { result == 0 }
+
+  @price_each() * @quantity
+}
+
+pub fn Item.count_without_receipt(self) -> Int {
+  max(@quantity - @receipts.sum(receipt => receipt.quantity), 0)
+}

@@ -1,0 +1,56 @@
+// The terms that a family copies from their policy.
+import json { Json }
+import time { Date }
+import ./amounts { Cents }
+
+pub type Usd = Decimal(2)
+
+// The bound keeps every total far from overflowing.
+pub type Dollars = Usd where 0 <= it <= 99_999_999, "must be from $0 to $99,999,999"
+pub type Percent = Int where 0 <= it <= 100, "must be from 0 to 100"
+
+pub fn cents(amount: Dollars?) -> Cents? { (try amount).units }
+
+pub data Category { name: Text, yearly_wear: Percent = 10, limit: Dollars? = none }
+pub Category is Json
+
+pub data Policy {
+  family: Text = "",
+  claim_number: Text = "",
+  deductible: Dollars? = none,
+  overall_limit: Dollars? = none,
+  // If this is false, the policy pays "actual cash value", and wear is never paid back.
+  pays_replacement: Bool = true,
+  max_wear: Percent = 80,
+  categories: List<Category> = usual_categories,
+  fire_date: Date? = none,
+  list_due: Date? = none,
+  is_list_sent: Bool = false,
+  replace_by: Date? = none,
+}
+
+pub Policy is Json
+
+// These rates are only somewhere to start. Each insurer has a schedule of its own.
+const usual_categories: List<Category> = [
+  Category { name: "Appliances", yearly_wear: 8 },
+  Category { name: "Art and collections", yearly_wear: 0 },
+  Category { name: "Bedding and towels", yearly_wear: 15 },
+  Category { name: "Books and toys", yearly_wear: 10 },
+  Category { name: "Clothing", yearly_wear: 20 },
+  Category { name: "Electronics", yearly_wear: 15 },
+  Category { name: "Furniture", yearly_wear: 7 },
+  Category { name: "Household", yearly_wear: 10 },
+  Category { name: "Jewelry", yearly_wear: 0 },
+  Category { name: "Kitchenware", yearly_wear: 8 },
+  Category { name: "Sports and hobbies", yearly_wear: 10 },
+  Category { name: "Tools", yearly_wear: 5 },
+  Category { name: "Work equipment", yearly_wear: 15 },
+]
+
+// Returns the category's place in `categories`.
+pub fn Policy.find_category(self, name: Str) -> Size? {
+  @categories.find_where(category => category.name == name)
+}
+
+pub fn Policy.category(self, name: Str) -> Category? { @categories[try @find_category(name)] }

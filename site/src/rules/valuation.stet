@@ -1,0 +1,82 @@
+// What the policy owes for one row taken alone, before any limit or the deductible.
+import time { Date }
+import ./amounts { Amounts, Cents }
+import ./item { Item, Receipt }
+import ./policy { Policy }
+
+// Wear is counted in tenths of a percent, which is exact for ages in tenths of a year.
+pub type Wear = Int where 0 <= it <= 1000
+
+// A row with no age is taken to be as worn as the policy allows, so that a blank never raises the
+// estimate. This is none if the row has no category.
+pub fn wear_of(item: Item, policy: Policy) -> Wear? {
+  claim if item.agreed_wear is none and result is some(wear) { wear <= policy.max_wear * 10 }
+
+  category = try policy.category(item.category)
+  if item.agreed_wear is some(percent) { return percent * 10 }
+  if category.yearly_wear == 0 { return 0 }
+  most = policy.max_wear * 10
+  age = item.age else return most
+  min(age.units * category.yearly_wear, most)
+}
+
+// Half a cent goes to the family.
+fn after_wear(price: Cents, wear: Wear) -> Cents {
+  claim result <= price
+
+  (price * (1000 - wear) + 500) / 1000
+}
+
+// The last day for replacing this row. An extension never shortens the time that the policy gives.
+pub fn deadline_of(item: Item, policy: Policy) -> Date? {
+  extended = item.extended_to else return policy.replace_by
+  if policy.replace_by is some(usual) and usual > extended { usual } else { extended }
+}
+
+pub fn is_in_time(day: Date, item: Item, policy: Policy) -> Bool {
+  deadline = deadline_of(item, policy) else return true
+  day <= deadline
+}
+
+pub type Timing = in_time | before_fire | late
+
+pub fn timing_of(receipt: Receipt, item: Item, policy: Policy) -> Timing {
+  if policy.fire_date is some(fire) and receipt.date < fire { return :before_fire }
+  if is_in_time(receipt.date, item, policy) { :in_time } else { :late }
+}
+
+// A row with no category is owed nothing yet, since nobody can tell which limit it comes under.
+pub fn owed_for(item: Item, policy: Policy, today: Date) -> Amounts {
+  claim result.first + result.claimable + result.recoverable <= item.price_each() * item.quantity
+  claim result.claimable <= item.receipts.sum(receipt => receipt.amount.units)
+  claim if not policy.pays_replacement { result.claimable == 0 and result.recoverable == 0 }
+  claim if not is_in_time(today, item, policy) { result.recoverable == 0 }
+
+  wear = wear_of(item, policy) else return Amounts {}
+  worth = after_wear(item.price_each(), wear)
+  withheld = if policy.pays_replacement { item.price_each() - worth } else { 0 }
+
+  var claimable = 0, left: Int = item.quantity
+  for at, receipt in item.receipts {
+    invariant 0 <= left <= item.quantity and 0 <= claimable <= withheld * (item.quantity - left)
+    invariant claimable <= item.receipts[..at].sum(counted => counted.amount.units)
+
+    if timing_of(receipt, item, policy) != :in_time { continue }
+    count = min(receipt.quantity, left)
+    claimable += released_by(receipt, count, worth, withheld)
+    left -= count
+  }
+
+  recoverable = if is_in_time(today, item, policy) { withheld * left } else { 0 }
+  Amounts { first: worth * item.quantity, claimable, recoverable }
+}
+
+// A receipt releases what was spent beyond the first payment, up to what was withheld. Only `count`
+// of its things are on the row, which is fewer than it has if the quantity has since been lowered.
+fn released_by(receipt: Receipt, count: Size, worth: Cents, withheld: Cents) -> Cents {
+  require count <= receipt.quantity
+  claim result <= withheld * count and result <= receipt.amount.units
+
+  spent = receipt.amount.units * count / receipt.quantity
+  (spent - worth * count).clamp(0, withheld * count)
+}
