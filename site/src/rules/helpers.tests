@@ -1,6 +1,6 @@
 import time { Date }
-import ./item { Item }
-import ./policy { Category, Policy }
+import ./item { Item, Receipt, Tenths }
+import ./policy { Category, Policy, Usd }
 
 pub fn day(text: Str) -> Date { Date.parse(text) else panic("a test has a bad date") }
 
@@ -31,3 +31,21 @@ pub const chairs = Item {
 // It's worth $1,200, and has $800 withheld, of which its category's limit leaves $300.
 pub const television = Item { id: 2, name: "TV", category: "Electronics", age: 2, price: 2000 }
 pub const ring = Item { id: 3, name: "Ring", category: "Jewelry", age: 9, price: 3000 }
+
+// A row for a test to generate. Its small numbers keep it near the limits in `terms`.
+pub data Drawn { category: u8, quantity: u8, tenths: u8?, cents: u16?, spent: u16? }
+
+pub fn items_from(drawn: [Drawn]) -> List<Item> {
+  List.filled_by(drawn.size, id => {
+    row = drawn[id]
+    var item = Item { id, name: "Thing", quantity: row.quantity % 5 + 1 }
+    if terms.categories.get(row.category % 4) is some(category) { item.category = category.name }
+    if row.tenths is some(tenths) { item.age = Tenths.units(tenths) }
+    if row.cents is some(cents) { item.price = Usd.units(cents) }
+    if row.spent is some(spent) {
+      item.receipts.push(Receipt { date: today, amount: Usd.units(spent) })
+    }
+
+    item
+  })
+}

@@ -1,0 +1,149 @@
+// The whole claim: wear, then each category's limit, then the deductible, then the overall limit.
+// What's left is shared back among the rows, so that every column adds up to the cent.
+import time { Date }
+import ./amounts { Amounts, Cents, add_up, adds_up, share_out }
+import ./item { Item }
+import ./policy { Category, Policy, cents }
+import ./valuation { owed_for }
+
+// `owed` is for the row taken alone, and `paid` is its share after the limits and the deductible.
+pub type Row { pub readonly item: Item, pub readonly owed: Amounts, pub readonly paid: Amounts }
+  claim @owed.first + @owed.claimable + @owed.recoverable <= @item.price_each() * @item.quantity
+  // An item's payments never add up to more than its replacement cost.
+  claim @paid.first + @paid.claimable + @paid.recoverable <= @item.price_each() * @item.quantity
+  claim @paid.fits_in(@owed)
+
+// The rows of one category. `covered` is what its limit leaves of `owed`.
+pub type Group {
+  pub readonly category: Category,
+  pub readonly rows: List<Row>,
+  pub readonly owed: Amounts,
+  pub readonly covered: Amounts,
+  pub readonly paid: Amounts,
+}
+  claim adds_up(@rows.map(row => row.owed), @owed) and adds_up(@rows.map(row => row.paid), @paid)
+  claim @covered == @owed.limited_to(cents(@category.limit)) and @paid.fits_in(@covered)
+  // No category exceeds its limit, however many payments there are.
+  claim if @category.limit is some(limit) {
+    @paid.first + @paid.claimable + @paid.recoverable <= limit.units
+  }
+
+pub type Estimate {
+  pub readonly groups: List<Group>,
+  pub readonly uncategorized: List<Item>,
+  pub readonly covered: Amounts,
+  pub readonly paid: Amounts,
+}
+  claim adds_up(@groups.map(group => group.covered), @covered)
+  claim adds_up(@groups.map(group => group.paid), @paid)
+
+// A spare cent goes by the rows' ids, so the order that they come in makes no difference.
+pub fn estimate(items: [Item], policy: Policy, today: Date) -> Estimate {
+  // No row is left out, however incomplete it is.
+  claim every item in items {
+    if policy.find_category(item.category) is some(at) {
+      at < result.groups.size and result.groups[at].rows.map(row => row.item).has(item)
+    } else {
+      result.uncategorized.has(item)
+    }
+  }
+
+  settle(in_id_order(items), policy, today)
+}
+
+fn in_id_order(items: [Item]) -> List<Item> { items.sorted_by(item => item.id) }
+
+// Sorting never changes the estimate by a cent, in any total or in any row.
+pub proof fn order_makes_no_difference(items: [Item], sorted: [Item], policy: Policy, today: Date) {
+  require is_permutation(sorted, items)
+  require every a in items {
+    every b in items { a.id != b.id or identical(a, b) }
+  }
+
+  claim identical(estimate(sorted, policy, today), estimate(items, policy, today))
+
+  permutation_sorted(in_id_order(sorted), in_id_order(items), (a, b) => a.id < b.id)
+}
+
+fn settle(items: [Item], policy: Policy, today: Date) -> Estimate {
+  claim result.paid == payable(result.covered, policy)
+
+  // Each category has one group, which has just that category's rows.
+  claim result.groups.size == policy.categories.size
+  claim every at in 0..result.groups.size {
+    result.groups[at].category == policy.categories[at]
+      and result.groups[at].rows.map(row => row.item) == items_in(at, items, policy)
+  }
+
+  claim result.uncategorized == items_in(none, items, policy)
+  claim every group in result.groups {
+    every row in group.rows { row.owed == owed_for(row.item, policy, today) }
+  }
+
+  unpaid = List.filled_by(policy.categories.size, at => {
+    gather(policy.categories[at], items_in(at, items, policy), policy, today)
+  })
+
+  asks = unpaid.map(group => group.covered)
+  covered = add_up(asks)
+  paid = payable(covered, policy)
+  shares = share_out(paid, asks)
+  groups = List.filled_by(unpaid.size, at => unpaid[at].paying(shares[at]))
+  Estimate { groups, uncategorized: items_in(none, items, policy), covered, paid }
+}
+
+spec fn net_of(covered: Int, policy: Policy) -> Int {
+  due = max(covered - (policy.deductible?.units else 0), 0)
+  min(due, policy.overall_limit?.units else due)
+}
+
+// What the policy pays when the categories' limits have left `covered`.
+pub fn payable(covered: Amounts, policy: Policy) -> Amounts {
+  // The deductible is taken once, across all the rows and all the payments.
+  claim result.first == net_of(covered.first, policy)
+  claim result.first + result.claimable == net_of(covered.first + covered.claimable, policy)
+  claim result.first + result.claimable + result.recoverable
+    == net_of(covered.first + covered.claimable + covered.recoverable, policy)
+  claim result.fits_in(covered)
+
+  covered.less(cents(policy.deductible) else 0).limited_to(cents(policy.overall_limit))
+}
+
+fn items_in(category: Size?, items: [Item], policy: Policy) -> List<Item> {
+  items.filter(item => policy.find_category(item.category) == category)
+}
+
+// Returns a group that hasn't been paid anything yet.
+fn gather(category: Category, items: [Item], policy: Policy, today: Date) -> Group {
+  claim result.category == category and result.rows.map(row => row.item) == items
+  claim every row in result.rows { row.owed == owed_for(row.item, policy, today) }
+
+  rows = items.map(item => Row { item, owed: owed_for(item, policy, today), paid: Amounts {} })
+  owed = add_up(rows.map(row => row.owed))
+  Group { category, rows, owed, covered: owed.limited_to(cents(category.limit)), paid: Amounts {} }
+}
+
+fn Group.paying(self, paid: Amounts) -> Group {
+  proved require paid.fits_in(@covered)
+  claim result.paid == paid and result.covered == @covered and result.category == @category
+  claim result.rows.map(row => row.item) == @rows.map(row => row.item)
+  claim result.rows.map(row => row.owed) == @rows.map(row => row.owed)
+
+  shares = share_out(paid, @rows.map(row => row.owed))
+  rows = List.filled_by(@rows.size, at => Row { ..@rows[at], paid: shares[at] })
+  Group { ..self, rows, paid }
+}
+
+// Every row, by its item's id.
+pub fn Estimate.rows(self) -> Map<Int, Row> {
+  var rows = Map<Int, Row>()
+  for item in @uncategorized {
+    rows[item.id] = Row { item, owed: Amounts {}, paid: Amounts {} }
+  }
+
+  for group in @groups {
+    for row in group.rows { rows[row.item.id] = row }
+  }
+
+  rows
+}

@@ -1,0 +1,69 @@
+import random
+import ./helpers { Drawn, chairs, items_from, ring, television, terms, today }
+import ./item { Receipt }
+import ./policy { Usd }
+
+test "wear, then limits, then one deductible" {
+  found = estimate([chairs, television, ring], terms, today)
+
+  // 360 + 1,200 + 1,000 - 500 now, and 240 + 300 later.
+  expect found.paid == Amounts { first: 2060_00, recoverable: 540_00 }
+  expect found.groups.map(group => group.paid.first) == [289_68, 965_63, 804_69]
+}
+
+test "the overall limit comes after the deductible" {
+  found = estimate([chairs, television, ring], Policy { ..terms, overall_limit: 2100 }, today)
+  expect found.paid == Amounts { first: 2060_00, recoverable: 40_00 }
+}
+
+test "receipts finish off a deductible that the first payment didn't meet" {
+  replaced = Item { ..chairs, receipts: [Receipt { date: today, amount: 500, quantity: 5 }] }
+  expect estimate([replaced], terms, today).paid == Amounts { claimable: 60_00, recoverable: 40_00 }
+}
+
+expect estimate([], terms, today).paid == Amounts {}
+expect estimate([chairs], Policy { categories: [] }, today).uncategorized == [chairs]
+
+test "the largest rows that can be typed don't overflow" {
+  items = List.filled_by(200, id => Item { ..chairs, id, quantity: 9999, price: 99_999_999 })
+  expect estimate(items, terms, today).paid.total() == 200 * 9999 * 99_999_999_00 - 500_00
+}
+
+// This works the first payment out from the brief, and shares no code with the estimate.
+fn plain_first_payment(items: [Item], deductible: Int) -> Int {
+  var total = 0
+  for category in terms.categories {
+    var worth = 0
+    for item in items.filter(item => item.category == category.name) {
+      wear = min((item.age?.units else 9999) * category.yearly_wear, 800)
+      worth += ((item.price?.units else 0) * (1000 - wear) + 500) / 1000 * item.quantity
+    }
+
+    total += min(worth, category.limit?.units else worth)
+  }
+
+  max(total - deductible, 0)
+}
+
+test "the first payment matches a plain model" (drawn: List<Drawn>, deductible: u16) {
+  items = items_from(drawn)
+  found = estimate(items, Policy { ..terms, deductible: Usd.units(deductible) }, today)
+  expect found.paid.first == plain_first_payment(items, deductible)
+}
+
+test "every row is kept, with the same cents in any order" (drawn: List<Drawn>, seed: u16) {
+  items = items_from(drawn)
+  var shuffled = copy items, rng = random.new(seed)
+  rng.shuffle(edit shuffled)
+  rows = estimate(shuffled, terms, today).rows()
+  expect rows == estimate(items, terms, today).rows()
+  expect items.all(item => rows.get(item.id)?.item == item)
+}
+
+test "receipts never change a row's first payment" (drawn: List<Drawn>) {
+  items = items_from(drawn)
+  before = estimate(items.map(item => Item { ..item, receipts: [] }), terms, today).rows()
+  for id, row in estimate(items, terms, today).rows() {
+    expect before.get(id)?.paid.first == row.paid.first
+  }
+}
