@@ -54,3 +54,5 @@ pub fn Policy.find_category(self, name: Str) -> Size? {
 }
 
 pub fn Policy.category(self, name: Str) -> Category? { @categories[try @find_category(name)] }
+
+pub fn Policy.category_names(self) -> List<Text> { @categories.map(category => category.name) }

@@ -1,0 +1,116 @@
+// Everything that the family has entered, and the ways to change it. This is what's saved.
+import json { Json }
+import text_search
+import ./item { Item }
+import ./policy { Category, Policy }
+
+pub type Sheet {
+  pub policy: Policy,
+  pub readonly rooms: List<Text>,
+  pub readonly items: List<Item>,
+  next_id: Int,
+}
+  // No row is hidden in a room that the page doesn't show.
+  // allow(slow-guard): A house has a few dozen rooms at most.
+  claim every item in @items { @rooms.has(item.room) }
+  // The estimate settles spare cents by id, so no two rows may share one.
+  // allow(slow-guard): A house has a few thousand rows, and this only compares their ids.
+  claim every later in 0..@items.size {
+    every earlier in 0..later { @items[earlier].id != @items[later].id }
+  }
+  claim every item in @items { item.id < @next_id }
+
+pub Sheet is Json
+
+pub fn Sheet.new() -> Sheet {
+  Sheet { policy: Policy {}, rooms: ["Living room", "Kitchen", "Bedroom"], items: [], next_id: 1 }
+}
+
+fn Sheet.find(self, id: Int) -> Size? { @items.find_where(item => item.id == id) }
+
+pub fn Sheet.item(self, id: Int) -> Item? { @items[try @find(id)] }
+
+// Gives the row an id, which is returned, and adds its room if that's new.
+pub fn Sheet.add(edit self, item: Item) -> ignorable Int { @insert(@items.size, item) }
+
+fn Sheet.insert(edit self, at: Size, item: Item) -> Int {
+  require at <= @items.size
+
+  if not @rooms.has(item.room) { @rooms.push(item.room) }
+  @items.insert(at, Item { ..item, id: @next_id })
+  @next_id += 1
+  @next_id - 1
+}
+
+// Replaces the row that has this one's id, unless it has gone.
+pub fn Sheet.update(edit self, item: Item) {
+  claim @items.size == old @items.size
+
+  at = @find(item.id) else return
+  if not @rooms.has(item.room) { @rooms.push(item.room) }
+  @items[at] = item
+}
+
+// A copy goes under its original, or at the end of another room. It gets no receipts, since one
+// purchase mustn't be claimed twice, nor anything that the insurer agreed for the original alone.
+pub fn Sheet.duplicate(edit self, id: Int, room: Str? = none) -> ignorable Int? {
+  claim every item in @items { item.receipts.is_empty() or (old @items).has(item) }
+
+  at = try @find(id)
+  var twin = Item { ..@items[at], receipts: [], agreed_wear: none, extended_to: none }
+  if room is some(other) and other != twin.room {
+    twin.room = other
+    return @add(twin)
+  }
+
+  @insert(at + 1, twin)
+}
+
+pub fn Sheet.remove(edit self, ids: [Int]) {
+  claim @items == (old @items).filter(item => not ids.has(item.id))
+
+  @items.retain(item => not ids.has(item.id))
+}
+
+// A room or a category needs a name that can be told from the others.
+pub fn is_free_name(name: Str, taken: [Text]) -> Bool {
+  not name.is_blank() and not taken.any(other => text_search.equals_no_case(other, name))
+}
+
+pub fn Sheet.add_room(edit self, name: Str) {
+  if is_free_name(name, @rooms) { @rooms.push(name) }
+}
+
+pub fn Sheet.rename_room(edit self, from: Str, to: Str) {
+  if not is_free_name(to, @rooms.filter(room => room != from)) { return }
+  @rooms = @rooms.map(room => renamed(room, from, to))
+  @items = @items.map(item => Item { ..item, room: renamed(item.room, from, to) })
+}
+
+fn renamed(name: Str, from: Str, to: Str) -> Text {
+  if name == from { to } else { name }
+}
+
+// A room that still has rows stays.
+pub fn Sheet.remove_room(edit self, name: Str) {
+  if @items.all(item => item.room != name) { @rooms.retain(room => room != name) }
+}
+
+pub fn Sheet.add_category(edit self, name: Str) {
+  if is_free_name(name, @policy.category_names()) { @policy.categories.push(Category { name }) }
+}
+
+pub fn Sheet.rename_category(edit self, from: Str, to: Str) {
+  at = @policy.find_category(from) else return
+  if not is_free_name(to, @policy.category_names().filter(name => name != from)) { return }
+  @policy.categories[at].name = to
+  @items = @items.map(item => Item { ..item, category: renamed(item.category, from, to) })
+}
+
+// Its rows stay, and need a category again.
+pub fn Sheet.remove_category(edit self, name: Str) {
+  claim @items.size == old @items.size
+
+  @policy.categories.retain(category => category.name != name)
+  @items = @items.map(item => Item { ..item, category: renamed(item.category, name, "") })
+}
