@@ -1,0 +1,43 @@
+// The sheet that's showing, and the one way to change it.
+import locale
+import storage
+import time { Date }
+import ./rules/estimate as estimates
+import ./rules/example { example_sheet }
+import ./rules/sheet { Sheet }
+
+// This area outlasts a browser that's killed, and nobody should have to type such a list twice.
+live saved = storage.slot("sheet", Sheet(), area: :unsent)
+
+// While the example is open it takes every change, so it can't touch the family's own sheet.
+var example: Sheet? = none
+pub var today = local_today()
+
+pub live sheet = @example else @saved.value
+pub live estimate = estimates.estimate(@sheet.items, @sheet.policy, @today)
+pub live rows = @estimate.rows()
+pub live is_example = @example is not none
+pub live is_unreadable = @saved.is_unreadable
+pub live has_begun = @is_example or @saved.found is not none
+
+pub fn change<R: Owned>(make_change: pure fn(edit Sheet) -> R) -> ignorable R {
+  if edit @example is some(shown) { make_change(edit shown) } else { @saved.change(make_change) }
+}
+
+pub fn open_example() { @example = example_sheet(@today) }
+
+pub fn open_own_sheet() {
+  @example = none
+  if @saved.found is none { @saved.set(Sheet()) }
+}
+
+fn local_today() -> Date { locale.local_date(Clock.now()) else time.date(Clock.now()) }
+
+// A deadline can pass while the page is open.
+task follow_the_date {
+  loop {
+    await sleep(1m)
+    now = local_today()
+    if now != @today { @today = now }
+  }
+}
