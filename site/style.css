@@ -4,7 +4,7 @@
 
 :root {
   --font-heading: "Iowan Old Style", Charter, "Bitstream Charter", Georgia, serif;
-  --paper: light-dark(#faf7f2, #171513);
+  --paper: light-dark(#f6f1e9, #171513);
   --track: light-dark(#ddd6cb, #48423b);
   --attention: light-dark(#fdf0d5, #40320f);
   --attention-text: light-dark(#6d4700, #f7d58e);
@@ -20,7 +20,7 @@
 .bar { display: flex; height: 0.7rem; overflow: hidden; border-radius: 1rem; background: var(--track); }
 .bar > span { background: var(--paint); box-shadow: inset -2px 0 var(--paper); transition: width 0.3s; }
 
-body { background: var(--paper); }
+html, body { background: var(--paper); }
 .top { display: flex; flex-wrap: wrap; align-items: center; gap: 0 1.5rem; min-height: 3.4rem; padding-inline: var(--gutter); border-bottom: 1px solid var(--border); background: var(--background); }
 .title { display: flex; align-items: center; gap: 0.5rem; color: var(--primary-text); font: 600 1.05rem var(--font-heading); }
 .notice { max-width: none; margin: 0; padding: 0.35rem var(--gutter); background: var(--attention); color: var(--attention-text); text-align: center; }
@@ -29,3 +29,7 @@ body { background: var(--paper); }
 @media (prefers-reduced-motion) {
   .bar > span { transition: none; }
 }
+
+.paper { display: grid; grid-template-columns: minmax(0, 1fr); align-content: start; gap: 0.85rem; padding: 1.1rem; border: 1px solid var(--border); border-radius: calc(var(--radius) * 1.5); background: var(--background); }
+.missing { padding: 0.1rem 0.45rem; border-radius: 1rem; background: var(--attention); color: var(--attention-text); font-size: 0.78rem; white-space: nowrap; }
+.loss-grid { max-height: 75vh; }

@@ -1,6 +1,7 @@
 import icons { Icon }
 import site
 import ./state
+import ./views/rooms { Rooms }
 import ./views/summary { Summary }
 import ./views/welcome { Welcome }
 
@@ -32,5 +33,6 @@ view Notices() {
 view Workspace() {
   <main class="workspace">
     <Summary/>
+    <div><Rooms/></div>
   </main>
 }

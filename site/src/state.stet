@@ -4,6 +4,7 @@ import storage
 import time { Date }
 import ./rules/estimate as estimates
 import ./rules/example { example_sheet }
+import ./rules/lines { lines_of }
 import ./rules/sheet { Sheet }
 
 // This area outlasts a browser that's killed, and nobody should have to type such a list twice.
@@ -16,6 +17,7 @@ pub var today = local_today()
 pub live sheet = @example else @saved.value
 pub live estimate = estimates.estimate(@sheet.items, @sheet.policy, @today)
 pub live rows = @estimate.rows()
+pub live lines = lines_of(@sheet, @rows)
 pub live is_example = @example is not none
 pub live is_unreadable = @saved.is_unreadable
 pub live has_begun = @is_example or @saved.found is not none

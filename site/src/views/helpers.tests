@@ -1,0 +1,42 @@
+import json
+import test_tabs { BrowserTab, css, open_tab }
+import time
+import ../rules/helpers { chairs, ring, television, terms }
+import ../rules/item { Item }
+import ../rules/policy { Policy }
+import ../rules/sheet { Sheet }
+
+pub fn in_days(days: Int) -> time.Date { time.date(Clock.now() + 24h * days) }
+
+// The first payment is $2,060, and $540 is recoverable, out of $5,600.
+pub fn small_house() -> Sheet {
+  var sheet = Sheet()
+  sheet.policy = Policy {
+    ..terms,
+    fire_date: in_days(-20),
+    list_due: in_days(10),
+    replace_by: in_days(100),
+  }
+
+  sheet.add(Item { ..chairs, room: "Living room" })
+  sheet.add(Item { ..television, room: "Living room" })
+  sheet.add(Item { ..ring, room: "Bedroom" })
+  sheet
+}
+
+pub fn open_sheet(sheet: Sheet) -> BrowserTab {
+  tab = open_tab("/")
+  tab.store(:unsent, "sheet", json.encode(sheet))
+  tab
+}
+
+// These are the first payment, and what's claimable, recoverable and not covered.
+pub fn figures(tab: BrowserTab) -> List<Text> { tab.texts(css(".summary .figure")) }
+
+pub fn column_texts(tab: BrowserTab, field: Str) -> List<Text> { tab.texts(css("td.cell-{field}")) }
+
+pub fn edit_cell(tab: BrowserTab, shown: Str, typed: Str) {
+  tab.double_click(css("td", text: shown))
+  tab.type(css("td input:focus, td select:focus"), typed)
+  tab.press("enter")
+}

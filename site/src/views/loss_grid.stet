@@ -1,0 +1,101 @@
+// The spreadsheet of one room, or of the whole house.
+import extra/data_table { Column, FilterOption, column }
+import extra/data_table/grid
+import ../rules/lines { Line, store_line }
+import ../state
+import ./words { money, tenths }
+
+fn columns_for(categories: [Text]) -> List<Column> {
+  blank = FilterOption { value: "", label: "No category" }
+  options = [blank] + categories.map(name => FilterOption { value: name, label: name })
+  [
+    column("name", "Item", width: 220, cell_class: "cell-name"),
+    column("room", "Room", hidden: true),
+    column("category", "Category", options: options, width: 160),
+    number_column("quantity", "Qty", 64),
+    number_column("age", "Age", 88),
+    number_column("price", "Price each", 112),
+    number_column("wear", "Wear", 76),
+    number_column("first", "First payment", 128),
+    number_column("claimable", "Claimable", 108),
+    number_column("recoverable", "Recoverable", 120),
+  ]
+}
+
+fn number_column(field: Literal, label: Str, width: data_table.Width) -> Column {
+  column(field, label, width: width, numeric: true, cell_class: "cell-{field}", searchable: false)
+}
+
+fn is_typed(field: Str) -> Bool { field is "name" | "category" | "quantity" | "age" | "price" }
+
+fn store(edits: [grid.Edit<Line>]) {
+  state.change(sheet => {
+    for change in edits { store_line(edit sheet, change.after, change.fields) }
+  })
+}
+
+pub view LossGrid(room: Text?) {
+  live lines = state.lines.filter(line => room is none or room == line.room)
+  live columns = columns_for(state.sheet.policy.category_names())
+  live table = data_table.table(@lines, line => "{line.id}", @columns, is_paged: false)
+  live cursor = grid.cursor(
+    @table,
+    can_edit: (_, field) => is_typed(field),
+    group_by: if room is none { "room" } else { "" },
+    on.edit: store(value),
+  )
+
+  <div class="row">
+    <data_table.Search table={@table}/>
+    <data_table.Filter table={@table} field="category"/>
+  </div>
+  <grid.Grid
+    table={@table}
+    cursor={@cursor}
+    label="Belongings"
+    class="pin-first loss-grid"
+    empty="Nothing is listed here yet. Picture yourself in the doorway, and look around from left to right."
+  >
+    view cell(line, field) { <Cell line={line} field={field}/> }
+    view subtotal(group, field) {
+      if field is "first" | "claimable" | "recoverable" {
+        <span class="subtotal">
+          {money(@table.rows_at(group.positions).sum(line => payment(line, field) else 0))}
+        </span>
+      }
+    }
+  </grid.Grid>
+}
+
+fn payment(line: Line, field: Str) -> Int? {
+  match field {
+    "first" => line.first
+    "claimable" => line.claimable
+    "recoverable" => line.recoverable
+    else => none
+  }
+}
+
+view Cell(line: Line, field: Str) {
+  match field {
+    "name" => if line.name.is_blank() { <Missing what="name"/> } else { {line.name} }
+    "category" => if line.wear is none { <Missing what="category"/> } else { {line.category} }
+    "quantity" => "{line.quantity else 1}"
+    "age" => if line.age is some(age) { "{tenths(age.units)} yr" } else { <Missing what="age"/> }
+    "price" => if line.price is some(price) {
+      {money(price.dollars.units)}
+    } else {
+      <Missing what="price"/>
+    }
+    "wear" => if line.wear is some(wear) { <span class="muted">"{tenths(wear)}%"</span> }
+    else => if payment(line, field) is some(cents) {
+      <span class.muted={cents == 0}>{money(cents)}</span>
+    } else {
+      <span class="muted">"–"</span>
+    }
+  }
+}
+
+view Missing(what: Str) {
+  <span class="missing">"Add {what}"</span>
+}

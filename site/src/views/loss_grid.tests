@@ -1,0 +1,82 @@
+import test_tabs { css, open_tab }
+import ./helpers { column_texts, edit_cell, figures, open_sheet, small_house }
+
+with test_tabs
+
+test "a room shows its rows, and their shares of the estimate" {
+  tab = open_sheet(small_house())
+  expect figures(tab) == ["$2,060.00", "$0.00", "$540.00", "$3,000.00"]
+  expect tab.attribute(css(".summary .bar .first"), "style") == "width: 36.8%;"
+  expect column_texts(tab, "name") == ["Chair", "TV"]
+  expect column_texts(tab, "wear") == ["40%", "40%"]
+  expect column_texts(tab, "first") == ["$289.68", "$965.63"]
+  expect column_texts(tab, "recoverable") == ["$240.00", "$300.00"]
+  expect tab.texts(css(".room small"))
+    == ["3 rows · $5,600.00", "2 rows · $2,600.00", "0 rows · $0.00", "1 row · $3,000.00"]
+}
+
+test "the whole house has a subtotal for each room, from A to Z" {
+  tab = open_sheet(small_house())
+  tab.click(css(".room b", text: "Whole house"))
+  expect tab.texts(css(".subtotal"))
+    == ["$804.69", "$0.00", "$0.00", "$1,255.31", "$0.00", "$540.00"]
+}
+
+test "a typed row is counted once, and is there after a reload" {
+  tab = open_sheet(small_house())
+  tab.type("What did you lose?", "Pew")
+  tab.type("Its category", "Furniture")
+  tab.type("How many", "2")
+  tab.type("Years old", "2.5")
+  tab.type("New price, each", "$1,000")
+  tab.press("enter")
+  tab.press("enter")
+  expect tab.is_focused("What did you lose?") and tab.value("New price, each") == ""
+  tab.reload()
+  expect column_texts(tab, "name") == ["Chair", "TV", "Pew"]
+  expect figures(tab) == ["$3,560.00", "$0.00", "$1,040.00", "$3,000.00"]
+}
+
+test "a row with only a name stays in sight, and says what it lacks" {
+  tab = open_sheet(small_house())
+  tab.type("What did you lose?", "Whatsit")
+  tab.press("enter")
+  expect tab.texts(css("td .missing")) == ["Add category", "Add age", "Add price"]
+  expect figures(tab)[0] == "$2,060.00"
+}
+
+test "a cell takes a new value, and refuses a bad one" {
+  tab = open_sheet(small_house())
+  edit_cell(tab, "$100.00", "$1,000")
+  expect figures(tab)[0] == "$5,300.00"
+  edit_cell(tab, "4 yr", "-1")
+  expect tab.screen().contains("from 0 to 999")
+  tab.press("escape")
+  expect column_texts(tab, "age") == ["4 yr", "2 yr"]
+}
+
+test "sorting by any column keeps every row and every cent" {
+  tab = open_sheet(small_house())
+  edit_cell(tab, "$100.00", "300.01")
+  tab.type("What did you lose?", "Whatsit")
+  tab.press("enter")
+  (totals, shares) = (figures(tab), column_texts(tab, "first").sorted())
+  for heading in ["Item", "Category", "Qty", "Age", "Wear", "First payment", "Price each"] {
+    for _ in 0..2 {
+      tab.click(css("th button", text: heading))
+      expect figures(tab) == totals and column_texts(tab, "first").sorted() == shares
+    }
+  }
+
+  expect column_texts(tab, "price") == ["$2,000.00", "$300.01", "Add price"]
+}
+
+test "two tabs that edit one row at the same time keep both changes" {
+  tab = open_sheet(small_house())
+  other = open_tab("/")
+  tab.double_click(css("td", text: "$100.00"))
+  tab.type(css("td input:focus"), "200")
+  edit_cell(other, "4 yr", "1")
+  tab.press("enter")
+  expect figures(tab)[0] == "$2,780.00" and figures(other) == figures(tab)
+}
