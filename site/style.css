@@ -23,6 +23,7 @@
 html, body { background: var(--paper); }
 .top { display: flex; flex-wrap: wrap; align-items: center; gap: 0 1.5rem; min-height: 3.4rem; padding-inline: var(--gutter); border-bottom: 1px solid var(--border); background: var(--background); }
 .title { display: flex; align-items: center; gap: 0.5rem; color: var(--primary-text); font: 600 1.05rem var(--font-heading); }
+.tools { display: flex; margin-inline-start: auto; }
 .notice { max-width: none; margin: 0; padding: 0.35rem var(--gutter); background: var(--attention); color: var(--attention-text); text-align: center; }
 .workspace { display: grid; grid-template-columns: minmax(0, 1fr); gap: 1.25rem; padding: 1.25rem var(--gutter) 3rem; }
 
@@ -33,3 +34,5 @@ html, body { background: var(--paper); }
 .paper { display: grid; grid-template-columns: minmax(0, 1fr); align-content: start; gap: 0.85rem; padding: 1.1rem; border: 1px solid var(--border); border-radius: calc(var(--radius) * 1.5); background: var(--background); }
 .missing { padding: 0.1rem 0.45rem; border-radius: 1rem; background: var(--attention); color: var(--attention-text); font-size: 0.78rem; white-space: nowrap; }
 .loss-grid { max-height: 75vh; }
+.loss-grid td:has(.row-buttons) { padding-block: 0; }
+.row-buttons { display: flex; justify-content: end; }

@@ -1,19 +1,39 @@
-import icons { Icon }
 import site
+import widgets/shortcuts
+import widgets/toasts
+import widgets/tooltips
 import ./state
 import ./views/rooms { Rooms }
 import ./views/summary { Summary }
+import ./views/top_bar { TopBar }
 import ./views/welcome { Welcome }
 
 const config = site.Config { base: "./" }
 
+type Step = undo | redo
+
+const commands: List<shortcuts.Command<Step>> = [
+  shortcuts.Command { id: Step.undo, label: "Undo", keys: "mod+z" },
+  shortcuts.Command { id: Step.redo, label: "Redo", keys: "mod+shift+z" },
+]
+
 view Page() {
-  <div class="page">
-    <header class="top">
-      <span class="title"><Icon name={icons.house}/><span>"House Fire Contents Sheet"</span></span>
-    </header>
+  var listener = shortcuts.Listener()
+
+  fn press(key: KeyEvent) {
+    step = @listener.press(key, commands) else return
+    match step {
+      :undo => state.undo_change()
+      :redo => state.redo_change()
+    }
+  }
+
+  <div class="page" on.keydown={press(event)}>
+    <TopBar/>
     <Notices/>
     if state.has_begun { <Workspace/> } else { <Welcome/> }
+    <toasts.ToastList/>
+    <tooltips.Tooltips/>
   </div>
 }
 

@@ -2,13 +2,15 @@
 import locale
 import storage
 import time { Date }
+import extra/undo
 import ./rules/estimate as estimates
 import ./rules/example { example_sheet }
 import ./rules/lines { lines_of }
 import ./rules/sheet { Sheet }
 
 // This area outlasts a browser that's killed, and nobody should have to type such a list twice.
-live saved = storage.slot("sheet", Sheet(), area: :unsent)
+live saved = storage.slot("sheet", Sheet(), area: :unsent, on.outside_change: @history.clear())
+var history = undo.History<Sheet>.new(max_steps: 100)
 
 // While the example is open it takes every change, so it can't touch the family's own sheet.
 var example: Sheet? = none
@@ -19,17 +21,40 @@ pub live estimate = estimates.estimate(@sheet.items, @sheet.policy, @today)
 pub live rows = @estimate.rows()
 pub live lines = lines_of(@sheet, @rows)
 pub live is_example = @example is not none
+pub live can_undo = @history.can_undo()
+pub live can_redo = @history.can_redo()
 pub live is_unreadable = @saved.is_unreadable
 pub live has_begun = @is_example or @saved.found is not none
 
-pub fn change<R: Owned>(make_change: pure fn(edit Sheet) -> R) -> ignorable R {
+// Each call is one step for Undo.
+pub fn change(make_change: pure fn(edit Sheet)) {
+  before = copy @sheet
   if edit @example is some(shown) { make_change(edit shown) } else { @saved.change(make_change) }
+  if @sheet != before { @history.record(before) }
 }
 
-pub fn open_example() { @example = example_sheet(@today) }
+pub fn undo_change() {
+  var earlier = copy @sheet
+  if @history.undo(edit earlier) { show(earlier) }
+}
+
+pub fn redo_change() {
+  var later = copy @sheet
+  if @history.redo(edit later) { show(later) }
+}
+
+fn show(version: Sheet) {
+  if @is_example { @example = version } else { @saved.set(version) }
+}
+
+pub fn open_example() {
+  @example = example_sheet(@today)
+  @history.clear()
+}
 
 pub fn open_own_sheet() {
   @example = none
+  @history.clear()
   if @saved.found is none { @saved.set(Sheet()) }
 }
 

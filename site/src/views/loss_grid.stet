@@ -1,9 +1,14 @@
 // The spreadsheet of one room, or of the whole house.
+import icons { Icon }
 import extra/data_table { Column, FilterOption, column }
 import extra/data_table/grid
+import widgets/shortcuts
 import ../rules/lines { Line, store_line }
 import ../state
-import ./words { money, tenths }
+import ./row_actions { TickedActions, copy_rows }
+import ./words { money, name_of, tenths }
+
+const copy_command = shortcuts.Command { id: 0, label: "Copy this row", keys: "mod+d" }
 
 fn columns_for(categories: [Text]) -> List<Column> {
   blank = FilterOption { value: "", label: "No category" }
@@ -19,6 +24,7 @@ fn columns_for(categories: [Text]) -> List<Column> {
     number_column("first", "First payment", 128),
     number_column("claimable", "Claimable", 108),
     number_column("recoverable", "Recoverable", 120),
+    data_table.actions_column("Actions", width: 130),
   ]
 }
 
@@ -37,7 +43,8 @@ fn store(edits: [grid.Edit<Line>]) {
 pub view LossGrid(room: Text?) {
   live lines = state.lines.filter(line => room is none or room == line.room)
   live columns = columns_for(state.sheet.policy.category_names())
-  live table = data_table.table(@lines, line => "{line.id}", @columns, is_paged: false)
+  live table =
+    data_table.table(@lines, line => "{line.id}", @columns, is_paged: false, selectable: true)
   live cursor = grid.cursor(
     @table,
     can_edit: (_, field) => is_typed(field),
@@ -45,14 +52,37 @@ pub view LossGrid(room: Text?) {
     on.edit: store(value),
   )
 
+  live ticked = @table.selected_rows().map(line => line.id)
+  var listener = shortcuts.Listener()
+
+  fn current_line() -> Line? {
+    position = try @cursor.lines[(try @cursor.cell).line].position()
+    @table.row_at(position)?.record
+  }
+
+  fn press(key: KeyEvent) {
+    if @listener.press(key, [copy_command]) is none or @cursor.editing is not none { return }
+    if current_line() is some(line) { copy_rows([line.id]) }
+  }
+
   <div class="row">
     <data_table.Search table={@table}/>
     <data_table.Filter table={@table} field="category"/>
+    if @ticked.is_empty() {
+      <small class="muted end wide-only">
+        "Click a cell and type to change it. "
+        <shortcuts.KeyCaps keys={copy_command.keys}/>
+        " copies its row."
+      </small>
+    } else {
+      <TickedActions ids={@ticked} on.done={@table.clear_selection()}/>
+    }
   </div>
   <grid.Grid
     table={@table}
     cursor={@cursor}
     label="Belongings"
+    on.keydown={press(event)}
     class="pin-first loss-grid"
     empty="Nothing is listed here yet. Picture yourself in the doorway, and look around from left to right."
   >
@@ -80,6 +110,7 @@ view Cell(line: Line, field: Str) {
   match field {
     "name" => if line.name.is_blank() { <Missing what="name"/> } else { {line.name} }
     "category" => if line.wear is none { <Missing what="category"/> } else { {line.category} }
+    "actions" => <RowButtons line={line}/>
     "quantity" => "{line.quantity else 1}"
     "age" => if line.age is some(age) { "{tenths(age.units)} yr" } else { <Missing what="age"/> }
     "price" => if line.price is some(price) {
@@ -94,6 +125,21 @@ view Cell(line: Line, field: Str) {
       <span class="muted">"–"</span>
     }
   }
+}
+
+// The grid is one stop for the Tab key, so its keys do what these buttons do.
+view RowButtons(line: Line) {
+  <span class="row-buttons">
+    <button
+      class="ghost icon small"
+      tabindex="-1"
+      aria-label="Copy {name_of(line.name)}"
+      data-tip="Copy this row"
+      on.click={copy_rows([line.id])}
+    >
+      <Icon name={icons.copy_plus}/>
+    </button>
+  </span>
 }
 
 view Missing(what: Str) {

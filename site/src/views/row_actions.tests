@@ -1,0 +1,51 @@
+import test_tabs { css, open_tab, role }
+import ./helpers { column_texts, figures, open_sheet, small_house }
+
+with test_tabs
+
+test "a row is copied by its button or by the keys, and Undo takes back one copy at a time" {
+  tab = open_sheet(small_house())
+  tab.click("Copy Chair")
+  expect column_texts(tab, "name") == ["Chair", "Chair", "TV"]
+  expect figures(tab)[0] == "$2,420.00"
+  tab.click(css("td", text: "TV"))
+  tab.press("ctrl+d")
+
+  // The second television meets the limit on electronics.
+  expect figures(tab)[0] == "$2,720.00"
+  tab.press("ctrl+z")
+  tab.click("Undo")
+  expect column_texts(tab, "name") == ["Chair", "TV"] and tab.is_disabled("Undo")
+  tab.click("Redo")
+  expect figures(tab)[0] == "$2,420.00"
+}
+
+test "ticked rows are copied, moved and deleted" {
+  tab = open_sheet(small_house())
+  tab.click(css("thead input"))
+  tab.click("Copy to")
+  tab.click(role(:menuitem, "Kitchen"))
+  tab.click("Select TV")
+  tab.click("Move to")
+  tab.click(role(:menuitem, "Bedroom"))
+  tab.click("Select Chair")
+  tab.click("Delete")
+  expect tab.texts(css(".room small"))[1..]
+    == ["0 rows · $0.00", "2 rows · $2,600.00", "2 rows · $5,000.00"]
+}
+
+test "Undo can't erase another tab's work" {
+  tab = open_sheet(small_house())
+  tab.click("Copy Chair")
+  open_tab("/").click("Copy TV")
+  expect tab.is_disabled("Undo") and column_texts(tab, "name").size == 4
+}
+
+test "Undo can't bring the example into the family's own sheet" {
+  tab = open_tab("/")
+  tab.click("Look at an example")
+  tab.click("Copy Bookcase")
+  tab.click("Go to my own sheet")
+  tab.press("ctrl+z")
+  expect tab.is_disabled("Undo") and figures(tab)[0] == "$0.00"
+}

@@ -1,0 +1,30 @@
+import icons { Icon }
+import ../state
+
+pub view TopBar() {
+  <header class="top">
+    <span class="title"><Icon name={icons.house}/><span>"House Fire Contents Sheet"</span></span>
+    if state.has_begun {
+      <div class="tools">
+        <button
+          class="ghost icon"
+          aria-label="Undo"
+          data-tip="Undo"
+          disabled={not state.can_undo}
+          on.click={state.undo_change()}
+        >
+          <Icon name={icons.undo_2}/>
+        </button>
+        <button
+          class="ghost icon"
+          aria-label="Redo"
+          data-tip="Redo"
+          disabled={not state.can_redo}
+          on.click={state.redo_change()}
+        >
+          <Icon name={icons.redo_2}/>
+        </button>
+      </div>
+    }
+  </header>
+}
