@@ -1,8 +1,10 @@
 // The screen for listing belongings, with a tab for each room.
+import icons { Icon }
 import widgets/tabs
 import ../state
 import ./add_row { AddRow }
 import ./loss_grid { LossGrid }
+import ./name_dialog { NameDialog }
 import ./words { money }
 
 // None stands for the whole house.
@@ -28,6 +30,8 @@ pub view Rooms() {
     >
       view label(choice) { <RoomLabel name={choice}/> }
     </tabs.Tabs>
+    <AddRoom/>
+    if @room is some(name) { <EditRoom name={name}/> }
   </div>
   <tabs.Panel id="rooms" class="paper">
     if @room is some(name) { <AddRow room={name}/> }
@@ -44,4 +48,65 @@ view RoomLabel(name: Text?) {
       "{@items.size.with_noun("row", "rows")} · {money(@items.sum(item => item.cost()))}"
     </small>
   </span>
+}
+
+view AddRoom() {
+  var is_open = false
+
+  fn add(name: Text) {
+    state.change(sheet => sheet.add_room(name))
+    @chosen = name
+  }
+
+  <button class="ghost" aria-label="Add a room" on.click={@is_open = true}>
+    <Icon name={icons.plus}/><span class="wide-only">"Add a room"</span>
+  </button>
+  if @is_open {
+    <NameDialog
+      title="New room"
+      taken={state.sheet.rooms}
+      on.save={add(value)}
+      on.close={@is_open = false}
+    />
+  }
+}
+
+view EditRoom(name: Text) {
+  var is_open = false
+  live has_rows = state.sheet.items.any(item => item.room == name)
+
+  fn rename(to: Text) {
+    from = copy name
+    state.change(sheet => sheet.rename_room(from, to))
+    @chosen = to
+  }
+
+  fn remove() {
+    removed = copy name
+    state.change(sheet => sheet.remove_room(removed))
+  }
+
+  <button
+    class="ghost icon"
+    aria-label="Edit this room"
+    data-tip="Rename or remove this room"
+    on.click={@is_open = true}
+  >
+    <Icon name={icons.pencil}/>
+  </button>
+  if @is_open {
+    <NameDialog
+      title="Edit room"
+      current={name}
+      taken={state.sheet.rooms}
+      on.save={rename(value)}
+      on.close={@is_open = false}
+    >
+      if @has_rows {
+        <small class="muted">"Only an empty room can be removed."</small>
+      } else {
+        <button type="button" class="danger" on.click={remove()}>"Remove room"</button>
+      }
+    </NameDialog>
+  }
 }
