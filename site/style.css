@@ -23,6 +23,8 @@
 html, body { background: var(--paper); }
 .top { display: flex; flex-wrap: wrap; align-items: center; gap: 0 1.5rem; min-height: 3.4rem; padding-inline: var(--gutter); border-bottom: 1px solid var(--border); background: var(--background); }
 .title { display: flex; align-items: center; gap: 0.5rem; color: var(--primary-text); font: 600 1.05rem var(--font-heading); }
+.top > [role="tablist"] { align-self: stretch; border: 0; box-shadow: none; }
+.top [role="tab"] { height: auto; }
 .tools { display: flex; margin-inline-start: auto; }
 .notice { max-width: none; margin: 0; padding: 0.35rem var(--gutter); background: var(--attention); color: var(--attention-text); text-align: center; }
 .workspace { display: grid; grid-template-columns: minmax(0, 1fr); gap: 1.25rem; padding: 1.25rem var(--gutter) 3rem; }
@@ -36,3 +38,18 @@ html, body { background: var(--paper); }
 .loss-grid { max-height: 75vh; }
 .loss-grid td:has(.row-buttons) { padding-block: 0; }
 .row-buttons { display: flex; justify-content: end; }
+
+h2 { margin: 0; font-family: var(--font-heading); font-size: 1.25rem; }
+.paper > p { margin: 0; }
+.halves { display: grid; grid-template-columns: repeat(auto-fit, minmax(min(28rem, 100%), 1fr)); align-items: start; gap: 1rem; }
+.pair { display: grid; grid-template-columns: repeat(auto-fit, minmax(9rem, 1fr)); align-items: start; gap: 0.85rem; }
+.categories td { padding-block: 0.3rem; }
+.categories .input { display: inline-flex; width: min(8rem, 24vw); }
+.categories input { min-width: 0; text-align: end; }
+.categories .link { white-space: normal; text-align: start; }
+
+@media screen and (max-width: 48rem) {
+  .top { column-gap: 0; padding-top: 0.5rem; }
+  .title { font-size: 0.95rem; }
+  .top > [role="tablist"] { order: 1; width: 100%; justify-content: space-between; gap: 0; min-height: 2.75rem; }
+}

@@ -1,9 +1,12 @@
 import site
 import widgets/shortcuts
+import widgets/tabs
 import widgets/toasts
 import widgets/tooltips
 import ./state
+import ./views/policy_terms { PolicyTerms }
 import ./views/rooms { Rooms }
+import ./views/screens
 import ./views/summary { Summary }
 import ./views/top_bar { TopBar }
 import ./views/welcome { Welcome }
@@ -53,6 +56,11 @@ view Notices() {
 view Workspace() {
   <main class="workspace">
     <Summary/>
-    <div><Rooms/></div>
+    <tabs.Panel id="screens">
+      match screens.current {
+        :belongings => <Rooms/>
+        :policy => <PolicyTerms/>
+      }
+    </tabs.Panel>
   </main>
 }

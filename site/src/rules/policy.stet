@@ -1,4 +1,5 @@
 // The terms that a family copies from their policy.
+import fields
 import json { Json }
 import time { Date }
 import ./amounts { Cents }
@@ -13,6 +14,7 @@ pub fn cents(amount: Dollars?) -> Cents? { (try amount).units }
 
 pub data Category { name: Text, yearly_wear: Percent = 10, limit: Dollars? = none }
 pub Category is Json
+pub Category is fields.Fields
 
 pub data Policy {
   family: Text = "",

@@ -6,7 +6,8 @@ pub data TypedSum { dollars: Dollars }
 pub TypedSum is Shown, FromText {
   misfit = "must be an amount such as 1,299.99"
 
-  fn text(self) -> Text { "{@dollars}" }
+  // The grid sorts by this text, reading its digits as numbers, so it can't have commas.
+  fn text(self) -> Text { "{@dollars}".replace(".00", "") }
 
   fn read(text: Str) -> TypedSum? {
     number = (text.trim().strip_prefix("$") else text).trim()
@@ -21,6 +22,8 @@ pub TypedSum is Shown, FromText {
 }
 
 pub fn as_typed(amount: Dollars?) -> TypedSum? { TypedSum { dollars: try amount } }
+
+test "a sum reads back" (sum: TypedSum) { expect TypedSum.read("{sum}") == sum }
 
 expect TypedSum.read(" $1,299.99 ") == as_typed(1299.99)
 expect TypedSum.read("12.5") == as_typed(12.50)

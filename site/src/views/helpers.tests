@@ -40,3 +40,8 @@ pub fn edit_cell(tab: BrowserTab, shown: Str, typed: Str) {
   tab.type(css("td input:focus, td select:focus"), typed)
   tab.press("enter")
 }
+
+pub fn enter(tab: BrowserTab, field: Str, typed: Str) {
+  tab.type(field, typed)
+  tab.press("enter")
+}

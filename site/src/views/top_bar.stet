@@ -1,10 +1,21 @@
 import icons { Icon }
+import widgets/tabs
 import ../state
+import ./screens { Screen }
 
 pub view TopBar() {
   <header class="top">
     <span class="title"><Icon name={icons.house}/><span>"House Fire Contents Sheet"</span></span>
     if state.has_begun {
+      <tabs.Tabs
+        id="screens"
+        aria-label="Screens"
+        items={Screen.all}
+        selected={screens.current}
+        on.select={screens.show(value)}
+      >
+        view label(screen) { {screen.label} }
+      </tabs.Tabs>
       <div class="tools">
         <button
           class="ghost icon"

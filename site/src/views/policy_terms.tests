@@ -1,0 +1,76 @@
+import test_tabs { BrowserTab, css, role }
+import ./helpers { enter, figures, in_days, open_sheet, small_house }
+
+with test_tabs
+
+fn open_policy() -> BrowserTab {
+  tab = open_sheet(small_house())
+  tab.click(role(:tab, "Policy"))
+  tab
+}
+
+test "each term of coverage changes the estimate" {
+  tab = open_policy()
+  enter(tab, "Deductible", "$1,000")
+  expect figures(tab) == ["$1,560.00", "$0.00", "$540.00", "$3,500.00"]
+  enter(tab, "Most that wear can take", "30")
+  expect figures(tab) == ["$1,820.00", "$0.00", "$280.00", "$3,500.00"]
+  enter(tab, "Overall limit", "1900")
+  expect figures(tab) == ["$1,820.00", "$0.00", "$80.00", "$3,700.00"]
+  tab.click("My policy pays replacement cost")
+  expect figures(tab) == ["$1,820.00", "$0.00", "$0.00", "$3,780.00"]
+}
+
+test "a term that's mistyped keeps its old value" {
+  tab = open_policy()
+  enter(tab, "Deductible", "lots")
+  enter(tab, "Limit for Jewelry", "-5")
+  enter(tab, "Yearly wear for Furniture", "101")
+  tab.click(role(:tab, "Belongings"))
+  expect figures(tab)[0] == "$2,060.00"
+}
+
+test "a term counts if the person leaves the screen without pressing Enter" {
+  tab = open_policy()
+  tab.type("Deductible", "0")
+  tab.click(role(:tab, "Belongings"))
+  expect figures(tab)[0] == "$2,560.00"
+}
+
+test "a blank limit is no limit, and a limit of zero pays nothing" {
+  tab = open_policy()
+  enter(tab, "Limit for Jewelry", "")
+  expect figures(tab)[0] == "$4,060.00"
+  enter(tab, "Limit for Jewelry", "0")
+  enter(tab, "Yearly wear for Furniture", "5")
+  expect figures(tab)[0] == "$1,180.00"
+}
+
+test "categories are added, renamed and removed" {
+  tab = open_policy()
+  tab.click("Add a category")
+  enter(tab, "Name", "Rugs")
+  tab.click("Jewelry")
+  enter(tab, "Name", "Valuables")
+  expect figures(tab)[0] == "$2,060.00"
+  tab.click("Furniture")
+  tab.click("Remove from 1 row")
+  expect tab.texts(css("td button")) == ["Electronics", "Valuables", "Rugs"]
+  tab.click(role(:tab, "Belongings"))
+  expect tab.texts(css("td .missing")) == ["Add category"] and figures(tab)[0] == "$1,700.00"
+}
+
+test "a deadline is typed, or counted from the fire" {
+  tab = open_policy()
+  enter(tab, "Replace things by", "{in_days(-21)}")
+  expect figures(tab)[2] == "$0.00" and tab.is_visible("That's before the fire.")
+  tab.click("Fire + 180 days")
+  expect tab.value("Replace things by") == "{in_days(160)}" and figures(tab)[2] == "$540.00"
+  enter(tab, "Send the list by", "")
+  tab.reload()
+  tab.click(role(:tab, "Policy"))
+  expect tab.value("Send the list by") == ""
+  enter(tab, "Replace things by", "0020-01-01")
+  tab.focus("Deductible")
+  expect tab.value("Replace things by") == "{in_days(160)}" and figures(tab)[2] == "$540.00"
+}

@@ -1,0 +1,10 @@
+// Which screen is showing.
+
+pub table Screen | label: Str {
+  belongings     | "Belongings"
+  policy         | "Policy"
+}
+
+pub var current = Screen.belongings
+
+pub fn show(screen: Screen) { @current = screen }
