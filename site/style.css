@@ -37,6 +37,7 @@ html, body { background: var(--paper); }
 .missing { padding: 0.1rem 0.45rem; border-radius: 1rem; background: var(--attention); color: var(--attention-text); font-size: 0.78rem; white-space: nowrap; }
 .loss-grid { max-height: 75vh; }
 .loss-grid td:has(.row-buttons) { padding-block: 0; }
+.row-buttons .receipts { min-width: 5.2rem; margin-inline-end: 0.2rem; }
 .row-buttons { display: flex; justify-content: end; }
 
 h2 { margin: 0; font-family: var(--font-heading); font-size: 1.25rem; }
@@ -53,3 +54,13 @@ h2 { margin: 0; font-family: var(--font-heading); font-size: 1.25rem; }
   .title { font-size: 0.95rem; }
   .top > [role="tablist"] { order: 1; width: 100%; justify-content: space-between; gap: 0; min-height: 2.75rem; }
 }
+
+.row-dialog { width: 34rem; }
+.row-dialog h2 { overflow-wrap: anywhere; }
+.row-dialog .pair { grid-template-columns: repeat(2, minmax(0, 1fr)); }
+.row-dialog .trio { display: grid; grid-template-columns: repeat(3, minmax(0, 1fr)); gap: 0.85rem; }
+.row-dialog input, .row-dialog select { width: 100%; min-width: 0; }
+.row-figures { display: grid; grid-template-columns: repeat(auto-fit, minmax(6.5rem, 1fr)); gap: 0.5rem; margin: 0; }
+.row-figures dd { margin: 0; font: 600 1.15rem var(--font-heading); }
+.outcome { margin: 0; padding: 0.75rem 1rem; border-radius: var(--radius); background: color-mix(in srgb, var(--primary) 12%, transparent); }
+.outcome strong { display: block; color: var(--primary-text); font: 600 1.25rem/1.5 var(--font-heading); }

@@ -6,6 +6,7 @@ import widgets/tooltips
 import ./state
 import ./views/policy_terms { PolicyTerms }
 import ./views/rooms { Rooms }
+import ./views/row_dialogs { RowDialogs }
 import ./views/screens
 import ./views/summary { Summary }
 import ./views/top_bar { TopBar }
@@ -63,4 +64,5 @@ view Workspace() {
       }
     </tabs.Panel>
   </main>
+  <RowDialogs/>
 }

@@ -22,6 +22,7 @@ pub data Line {
   first: Int?,
   claimable: Int?,
   recoverable: Int?,
+  replaced: Int,
 }
 
 pub Line is fields.Fields { writes_null = true }
@@ -53,6 +54,7 @@ fn line_of(item: Item, paid: Amounts, policy: Policy) -> Line {
     first: only_if(is_counted, paid.first),
     claimable: only_if(is_counted, paid.claimable),
     recoverable: only_if(is_counted, paid.recoverable),
+    replaced: item.quantity - item.count_without_receipt(),
   }
 }
 

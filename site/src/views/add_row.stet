@@ -1,6 +1,7 @@
 import ../rules/item { Item, Quantity, Years }
 import ../rules/typed_sum { TypedSum }
 import ../state
+import ./entry_fields { CategoryOptions }
 
 // A line for typing one thing after another, without leaving the keyboard.
 pub view AddRow(room: Text) {
@@ -30,10 +31,7 @@ pub view AddRow(room: Text) {
     <label class="category">
       "Its category"
       <select value={edit @category}>
-        <option value="">"Not sure yet"</option>
-        for choice in state.sheet.policy.category_names() {
-          <option value={choice}>{choice}</option>
-        }
+        <CategoryOptions/>
       </select>
     </label>
     <label>

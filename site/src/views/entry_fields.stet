@@ -2,6 +2,7 @@
 import time { Date }
 import ../rules/policy { Dollars }
 import ../rules/typed_sum { as_typed }
+import ../state
 
 pub view SumField(amount: Dollars?, on.enter: Dollars?, ...input) {
   <span class="input">
@@ -31,4 +32,9 @@ pub view DateField(date: Date?, on.enter: Date?, ...input) {
     on.blur={finish(value)}
     ...
   />
+}
+
+pub view CategoryOptions() {
+  <option value="">"Not sure yet"</option>
+  for name in state.sheet.policy.category_names() { <option value={name}>{name}</option> }
 }

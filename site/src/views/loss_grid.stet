@@ -1,12 +1,13 @@
 // The spreadsheet of one room, or of the whole house.
-import icons { Icon }
 import extra/data_table { Column, FilterOption, column }
 import extra/data_table/grid
 import widgets/shortcuts
 import ../rules/lines { Line, store_line }
 import ../state
+import ./grid_cells { Cell, payment }
 import ./row_actions { TickedActions, copy_rows }
-import ./words { money, name_of, tenths }
+import ./row_dialogs { open_details, open_receipts }
+import ./words { money }
 
 const copy_command = shortcuts.Command { id: 0, label: "Copy this row", keys: "mod+d" }
 
@@ -14,17 +15,17 @@ fn columns_for(categories: [Text]) -> List<Column> {
   blank = FilterOption { value: "", label: "No category" }
   options = [blank] + categories.map(name => FilterOption { value: name, label: name })
   [
-    column("name", "Item", width: 220, cell_class: "cell-name"),
+    column("name", "Item", width: 190, cell_class: "cell-name"),
     column("room", "Room", hidden: true),
-    column("category", "Category", options: options, width: 160),
-    number_column("quantity", "Qty", 64),
-    number_column("age", "Age", 88),
-    number_column("price", "Price each", 112),
-    number_column("wear", "Wear", 76),
-    number_column("first", "First payment", 128),
-    number_column("claimable", "Claimable", 108),
-    number_column("recoverable", "Recoverable", 120),
-    data_table.actions_column("Actions", width: 130),
+    column("category", "Category", options: options, width: 148),
+    number_column("quantity", "Qty", 60),
+    number_column("age", "Age", 84),
+    number_column("price", "Price each", 104),
+    number_column("wear", "Wear", 68),
+    number_column("first", "First payment", 118),
+    number_column("claimable", "Claimable", 100),
+    number_column("recoverable", "Recoverable", 112),
+    data_table.actions_column("Actions", width: 160),
   ]
 }
 
@@ -50,6 +51,7 @@ pub view LossGrid(room: Text?) {
     can_edit: (_, field) => is_typed(field),
     group_by: if room is none { "room" } else { "" },
     on.edit: store(value),
+    on.open: open(value),
   )
 
   live ticked = @table.selected_rows().map(line => line.id)
@@ -58,6 +60,11 @@ pub view LossGrid(room: Text?) {
   fn current_line() -> Line? {
     position = try @cursor.lines[(try @cursor.cell).line].position()
     @table.row_at(position)?.record
+  }
+
+  fn open(line: Line) {
+    is_on_button = @cursor.cell?.column == @table.visible_columns.size - 1
+    if is_on_button { open_receipts(line.id) } else { open_details(line.id) }
   }
 
   fn press(key: KeyEvent) {
@@ -95,53 +102,4 @@ pub view LossGrid(room: Text?) {
       }
     }
   </grid.Grid>
-}
-
-fn payment(line: Line, field: Str) -> Int? {
-  match field {
-    "first" => line.first
-    "claimable" => line.claimable
-    "recoverable" => line.recoverable
-    else => none
-  }
-}
-
-view Cell(line: Line, field: Str) {
-  match field {
-    "name" => if line.name.is_blank() { <Missing what="name"/> } else { {line.name} }
-    "category" => if line.wear is none { <Missing what="category"/> } else { {line.category} }
-    "actions" => <RowButtons line={line}/>
-    "quantity" => "{line.quantity else 1}"
-    "age" => if line.age is some(age) { "{tenths(age.units)} yr" } else { <Missing what="age"/> }
-    "price" => if line.price is some(price) {
-      {money(price.dollars.units)}
-    } else {
-      <Missing what="price"/>
-    }
-    "wear" => if line.wear is some(wear) { <span class="muted">"{tenths(wear)}%"</span> }
-    else => if payment(line, field) is some(cents) {
-      <span class.muted={cents == 0}>{money(cents)}</span>
-    } else {
-      <span class="muted">"–"</span>
-    }
-  }
-}
-
-// The grid is one stop for the Tab key, so its keys do what these buttons do.
-view RowButtons(line: Line) {
-  <span class="row-buttons">
-    <button
-      class="ghost icon small"
-      tabindex="-1"
-      aria-label="Copy {name_of(line.name)}"
-      data-tip="Copy this row"
-      on.click={copy_rows([line.id])}
-    >
-      <Icon name={icons.copy_plus}/>
-    </button>
-  </span>
-}
-
-view Missing(what: Str) {
-  <span class="missing">"Add {what}"</span>
 }

@@ -1,0 +1,77 @@
+// What each cell of the grid shows while it isn't being edited.
+import icons { Icon }
+import ../rules/lines { Line }
+import ./row_actions { copy_rows }
+import ./row_dialogs { open_details, open_receipts }
+import ./words { money, name_of, tenths }
+
+pub fn payment(line: Line, field: Str) -> Int? {
+  match field {
+    "first" => line.first
+    "claimable" => line.claimable
+    "recoverable" => line.recoverable
+    else => none
+  }
+}
+
+pub view Cell(line: Line, field: Str) {
+  match field {
+    "name" => if line.name.is_blank() { <Missing what="name"/> } else { {line.name} }
+    "category" => if line.wear is none { <Missing what="category"/> } else { {line.category} }
+    "actions" => <RowButtons line={line}/>
+    "quantity" => "{line.quantity else 1}"
+    "age" => if line.age is some(age) { "{tenths(age.units)} yr" } else { <Missing what="age"/> }
+    "price" => if line.price is some(price) {
+      {money(price.dollars.units)}
+    } else {
+      <Missing what="price"/>
+    }
+    "wear" => if line.wear is some(wear) { <span class="muted">"{tenths(wear)}%"</span> }
+    else => if payment(line, field) is some(cents) {
+      <span class.muted={cents == 0}>{money(cents)}</span>
+    } else {
+      <span class="muted">"–"</span>
+    }
+  }
+}
+
+// The grid is one stop for the Tab key, so its keys do what these buttons do.
+view RowButtons(line: Line) {
+  // A press that reached the grid would scroll the cell into view, and the click would miss.
+  <span class="row-buttons" on.pointerdown={event.stop_propagation()}>
+    <button
+      class="small receipts"
+      tabindex="-1"
+      aria-label="Receipts for {name_of(line.name)}"
+      on.click={open_receipts(line.id)}
+    >
+      if line.replaced == 0 {
+        <Icon name={icons.plus}/> "Receipt"
+      } else {
+        <Icon name={icons.receipt}/> "{line.replaced} of {line.quantity else 1}"
+      }
+    </button>
+    <button
+      class="ghost icon small"
+      tabindex="-1"
+      aria-label="Copy {name_of(line.name)}"
+      data-tip="Copy this row"
+      on.click={copy_rows([line.id])}
+    >
+      <Icon name={icons.copy_plus}/>
+    </button>
+    <button
+      class="ghost icon small"
+      tabindex="-1"
+      aria-label="Details of {name_of(line.name)}"
+      data-tip="Details"
+      on.click={open_details(line.id)}
+    >
+      <Icon name={icons.pencil}/>
+    </button>
+  </span>
+}
+
+view Missing(what: Str) {
+  <span class="missing">"Add {what}"</span>
+}

@@ -1,0 +1,74 @@
+import test_tabs { css, open_tab, role }
+import ./helpers { column_texts, enter, figures, in_days, open_sheet, small_house }
+
+with test_tabs
+
+test "a receipt's worth shows as it's typed, and is what the estimate then gains" {
+  tab = open_sheet(small_house())
+  tab.click("Receipts for Chair")
+  tab.type("How many it's for", "2")
+  tab.type("Total spent", "$170")
+  expect tab.texts(css(".outcome strong")) == ["You could claim $50.00 more."]
+  tab.double_click("Add receipt")
+  expect figures(tab) == ["$2,060.00", "$50.00", "$460.00", "$3,030.00"]
+  tab.click("Receipts for Chair")
+  expect tab.texts(css(".row-figures dd")) == ["$600.00", "$289.68", "$50.00", "$160.00"]
+  expect tab.value("How many it's for") == "4"
+  tab.click("Remove the receipt for $170.00")
+  tab.click("Close")
+  expect figures(tab) == ["$2,060.00", "$0.00", "$540.00", "$3,000.00"]
+}
+
+test "a receipt stops at its category's limit, and isn't copied with its row" {
+  tab = open_sheet(small_house())
+  tab.click("Receipts for TV")
+  tab.type("Total spent", "2000")
+  expect tab.has_text(css(".outcome"), "A limit in your policy stops the rest.")
+  tab.press("enter")
+  expect column_texts(tab, "claimable") == ["$0.00", "$300.00"]
+  tab.click("Copy TV")
+  expect tab.texts(css(".receipts")) == ["Receipt", "1 of 1", "Receipt"]
+}
+
+test "a receipt that's blank, for too many, or from the future isn't added" {
+  tab = open_sheet(small_house())
+  tab.click("Receipts for Chair")
+  tab.click("Add receipt")
+  tab.type("Total spent", "600")
+  enter(tab, "How many it's for", "7")
+  tab.type("How many it's for", "6")
+  tab.type("Bought on", "{in_days(2)}")
+  tab.click("Add receipt")
+  tab.click("Close")
+  expect tab.is_disabled("Undo")
+}
+
+test "a detail that's just been typed is kept when Escape closes the dialog" {
+  tab = open_sheet(small_house())
+  tab.click("Details of Chair")
+  expect tab.texts(css(".outcome")) == [
+    "After 40% wear, this row was worth $360.00. Its share of the limits and the deductible takes off $70.32.",
+  ]
+  tab.type("Adjuster's wear, in %", "10")
+  tab.press("escape")
+  expect tab.count(role(:dialog)) == 0 and figures(tab)[0] == "$2,240.00"
+}
+
+test "an extension brings back one row's withheld money" {
+  var sheet = small_house()
+  sheet.policy.replace_by = in_days(-2)
+  tab = open_sheet(sheet)
+  tab.click("Details of Chair")
+  tab.type("Deadline extended to", "{in_days(30)}")
+  tab.click("Done")
+  expect figures(tab)[2] == "$240.00"
+}
+
+test "a dialog closes when another tab deletes its row" {
+  tab = open_sheet(small_house())
+  tab.click("Receipts for TV")
+  other = open_tab("/")
+  other.click("Details of TV")
+  other.click("Delete row")
+  expect tab.count(role(:dialog)) == 0 and column_texts(tab, "name") == ["Chair"]
+}
