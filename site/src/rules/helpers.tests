@@ -1,6 +1,7 @@
 import time { Date }
 import ./item { Item, Receipt, Tenths }
 import ./policy { Category, Policy, Usd }
+import ./sheet { Sheet }
 
 pub fn day(text: Str) -> Date { Date.parse(text) else panic("a test has a bad date") }
 
@@ -48,4 +49,12 @@ pub fn items_from(drawn: [Drawn]) -> List<Item> {
 
     item
   })
+}
+
+pub fn sheet_of(items: [Item]) -> Sheet {
+  var sheet = Sheet()
+  sheet.policy = terms
+  for item in items { sheet.add(item) }
+
+  sheet
 }

@@ -1,13 +1,5 @@
-import ./helpers { chairs, day, ring, television, terms, today }
+import ./helpers { chairs, day, ring, sheet_of, television, today }
 import ./policy { Dollars }
-
-fn sheet_of(items: [Item]) -> Sheet {
-  var sheet = Sheet()
-  sheet.policy = terms
-  for item in items { sheet.add(item) }
-
-  sheet
-}
 
 // Tries a receipt for one of the first row's things.
 fn outcome(items: [Item], amount: Dollars, date: Date = today) -> Outcome {

@@ -1,0 +1,66 @@
+import ./helpers { Drawn, chairs, day, items_from, ring, sheet_of, television, today }
+import ./item { Receipt }
+
+fn ranked(sheet: Sheet, on: Date = today) -> List<Text> {
+  risks_of(sheet, estimate(sheet.items, sheet.policy, on), on).map(risk => {
+    what = match risk.concern {
+      :send_list(_) => "send"
+      :replace(_, rows) => "replace {rows}"
+      :lapsed(_) => "lapsed"
+      :missing_term(term) => "{term.name}"
+      :incomplete(item, _) => item.name
+    }
+
+    "{what} ${risk.stake / 100}"
+  })
+}
+
+fn insured(items: [Item]) -> Sheet {
+  var sheet = sheet_of(items)
+  sheet.policy.overall_limit = 50_000
+  sheet
+}
+
+test "stakes are ranked after limits, and a distant deadline waits until it's near" {
+  sheet = insured([
+    Item { ..chairs, age: none },
+    Item { ..television, age: none },
+    ring,
+    Item { ..ring, name: "Brooch", price: none },
+  ])
+
+  // The television could go from $400 to its limit, and the chairs from $120 to $600.
+  expect ranked(sheet, on: day("2027-04-30"))
+    == ["send $2600", "TV $1100", "Chair $480", "Brooch $0", "replace 2 $1580"]
+  expect ranked(sheet, on: day("2027-05-01"))[1] == "replace 2 $1580"
+}
+
+test "a row with no price is guessed at the middle price, and one with no category at the best" {
+  stool = Item { name: "Stool", category: "Furniture", age: 5 }
+  vase = Item { name: "Vase", age: 5, price: 1000 }
+
+  // The middle of $100, $1,000 and $2,000 is $1,000. Jewelry doesn't wear, and has room.
+  expect ranked(insured([chairs, television, stool, vase]))[1..3] == ["Vase $1000", "Stool $500"]
+}
+
+test "a lapsed deadline stays, with its late receipts, beside the rows that have extensions" {
+  late = Receipt { date: day("2027-07-01"), amount: 100 }
+  var sheet = insured([
+    Item { ..chairs, receipts: [late] },
+    Item { ..television, extended_to: day("2027-08-01") },
+  ])
+  sheet.policy.is_list_sent = true
+  expect ranked(sheet, on: day("2027-07-01")) == ["replace 1 $300", "lapsed $240"]
+}
+
+expect ranked(Sheet()) == ["deductible $0", "overall_limit $0", "list_due $0", "replace_by $0"]
+
+test "a missing age's stake is what the estimate gains if the thing was new" (drawn: List<Drawn>) {
+  sheet = insured([Item { ..television, age: none }] + items_from(drawn))
+  var filled = copy sheet
+  filled.update(Item { ..sheet.items[0], age: 0 })
+  found = estimate(sheet.items, sheet.policy, today)
+  gain = estimate(filled.items, sheet.policy, today).paid.first - found.paid.first
+  expect risks_of(sheet, found, today)
+    .has(Risk { concern: :incomplete(sheet.items[0], [:age]), stake: gain })
+}
