@@ -9,6 +9,7 @@ import ./views/rooms { Rooms }
 import ./views/row_dialogs { RowDialogs }
 import ./views/screens
 import ./views/summary { Summary }
+import ./views/to_do { Reminder, ToDo }
 import ./views/top_bar { TopBar }
 import ./views/welcome { Welcome }
 
@@ -59,7 +60,11 @@ view Workspace() {
     <Summary/>
     <tabs.Panel id="screens">
       match screens.current {
-        :belongings => <Rooms/>
+        :belongings => {
+          <Reminder/>
+          <Rooms/>
+        }
+        :to_do => <ToDo/>
         :policy => <PolicyTerms/>
       }
     </tabs.Panel>

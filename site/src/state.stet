@@ -6,6 +6,7 @@ import extra/undo
 import ./rules/estimate as estimates
 import ./rules/example { example_sheet }
 import ./rules/lines { lines_of }
+import ./rules/risks { risks_of }
 import ./rules/sheet { Sheet }
 
 // This area outlasts a browser that's killed, and nobody should have to type such a list twice.
@@ -20,6 +21,7 @@ pub live sheet = @example else @saved.value
 pub live estimate = estimates.estimate(@sheet.items, @sheet.policy, @today)
 pub live rows = @estimate.rows()
 pub live lines = lines_of(@sheet, @rows)
+pub live risks = risks_of(@sheet, @estimate, @today)
 pub live is_example = @example is not none
 pub live can_undo = @history.can_undo()
 pub live can_redo = @history.can_redo()

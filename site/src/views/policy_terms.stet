@@ -42,6 +42,7 @@ view Coverage() {
       <label>
         "Overall limit"
         <SumField
+          id="overall_limit"
           aria-label="Overall limit"
           placeholder="No limit"
           amount={@policy.overall_limit}
@@ -90,14 +91,14 @@ view Dates() {
     </label>
     <div class="pair">
       <Deadline
-        id="list-due"
+        id="list_due"
         label="Send the list by"
         date={@policy.list_due}
         usual={[60, 90]}
         on.enter={change(it => it.list_due = value)}
       />
       <Deadline
-        id="replace-by"
+        id="replace_by"
         label="Replace things by"
         date={@policy.replace_by}
         usual={[180, 365]}

@@ -3,6 +3,7 @@
 pub table Screen | label: Str {
   belongings     | "Belongings"
   policy         | "Policy"
+  to_do          | "To do"
 }
 
 pub var current = Screen.belongings

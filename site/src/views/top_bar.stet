@@ -2,6 +2,7 @@ import icons { Icon }
 import widgets/tabs
 import ../state
 import ./screens { Screen }
+import ./to_do
 
 pub view TopBar() {
   <header class="top">
@@ -14,7 +15,12 @@ pub view TopBar() {
         selected={screens.current}
         on.select={screens.show(value)}
       >
-        view label(screen) { {screen.label} }
+        view label(screen) {
+          {screen.label}
+          if screen == :to_do and not to_do.pressing.is_empty() {
+            <span class="missing">{to_do.pressing.size}</span>
+          }
+        }
       </tabs.Tabs>
       <div class="tools">
         <button

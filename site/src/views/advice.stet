@@ -1,0 +1,101 @@
+// How each risk is put to the family, and what its button does.
+import locale
+import time { Date }
+import ../rules/gaps { Gap }
+import ../rules/item { Item }
+import ../rules/risks { Concern, Term }
+import ../state
+import ./row_dialogs { open_details }
+import ./screens
+import ./words { name_of }
+
+// `measure` says what kind of sum the stake is.
+pub data Advice { title: Text, detail: Text, measure: Text, button: Text }
+
+pub fn advice_for(concern: Concern, today: Date) -> Advice {
+  match concern {
+    :send_list(by) => Advice {
+      title: if by < today {
+        "Your list was due {when(by, today)}"
+      } else {
+        "Your list is due {when(by, today)}"
+      },
+      detail: "The deadline is {locale.date(by)}. If you need longer, ask for that in writing.",
+      measure: "at stake",
+      button: "Mark as sent",
+    }
+    :replace(by, rows) => Advice {
+      title: "Time to replace things ends {when(by, today)}",
+      detail: "Money withheld on {rows.with_noun("row", "rows")} lapses after {locale.date(by)}.",
+      measure: "at stake",
+      button: "See the rows",
+    }
+    :lapsed(since) => Advice {
+      title: "Time to replace things ended {when(since, today)}",
+      detail: "Ask your insurer for an extension, and enter the new date if they agree.",
+      measure: "has lapsed",
+      button: "Change the date",
+    }
+    :missing_term(term) => Advice {
+      title: "Enter {term_words(term)}",
+      detail: "Until you do, the estimate supposes that there's none.",
+      measure: "depends on it",
+      button: "Enter it",
+    }
+    :incomplete(item, gaps) => row_advice(item, gaps)
+  }
+}
+
+fn row_advice(item: Item, gaps: [Gap]) -> Advice {
+  effect = if gaps.has(:price) {
+    "It isn't counted yet. This guess goes by your other prices."
+  } else if gaps.has(:category) {
+    "It isn't counted yet."
+  } else if gaps.has(:age) and item.agreed_wear is none {
+    "For now it's counted as if it were very old."
+  } else {
+    "It's counted, but your insurer will ask."
+  }
+
+  Advice {
+    title: "{name_of(item.name)} has no {gaps.map(gap => gap.name).join(" or ")}",
+    detail: "{item.room} · {effect}",
+    measure: if gaps.has(:price) { "more, at a guess" } else { "more, at most" },
+    button: "Fill it in",
+  }
+}
+
+table term_words(term: Term) -> Str {
+  :deductible    => "your deductible"
+  :overall_limit => "your overall limit"
+  :list_due      => "the deadline for your list"
+  :replace_by    => "the deadline for replacing things"
+}
+
+fn when(day: Date, today: Date) -> Text {
+  match time.days_between(today, day) {
+    -1 => "yesterday"
+    0 => "today"
+    1 => "tomorrow"
+    days if days < 0 => "{-days} days ago"
+    days => "in {days} days"
+  }
+}
+
+pub fn act_on(concern: Concern) {
+  match concern {
+    :send_list(_) => state.change(sheet => sheet.policy.is_list_sent = true)
+    :replace(_, _) => Window.focus("to-replace")
+    :lapsed(_) => go_to_term(:replace_by)
+    :missing_term(term) => go_to_term(term)
+    :incomplete(item, gaps) => {
+      open_details(item.id)
+      if gaps.first() is some(gap) { Window.focus("details-{gap.name}") }
+    }
+  }
+}
+
+fn go_to_term(term: Term) {
+  screens.show(:policy)
+  Window.focus(term.name)
+}

@@ -1,0 +1,63 @@
+import test_tabs { BrowserTab, css, wait }
+import ../rules/item { Item }
+import ../rules/sheet { Sheet }
+import ./helpers { enter, figures, in_days, open_sheet, small_house }
+
+with test_tabs
+
+fn open_to_do(sheet: Sheet) -> BrowserTab {
+  tab = open_sheet(sheet)
+  tab.click("See what to do")
+  tab
+}
+
+fn house_with_piano() -> Sheet {
+  var sheet = small_house()
+  sheet.policy.overall_limit = 50_000
+  sheet.add(Item { room: "Kitchen", name: "Piano", category: "Furniture", price: 1000 })
+  sheet
+}
+
+test "the list is ranked by money, and shrinks as it's dealt with" {
+  tab = open_to_do(house_with_piano())
+  expect tab.texts(css(".risk strong")) == [
+    "Your list is due in 10 days",
+    "Piano has no age",
+    "Time to replace things ends in 100 days",
+  ]
+  expect tab.texts(css(".stake b")) == ["$3,600.00", "$800.00", "$1,340.00"]
+  expect tab.texts(css(".top .missing")) == ["2"]
+  tab.click("Mark as sent: Your list is due in 10 days")
+  tab.click("Fill it in: Piano has no age")
+  expect tab.is_focused("Age in years")
+  tab.type("Age in years", "0")
+  tab.click("Done")
+  expect figures(tab)[0] == "$3,060.00" and tab.texts(css(".stake b")) == ["$540.00"]
+}
+
+test "the grid's reminder has the largest stake, and a missing term leads to its field" {
+  tab = open_sheet(small_house())
+  expect tab.texts(css(".reminder > span")) == ["Your list is due in 10 days: $2,600.00 at stake"]
+  tab.click("See what to do")
+  tab.click("Enter it: Enter your overall limit")
+  expect tab.is_focused("Overall limit")
+}
+
+test "things to replace are listed by what they'd recover" {
+  tab = open_to_do(house_with_piano())
+  expect tab.texts(css("#to-replace li span"))
+    == ["Piano", "$800.00", "TV", "$300.00", "Chair", "$240.00"]
+  tab.click("Receipts for TV")
+  enter(tab, "Total spent", "2000")
+  expect tab.texts(css("#to-replace .number")) == ["$800.00", "$240.00"]
+}
+
+test "a deadline passes while the page is open" {
+  set_time_limit(120s)
+  var sheet = small_house()
+  sheet.policy.replace_by = in_days(0)
+  tab = open_to_do(sheet)
+  expect tab.is_visible("Time to replace things ends today") and figures(tab)[2] == "$540.00"
+  wait(24h + 1m)
+  expect tab.is_visible("Time to replace things ended yesterday") and figures(tab)[2] == "$0.00"
+}
