@@ -12,6 +12,7 @@ import ./views/summary { Summary }
 import ./views/to_do { Reminder, ToDo }
 import ./views/top_bar { TopBar }
 import ./views/welcome { Welcome }
+import ./views/working { Working }
 
 const config = site.Config { base: "./" }
 
@@ -64,10 +65,14 @@ view Workspace() {
           <Reminder/>
           <Rooms/>
         }
+        :estimate => <Working/>
         :to_do => <ToDo/>
         :policy => <PolicyTerms/>
       }
     </tabs.Panel>
+    <small class="muted">
+      "These are estimates from what you've entered. Your policy and your insurer decide what's paid."
+    </small>
   </main>
   <RowDialogs/>
 }

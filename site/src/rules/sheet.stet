@@ -26,6 +26,8 @@ pub fn Sheet.new() -> Sheet {
   Sheet { policy: Policy {}, rooms: ["Living room", "Kitchen", "Bedroom"], items: [], next_id: 1 }
 }
 
+pub fn Sheet.cost(self) -> Int { @items.sum(item => item.cost()) }
+
 fn Sheet.find(self, id: Int) -> Size? { @items.find_where(item => item.id == id) }
 
 pub fn Sheet.item(self, id: Int) -> Item? { @items[try @find(id)] }

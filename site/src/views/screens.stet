@@ -3,6 +3,7 @@
 pub table Screen | label: Str {
   belongings     | "Belongings"
   policy         | "Policy"
+  estimate       | "Estimate"
   to_do          | "To do"
 }
 

@@ -1,10 +1,11 @@
+import ../rules/amounts { Amounts }
 import ../state
 import ./words { money }
 
 // The four parts that the cost of replacing everything splits into.
 pub view Summary() {
   live paid = state.estimate.paid
-  live cost = state.sheet.items.sum(item => item.cost())
+  live cost = state.sheet.cost()
   live uncovered = @cost - @paid.total()
 
   <section class="summary" aria-label="Your estimate">
@@ -22,11 +23,7 @@ pub view Summary() {
         "Out of {money(@cost)} listed"
       </Figure>
     </dl>
-    <div class="bar" aria-hidden="true">
-      <Segment tone="first" cents={@paid.first} whole={@cost}/>
-      <Segment tone="claimable" cents={@paid.claimable} whole={@cost}/>
-      <Segment tone="recoverable" cents={@paid.recoverable} whole={@cost}/>
-    </div>
+    <PaidBar paid={@paid} cost={@cost}/>
   </section>
 }
 
@@ -35,6 +32,14 @@ view Figure(tone: Literal, label: Str, cents: Int, children: view()) {
     <dt>{label}</dt>
     <dd class="figure">{money(cents)}</dd>
     <dd class="muted">children()</dd>
+  </div>
+}
+
+pub view PaidBar(paid: Amounts, cost: Int) {
+  <div class="bar" aria-hidden="true">
+    <Segment tone="first" cents={paid.first} whole={cost}/>
+    <Segment tone="claimable" cents={paid.claimable} whole={cost}/>
+    <Segment tone="recoverable" cents={paid.recoverable} whole={cost}/>
   </div>
 }
 
