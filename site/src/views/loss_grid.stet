@@ -1,9 +1,11 @@
 // The spreadsheet of one room, or of the whole house.
 import extra/data_table { Column, FilterOption, column }
+import extra/data_table/cells
 import extra/data_table/grid
 import widgets/shortcuts
 import ../rules/lines { Line, store_line }
 import ../state
+import ./add_row { AddRow, Prompts }
 import ./grid_cells { Cell, payment }
 import ./row_actions { TickedActions, copy_rows }
 import ./row_dialogs { open_details, open_receipts }
@@ -72,6 +74,17 @@ pub view LossGrid(room: Text?) {
     if current_line() is some(line) { copy_rows([line.id]) }
   }
 
+  // A search or a long room mustn't make a new row seem to have vanished.
+  action show_newest() {
+    restart if running
+
+    @table.show(@table.shown_query.unfiltered())
+    await next_draw()
+    line = @cursor.lines.find_where(it => it.position() == @lines.size - 1) else return
+    @cursor.go_to(cells.Cell { line, column: 0 })
+  }
+
+  if room is some(name) { <AddRow room={name} on.added={show_newest()}/> }
   <div class="row">
     <data_table.Search table={@table}/>
     <data_table.Filter table={@table} field="category"/>
@@ -102,4 +115,5 @@ pub view LossGrid(room: Text?) {
       }
     }
   </grid.Grid>
+  if room is some(name) { <Prompts room={name}/> }
 }

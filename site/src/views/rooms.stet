@@ -2,7 +2,6 @@
 import icons { Icon }
 import widgets/tabs
 import ../state
-import ./add_row { AddRow }
 import ./loss_grid { LossGrid }
 import ./name_dialog { NameDialog }
 import ./words { money }
@@ -34,7 +33,6 @@ pub view Rooms() {
     if @room is some(name) { <EditRoom name={name}/> }
   </div>
   <tabs.Panel id="rooms" class="paper">
-    if @room is some(name) { <AddRow room={name}/> }
     <LossGrid room={@room} key={@room else ""}/>
   </tabs.Panel>
 }
