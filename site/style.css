@@ -22,7 +22,7 @@
 
 html, body { background: var(--paper); }
 .top { display: flex; flex-wrap: wrap; align-items: center; gap: 0 1.5rem; min-height: 3.4rem; padding-inline: var(--gutter); border-bottom: 1px solid var(--border); background: var(--background); }
-.title { display: flex; align-items: center; gap: 0.5rem; color: var(--primary-text); font: 600 1.05rem var(--font-heading); }
+.title { margin: 0; display: flex; align-items: center; gap: 0.5rem; color: var(--primary-text); font: 600 1.05rem var(--font-heading); }
 .top > [role="tablist"] { align-self: stretch; border: 0; box-shadow: none; }
 .top [role="tab"] { height: auto; }
 .tools { display: flex; margin-inline-start: auto; }

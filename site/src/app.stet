@@ -1,4 +1,5 @@
 import site
+import widgets/dialog
 import widgets/shortcuts
 import widgets/tabs
 import widgets/toasts
@@ -38,6 +39,7 @@ view Page() {
     <TopBar/>
     <Notices/>
     if state.has_begun { <Workspace/> } else { <Welcome/> }
+    <dialog.ConfirmDialog/>
     <toasts.ToastList/>
     <tooltips.Tooltips/>
   </div>

@@ -21,12 +21,14 @@ pub live sheet = @example else @saved.value
 pub live estimate = estimates.estimate(@sheet.items, @sheet.policy, @today)
 pub live rows = @estimate.rows()
 pub live lines = lines_of(@sheet, @rows)
+pub live lines_by_room = @lines.sorted_by(line => @sheet.rooms.find(line.room) else 0)
 pub live risks = risks_of(@sheet, @estimate, @today)
 pub live is_example = @example is not none
 pub live can_undo = @history.can_undo()
 pub live can_redo = @history.can_redo()
 pub live is_unreadable = @saved.is_unreadable
-pub live has_begun = @is_example or @saved.found is not none
+pub live has_own_sheet = @saved.found is not none
+pub live has_begun = @is_example or @has_own_sheet
 
 // Each call is one step for Undo.
 pub fn change(make_change: pure fn(edit Sheet)) {
@@ -58,6 +60,11 @@ pub fn open_own_sheet() {
   @example = none
   @history.clear()
   if @saved.found is none { @saved.set(Sheet()) }
+}
+
+pub fn replace_own_sheet(replacement: Sheet) {
+  open_own_sheet()
+  change(own => own = copy replacement)
 }
 
 fn local_today() -> Date { locale.local_date(Clock.now()) else time.date(Clock.now()) }

@@ -1,14 +1,14 @@
 .welcome { display: grid; grid-template-columns: 1.25fr 1fr; align-items: center; align-content: start; gap: 3.5rem; max-width: 68rem; margin-inline: auto; padding: 3.5rem 1.5rem; }
 .pitch { display: grid; gap: 1.25rem; }
-h1 { margin: 0; font-size: clamp(2.1rem, 5vw, 3.3rem); line-height: 1.1; }
+h2 { margin: 0; font-size: clamp(2.1rem, 5vw, 3.3rem); line-height: 1.1; }
 p { margin: 0; font-size: 1.15rem; line-height: 1.55; }
 button { min-height: 2.8rem; padding-inline: 1.25rem; font-size: 1rem; }
 small { display: flex; align-items: center; gap: 0.4rem; }
 
 ol { grid-column: 1 / -1; display: grid; grid-template-columns: repeat(auto-fit, minmax(14rem, 1fr)); gap: 2rem; padding: 0; list-style: none; counter-reset: step; }
 li { margin: 0; padding-top: 1rem; border-top: 2px solid var(--border); color: var(--muted-foreground); counter-increment: step; }
-h2 { margin-bottom: 0.4rem; color: var(--foreground); }
-h2::before { content: counter(step) ". "; color: var(--primary-text); }
+h3 { margin-bottom: 0.4rem; color: var(--foreground); }
+h3::before { content: counter(step) ". "; color: var(--primary-text); }
 
 .house { display: grid; grid-template-columns: repeat(3, 1fr); gap: 6px; padding: 0 1.25rem 6px; border-bottom: 4px solid var(--primary); }
 .roof { grid-column: 1 / -1; height: 6.5rem; margin-inline: -1.25rem; background: var(--primary); clip-path: polygon(0 100%, 50% 0, 72% 44%, 72% 14%, 80% 14%, 80% 60%, 100% 100%); }

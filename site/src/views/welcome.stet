@@ -4,7 +4,7 @@ import ../state
 pub view Welcome() {
   <main class="welcome">
     <div class="pitch">
-      <h1>"Take it one room at a time."</h1>
+      <h2>"Take it one room at a time."</h2>
       <p>
         "After a fire, your insurer asks for a list of everything you lost. "
         "Make it here, see what your policy should pay, and keep track of the money that's held back."
@@ -20,15 +20,15 @@ pub view Welcome() {
     <House/>
     <ol>
       <li>
-        <h2>"List what you lost"</h2>
+        <h3>"List what you lost"</h3>
         "Give each thing's age and what a new one costs. Leave a blank where you aren't sure, and come back to it."
       </li>
       <li>
-        <h2>"See the first payment"</h2>
+        <h3>"See the first payment"</h3>
         "Enter your deductible and limits. Most policies begin by paying what your things were worth after wear."
       </li>
       <li>
-        <h2>"Claim the rest back"</h2>
+        <h3>"Claim the rest back"</h3>
         "Add a receipt as you replace each thing, and see how much more you could ask for before time runs out."
       </li>
     </ol>

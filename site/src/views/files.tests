@@ -1,0 +1,84 @@
+import json
+import test_tabs { BrowserTab, css, open_tab }
+import ../rules/item { Item }
+import ../rules/sheet { Sheet }
+import ./helpers { figures, open_sheet, small_house }
+
+with test_tabs
+
+fn open_file(tab: BrowserTab, text: Str) {
+  tab.click("Files")
+  tab.add_file("backup.json", "application/json", text.bytes)
+  tab.type(css("input[type=file]"), "backup.json")
+}
+
+fn house_with_blanks() -> Sheet {
+  var sheet = small_house()
+  sheet.add(Item { room: "Kitchen", name: "Vase, blue" })
+  sheet
+}
+
+test "a backup carries the sheet to another device" {
+  tab = open_sheet(small_house())
+  tab.click("Files")
+  tab.click("Download a backup")
+  phone = open_tab("/", browser: "phone")
+  open_file(phone, tab.downloads()[0].text())
+  phone.reload()
+  expect figures(phone) == ["$2,060.00", "$0.00", "$540.00", "$3,000.00"]
+}
+
+test "a sheet is replaced only by a real backup, after a yes, and Undo brings it back" {
+  tab = open_sheet(small_house())
+  open_file(tab, `{"name": "something else"}`)
+  expect tab.screen().contains("isn't a backup")
+  tab.click("Close")
+  open_file(tab, json.encode(Sheet()))
+  tab.click("Cancel")
+  expect figures(tab)[0] == "$2,060.00"
+  open_file(tab, json.encode(Sheet()))
+  tab.click("Replace")
+  expect figures(tab)[0] == "$0.00"
+  tab.click("Undo")
+  expect figures(tab)[0] == "$2,060.00"
+}
+
+test "the example leaves the sheet alone, and starting over clears it" {
+  tab = open_sheet(small_house())
+  tab.click("Files")
+  tab.click("Look at the example")
+  tab.click("Copy Bookcase")
+  tab.click("Go to my own sheet")
+  expect figures(tab)[0] == "$2,060.00"
+  tab.click("Files")
+  tab.click("Start over")
+  tab.click("Clear it all")
+  tab.reload()
+  expect figures(tab)[0] == "$0.00"
+}
+
+test "the spreadsheet has every row, room by room" {
+  tab = open_sheet(house_with_blanks())
+  tab.click("Files")
+  tab.click("Download a spreadsheet")
+  expect tab.downloads()[0].text().replace(`"`, "").lines()[1..] == [
+    "Living room,Chair,Furniture,6,4.0,100.00,600.00,40.0,289.68,0.00,240.00,0",
+    "Living room,TV,Electronics,1,2.0,2000.00,2000.00,40.0,965.63,0.00,300.00,0",
+    "Kitchen,Vase, blue,,1,,,,,,,,0",
+    "Bedroom,Ring,Jewelry,1,9.0,3000.00,3000.00,0.0,804.69,0.00,0.00,0",
+  ]
+}
+
+test "the insurer's list has every row, and says what's to follow" {
+  tab = open_sheet(house_with_blanks())
+  tab.click("Files")
+  tab.click("List for your insurer")
+  expect tab.is_visible("Cost to replace: $5,600.00")
+  expect tab.texts(css("dialog td")).filter(cell => cell != "").join("|")
+    == [
+      "Living room|Chair|Furniture|6|4|$100.00|$600.00",
+      "Living room|TV|Electronics|1|2|$2,000.00|$2,000.00",
+      "Kitchen|Vase, blue|1|to follow|to follow|to follow",
+      "Bedroom|Ring|Jewelry|1|9|$3,000.00|$3,000.00",
+    ].join("|")
+}

@@ -1,0 +1,61 @@
+// The list to hand to an insurer. It has the facts, and leaves out the family's own guesses at
+// wear.
+import locale
+import extra/data_table { Column, column }
+import widgets/dialog
+import ../rules/lines { Line }
+import ../state
+import ./words { money, name_of, tenths }
+
+fn columns() -> List<Column> {
+  [
+    column("room", "Room", sortable: false, cell_class: "wrap"),
+    column("name", "Item", sortable: false, cell_class: "wrap"),
+    column("category", "Category", sortable: false, cell_class: "wrap"),
+    column("quantity", "Qty", sortable: false),
+    column("age", "Years old", sortable: false),
+    column("price", "Price each", sortable: false, numeric: true),
+    column("cost", "Cost new", sortable: false),
+  ]
+}
+
+pub view PrintedList(on.close) {
+  live policy = state.sheet.policy
+  live table =
+    data_table.table(state.lines_by_room, line => "{line.id}", columns(), is_paged: false)
+
+  <dialog.Dialog aria-label="Printed list" class="printed-list" on.close={on.close()}>
+    <div class="row">
+      <h2>"Personal property lost in a fire"</h2>
+      <button class="primary end" on.click={Window.print()}>"Print or save as PDF"</button>
+      <button on.click={on.close()}>"Close"</button>
+    </div>
+    <p class="row facts">
+      if not @policy.family.is_blank() { <span>{@policy.family}</span> }
+      if not @policy.claim_number.is_blank() { <span>"Claim {@policy.claim_number}"</span> }
+      if @policy.fire_date is some(day) { <span>"Fire on {locale.date(day)}"</span> }
+      <strong>"Cost to replace: {money(state.sheet.cost())}"</strong>
+    </p>
+    <data_table.Table
+      table={@table}
+      label="Lost property"
+      cards={false}
+      empty="Nothing is listed yet."
+    >
+      view cell(line, field) { {cell_text(line, field) else "to follow"} }
+    </data_table.Table>
+    <small>"Listed as of {locale.date(state.today)}. More may be added as it's remembered."</small>
+  </dialog.Dialog>
+}
+
+fn cell_text(line: Line, field: Str) -> Text? {
+  match field {
+    "room" => line.room
+    "name" => name_of(line.name)
+    "category" => line.category
+    "quantity" => "{try line.quantity}"
+    "age" => tenths((try line.age).units)
+    "price" => money((try line.price).dollars.units)
+    else => money(try line.cost)
+  }
+}
