@@ -36,6 +36,8 @@ html, body { background: var(--paper); }
 .paper { display: grid; grid-template-columns: minmax(0, 1fr); align-content: start; gap: 0.85rem; padding: 1.1rem; border: 1px solid var(--border); border-radius: calc(var(--radius) * 1.5); background: var(--background); }
 .missing { padding: 0.1rem 0.45rem; border-radius: 1rem; background: var(--attention); color: var(--attention-text); font-size: 0.78rem; white-space: nowrap; }
 .loss-grid { max-height: 75vh; }
+/* A press focuses the grid, and the page would jump to show all of it. This margin makes it count as in view. */
+.loss-grid:hover, .loss-grid:hover [role="grid"] { scroll-margin-block: 100vh; }
 .loss-grid td:has(.row-buttons) { padding-block: 0; }
 .row-buttons .receipts { min-width: 5.2rem; margin-inline-end: 0.2rem; }
 .row-buttons { display: flex; justify-content: end; }

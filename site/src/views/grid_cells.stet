@@ -38,7 +38,7 @@ pub view Cell(line: Line, field: Str) {
 // The grid is one stop for the Tab key, so its keys do what these buttons do.
 view RowButtons(line: Line) {
   // A press that reached the grid would scroll the cell into view, and the click would miss.
-  <span class="row-buttons" on.pointerdown={event.stop_propagation()}>
+  <span class="row-buttons" on.mousedown={event.stop_propagation()}>
     <button
       class="small receipts"
       tabindex="-1"

@@ -80,3 +80,13 @@ test "two tabs that edit one row at the same time keep both changes" {
   tab.press("enter")
   expect figures(tab)[0] == "$2,780.00" and figures(other) == figures(tab)
 }
+
+test "a press on a grid that runs off the window stays on its row" {
+  tab = open_tab("/")
+  tab.resize(1000, 860)
+  tab.click("Look at an example")
+  tab.click(css(".room b", text: "Whole house"))
+  tab.click("Select Dresser")
+  tab.click("Copy Dresser")
+  expect tab.is_visible("1 row ticked") and tab.count(css("td", text: "Dresser")) == 2
+}
