@@ -4,7 +4,7 @@
 
 :root {
   --font-heading: "Iowan Old Style", Charter, "Bitstream Charter", Georgia, serif;
-  --paper: light-dark(#f6f1e9, #171513);
+  --paper: light-dark(#f6f1e9, #201d1a);
   --track: light-dark(#ddd6cb, #48423b);
   --attention: light-dark(#fdf0d5, #40320f);
   --attention-text: light-dark(#6d4700, #f7d58e);
@@ -35,10 +35,17 @@ html, body { background: var(--paper); }
 
 .paper { display: grid; grid-template-columns: minmax(0, 1fr); align-content: start; gap: 0.85rem; padding: 1.1rem; border: 1px solid var(--border); border-radius: calc(var(--radius) * 1.5); background: var(--background); }
 .missing { padding: 0.1rem 0.45rem; border-radius: 1rem; background: var(--attention); color: var(--attention-text); font-size: 0.78rem; white-space: nowrap; }
-.loss-grid { max-height: 75vh; }
+.loss-grid :is(th, td) { padding-inline: 0.5rem; }
+.loss-grid tr:has(.subtotal) { --row-background: var(--paper); font-weight: 600; }
+form + .grid-tools { padding-top: 0.85rem; border-top: 1px solid var(--border); }
 /* A press focuses the grid, and the page would jump to show all of it. This margin makes it count as in view. */
 .loss-grid:hover, .loss-grid:hover [role="grid"] { scroll-margin-block: 100vh; }
 .loss-grid td:has(.row-buttons) { padding-block: 0; }
+/* The table takes an inline width from its columns, which cards don't have. */
+.loss-cards table { width: 100% !important; min-width: 0 !important; }
+.loss-cards tr:has(.row-card) > :not(:first-child, .cell-name) { display: none; }
+.row-card { display: grid; flex: 1; gap: 0.15rem; font-weight: 400; white-space: normal; }
+.row-card strong { flex: 1; overflow-wrap: anywhere; }
 .row-buttons .receipts { min-width: 5.2rem; margin-inline-end: 0.2rem; }
 .row-buttons { display: flex; justify-content: end; }
 
@@ -51,7 +58,17 @@ h2 { margin: 0; font-family: var(--font-heading); font-size: 1.25rem; }
 .categories input { min-width: 0; text-align: end; }
 .categories .link { white-space: normal; text-align: start; }
 
+@media screen {
+  .loss-grid { max-height: 75vh; }
+}
+
+@media print {
+  html, body { background: none; }
+  .page:has(.printed-list) > :not(.top) { display: none; }
+}
+
 @media screen and (max-width: 48rem) {
+  .grid-tools > :first-child { flex: 1 1 8rem; width: auto; min-width: 0; }
   .top { column-gap: 0; padding-top: 0.5rem; }
   .title { font-size: 0.95rem; }
   .top > [role="tablist"] { order: 1; width: 100%; justify-content: space-between; gap: 0; min-height: 2.75rem; }

@@ -43,17 +43,19 @@ pub view AddRow(room: Text, on.added) {
   >
     <label class="name">
       "What did you lose?"
-      <combobox.Combobox
-        id="new-name"
-        aria-label="What did you lose?"
-        text={@name}
-        options={suggestions(@name)}
-        no_options=""
-        on.input={@name = value}
-        on.pick={@name = value.name}
-      >
-        view row(thing) { {thing.name} }
-      </combobox.Combobox>
+      <div>
+        <combobox.Combobox
+          id="new-name"
+          aria-label="What did you lose?"
+          text={@name}
+          options={suggestions(@name)}
+          no_options=""
+          on.input={@name = value}
+          on.pick={@name = value.name}
+        >
+          view row(thing) { {thing.name} }
+        </combobox.Combobox>
+      </div>
     </label>
     <label class="category">
       "Its category"
@@ -66,7 +68,7 @@ pub view AddRow(room: Text, on.added) {
     <label>"Years old" <input inputmode="decimal" value={edit @age}/></label>
     <label>
       "New price, each"
-      <input inputmode="decimal" placeholder="$ in a store today" value={edit @price}/>
+      <input inputmode="decimal" placeholder="$ today" value={edit @price}/>
     </label>
     <button class="primary" disabled={@name.is_blank()}>"Add row"</button>
   </form>

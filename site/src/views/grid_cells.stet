@@ -35,13 +35,34 @@ pub view Cell(line: Line, field: Str) {
   }
 }
 
-// The grid is one stop for the Tab key, so its keys do what these buttons do.
-view RowButtons(line: Line) {
+// On a phone, the first cell has the whole row.
+pub view CardCell(line: Line, field: Str) {
+  if field != "name" { return }
+  <div class="row-card">
+    <div class="row">
+      <strong><Cell line={line} field="name"/></strong>
+      <RowButtons line={line} tab_index={0}/>
+    </div>
+    <small class="muted">
+      "{line.quantity else 1} × " <Cell line={line} field="price"/>
+      " · " <Cell line={line} field="age"/>
+      " · " <Cell line={line} field="category"/>
+    </small>
+    if line.first is some(first) {
+      <small>
+        "{money(first)} first, {money((line.claimable else 0) + (line.recoverable else 0))} later"
+      </small>
+    }
+  </div>
+}
+
+// The grid is one stop for the Tab key, so there its own keys do what these buttons do.
+view RowButtons(line: Line, tab_index: Int = -1) {
   // A press that reached the grid would scroll the cell into view, and the click would miss.
   <span class="row-buttons" on.mousedown={event.stop_propagation()}>
     <button
       class="small receipts"
-      tabindex="-1"
+      tabindex={tab_index}
       aria-label="Receipts for {name_of(line.name)}"
       on.click={open_receipts(line.id)}
     >
@@ -53,7 +74,7 @@ view RowButtons(line: Line) {
     </button>
     <button
       class="ghost icon small"
-      tabindex="-1"
+      tabindex={tab_index}
       aria-label="Copy {name_of(line.name)}"
       data-tip="Copy this row"
       on.click={copy_rows([line.id])}
@@ -62,7 +83,7 @@ view RowButtons(line: Line) {
     </button>
     <button
       class="ghost icon small"
-      tabindex="-1"
+      tabindex={tab_index}
       aria-label="Details of {name_of(line.name)}"
       data-tip="Details"
       on.click={open_details(line.id)}

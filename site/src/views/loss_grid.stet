@@ -1,16 +1,19 @@
-// The spreadsheet of one room, or of the whole house.
+// The spreadsheet of one room, or of the whole house. On a phone, its rows are cards.
 import extra/data_table { Column, FilterOption, column }
 import extra/data_table/cells
 import extra/data_table/grid
 import widgets/shortcuts
+import widgets/toasts
 import ../rules/lines { Line, store_line }
 import ../state
 import ./add_row { AddRow, Prompts }
-import ./grid_cells { Cell, payment }
+import ./device
+import ./grid_cells { CardCell, Cell, payment }
 import ./row_actions { TickedActions, copy_rows }
 import ./row_dialogs { open_details, open_receipts }
 import ./words { money }
 
+const nothing_yet = "Nothing is listed here yet. Picture yourself in the doorway, and look around."
 const copy_command = shortcuts.Command { id: 0, label: "Copy this row", keys: "mod+d" }
 
 fn columns_for(categories: [Text]) -> List<Column> {
@@ -44,76 +47,99 @@ fn store(edits: [grid.Edit<Line>]) {
 }
 
 pub view LossGrid(room: Text?) {
+  var rows_added = 0
   live lines = state.lines.filter(line => room is none or room == line.room)
   live columns = columns_for(state.sheet.policy.category_names())
   live table =
     data_table.table(@lines, line => "{line.id}", @columns, is_paged: false, selectable: true)
-  live cursor = grid.cursor(
-    @table,
-    can_edit: (_, field) => is_typed(field),
-    group_by: if room is none { "room" } else { "" },
-    on.edit: store(value),
-    on.open: open(value),
-  )
 
-  live ticked = @table.selected_rows().map(line => line.id)
-  var listener = shortcuts.Listener()
-
-  fn current_line() -> Line? {
-    position = try @cursor.lines[(try @cursor.cell).line].position()
-    @table.row_at(position)?.record
-  }
-
-  fn open(line: Line) {
-    is_on_button = @cursor.cell?.column == @table.visible_columns.size - 1
-    if is_on_button { open_receipts(line.id) } else { open_details(line.id) }
-  }
-
-  fn press(key: KeyEvent) {
-    if @listener.press(key, [copy_command]) is none or @cursor.editing is not none { return }
-    if current_line() is some(line) { copy_rows([line.id]) }
-  }
-
-  // A search or a long room mustn't make a new row seem to have vanished.
-  action show_newest() {
-    restart if running
-
+  // A search mustn't make a new row seem to have vanished.
+  fn show_newest() {
     @table.show(@table.shown_query.unfiltered())
-    await next_draw()
-    line = @cursor.lines.find_where(it => it.position() == @lines.size - 1) else return
-    @cursor.go_to(cells.Cell { line, column: 0 })
+    @rows_added += 1
+    if device.is_narrow { toasts.show("Added to the list below.", duration: 2s) }
   }
 
   if room is some(name) { <AddRow room={name} on.added={show_newest()}/> }
-  <div class="row">
-    <data_table.Search table={@table}/>
-    <data_table.Filter table={@table} field="category"/>
-    if @ticked.is_empty() {
-      <small class="muted end wide-only">
+  if not @lines.is_empty() { <Toolbar table={@table}/> }
+  if device.is_narrow {
+    <data_table.Table
+      table={@table}
+      label="Belongings"
+      class="loss-cards"
+      empty={nothing_yet}
+      cell={CardCell}
+    />
+  } else {
+    <Spreadsheet table={@table} is_grouped={room is none} rows_added={@rows_added}/>
+  }
+  if room is some(name) { <Prompts room={name}/> }
+}
+
+view Toolbar(table: data_table.table<Line>) {
+  live ticked = table.selected_rows().map(line => line.id)
+
+  <div class="row grid-tools">
+    <data_table.Search table={table}/>
+    <data_table.Filter table={table} field="category"/>
+    if not @ticked.is_empty() {
+      <TickedActions ids={@ticked} on.done={table.clear_selection()}/>
+    } else if not device.is_narrow {
+      <small class="muted end">
         "Click a cell and type to change it. "
         <shortcuts.KeyCaps keys={copy_command.keys}/>
         " copies its row."
       </small>
-    } else {
-      <TickedActions ids={@ticked} on.done={@table.clear_selection()}/>
     }
   </div>
+}
+
+// The cursor goes to the last row whenever `rows_added` grows.
+view Spreadsheet(table: data_table.table<Line>, is_grouped: Bool, rows_added: Int) {
+  var listener = shortcuts.Listener()
+  live cursor = grid.cursor(
+    table,
+    can_edit: (_, field) => is_typed(field),
+    group_by: if is_grouped { "room" } else { "" },
+    on.edit: store(value),
+    on.open: open(value),
+  )
+
+  task follow_new_rows {
+    run while rows_added > 0
+    restart on rows_added
+
+    line = @cursor.lines.find_where(it => it.position() == table.records.size - 1) else return
+    @cursor.go_to(cells.Cell { line, column: 0 })
+  }
+
+  fn open(line: Line) {
+    is_on_buttons = @cursor.cell?.column == table.visible_columns.size - 1
+    if is_on_buttons { open_receipts(line.id) } else { open_details(line.id) }
+  }
+
+  fn press(key: KeyEvent) {
+    if @listener.press(key, [copy_command]) is none or @cursor.editing is not none { return }
+    cell = @cursor.cell else return
+    position = @cursor.lines[cell.line].position() else return
+    if table.row_at(position) is some(row) { copy_rows([row.record.id]) }
+  }
+
   <grid.Grid
-    table={@table}
+    table={table}
     cursor={@cursor}
     label="Belongings"
-    on.keydown={press(event)}
     class="pin-first loss-grid"
-    empty="Nothing is listed here yet. Picture yourself in the doorway, and look around from left to right."
+    empty={nothing_yet}
+    cell={Cell}
+    on.keydown={press(event)}
   >
-    view cell(line, field) { <Cell line={line} field={field}/> }
     view subtotal(group, field) {
       if field is "first" | "claimable" | "recoverable" {
         <span class="subtotal">
-          {money(@table.rows_at(group.positions).sum(line => payment(line, field) else 0))}
+          {money(table.rows_at(group.positions).sum(line => payment(line, field) else 0))}
         </span>
       }
     }
   </grid.Grid>
-  if room is some(name) { <Prompts room={name}/> }
 }

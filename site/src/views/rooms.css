@@ -8,3 +8,7 @@
 @media (min-width: 48rem) {
   .room-strip :global([role="tablist"]) { flex-wrap: wrap; }
 }
+
+@media (max-width: 639px) {
+  .room small { display: none; }
+}
