@@ -74,12 +74,13 @@ h2 { margin: 0; font-family: var(--font-heading); font-size: 1.25rem; }
   .top > [role="tablist"] { order: 1; width: 100%; justify-content: space-between; gap: 0; min-height: 2.75rem; }
 }
 
-.row-dialog { width: 34rem; }
+.row-dialog { width: 36rem; }
 .row-dialog h2 { overflow-wrap: anywhere; }
 .row-dialog .pair { grid-template-columns: repeat(2, minmax(0, 1fr)); }
 .row-dialog .trio { display: grid; grid-template-columns: repeat(3, minmax(0, 1fr)); gap: 0.85rem; }
 .row-dialog input, .row-dialog select { width: 100%; min-width: 0; }
-.row-figures { display: grid; grid-template-columns: repeat(auto-fit, minmax(6.5rem, 1fr)); gap: 0.5rem; margin: 0; }
+.row-figures { display: grid; grid-template-columns: repeat(auto-fit, minmax(5.6rem, 1fr)); gap: 0.5rem; margin: 0; }
 .row-figures dd { margin: 0; font: 600 1.15rem var(--font-heading); }
-.outcome { margin: 0; padding: 0.75rem 1rem; border-radius: var(--radius); background: color-mix(in srgb, var(--primary) 12%, transparent); }
+/* It keeps its height as its words change, so that a button below it doesn't move under a click. */
+.outcome { box-sizing: content-box; min-height: 3lh; align-content: center; margin: 0; padding: 0.75rem 1rem; border-radius: var(--radius); background: color-mix(in srgb, var(--primary) 12%, transparent); }
 .outcome strong { display: block; color: var(--primary-text); font: 600 1.25rem/1.5 var(--font-heading); }

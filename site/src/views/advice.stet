@@ -3,7 +3,7 @@ import locale
 import time { Date }
 import ../rules/gaps { Gap }
 import ../rules/item { Item }
-import ../rules/risks { Concern, Term }
+import ../rules/risks { Concern, Risk, Term }
 import ../state
 import ./row_dialogs { open_details }
 import ./screens
@@ -12,8 +12,8 @@ import ./words { name_of }
 // `measure` says what kind of sum the stake is.
 pub data Advice { title: Text, detail: Text, measure: Text, button: Text }
 
-pub fn advice_for(concern: Concern, today: Date) -> Advice {
-  match concern {
+pub fn advice_for(risk: Risk, today: Date) -> Advice {
+  match risk.concern {
     :send_list(by) => Advice {
       title: if by < today {
         "Your list was due {when(by, today)}"
@@ -42,16 +42,16 @@ pub fn advice_for(concern: Concern, today: Date) -> Advice {
       measure: "depends on it",
       button: "Enter it",
     }
-    :incomplete(item, gaps) => row_advice(item, gaps)
+    :incomplete(item, gaps) => row_advice(item, gaps, risk.stake)
   }
 }
 
-fn row_advice(item: Item, gaps: [Gap]) -> Advice {
-  effect = if gaps.has(:price) {
+fn row_advice(item: Item, gaps: [Gap], stake: Int) -> Advice {
+  effect = if gaps.has(:price) and stake > 0 {
     "It isn't counted yet. This guess goes by your other prices."
-  } else if gaps.has(:category) {
+  } else if gaps.has(:price) or gaps.has(:category) {
     "It isn't counted yet."
-  } else if gaps.has(:age) and item.agreed_wear is none {
+  } else if stake > 0 {
     "For now it's counted as if it were very old."
   } else {
     "It's counted, but your insurer will ask."

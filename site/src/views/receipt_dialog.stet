@@ -50,6 +50,7 @@ pub view ReceiptDialog(row: Row, on.close) {
 pub view RowFigures(row: Row) {
   <dl class="row-figures">
     <div><dt>"Cost new"</dt><dd>{money(row.item.cost())}</dd></div>
+    <div><dt>"Worn value"</dt><dd>{money(row.owed.first)}</dd></div>
     <div><dt>"First payment"</dt><dd>{money(row.paid.first)}</dd></div>
     <div><dt>"Claimable"</dt><dd>{money(row.paid.claimable)}</dd></div>
     <div><dt>"Recoverable"</dt><dd>{money(row.paid.recoverable)}</dd></div>
@@ -60,6 +61,7 @@ fn remove(id: Int, receipt: Receipt) {
   state.change(sheet => remove_receipt(edit sheet, id, receipt))
 }
 
+// A double click mustn't also remove the receipt that moves up into this one's place.
 view ReceiptLine(item: Item, receipt: Receipt) {
   <li>
     <div>
@@ -76,7 +78,7 @@ view ReceiptLine(item: Item, receipt: Receipt) {
     <button
       class="ghost icon"
       aria-label="Remove the receipt for {money(receipt.amount.units)}"
-      on.click={remove(item.id, receipt)}
+      on.click={if event.click_count < 2 { remove(item.id, receipt) }}
     >
       <Icon name={icons.trash}/>
     </button>

@@ -1,4 +1,5 @@
 import test_tabs { css, open_tab, role }
+import ../rules/item { Item }
 import ./helpers { column_texts, enter, figures, in_days, open_sheet, small_house }
 
 with test_tabs
@@ -12,7 +13,7 @@ test "a receipt's worth shows as it's typed, and is what the estimate then gains
   tab.double_click("Add receipt")
   expect figures(tab) == ["$2,060.00", "$50.00", "$460.00", "$3,030.00"]
   tab.click("Receipts for Chair")
-  expect tab.texts(css(".row-figures dd")) == ["$600.00", "$289.68", "$50.00", "$160.00"]
+  expect tab.texts(css(".row-figures dd")) == ["$600.00", "$360.00", "$289.68", "$50.00", "$160.00"]
   expect tab.value("How many it's for") == "4"
   tab.click("Remove the receipt for $170.00")
   tab.click("Close")
@@ -71,4 +72,27 @@ test "a dialog closes when another tab deletes its row" {
   other.click("Details of TV")
   other.click("Delete row")
   expect tab.count(role(:dialog)) == 0 and column_texts(tab, "name") == ["Chair"]
+}
+
+test "a row that lacked a category and a price counts once it has them" {
+  var sheet = small_house()
+  sheet.add(Item { room: "Living room", name: "Pew", age: 5 })
+  tab = open_sheet(sheet)
+  tab.click("Details of Pew")
+  tab.type(css("#details-category"), "Furniture")
+  tab.type("Quantity", "2")
+  tab.type("Price of one", "300")
+  tab.click("Done")
+  expect tab.count(role(:dialog)) == 0 and figures(tab)[0] == "$2,360.00"
+}
+
+test "the grid's keys open both dialogs" {
+  tab = open_sheet(small_house())
+  tab.click(css("td", text: "$965.63"))
+  tab.press("enter")
+  expect tab.value("Name") == "TV"
+  tab.click("Done")
+  tab.press("end")
+  tab.press("enter")
+  expect tab.is_visible("Replacing: TV")
 }

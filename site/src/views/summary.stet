@@ -7,6 +7,7 @@ pub view Summary() {
   live paid = state.estimate.paid
   live cost = state.sheet.cost()
   live uncovered = @cost - @paid.total()
+  live unplaced = state.estimate.uncategorized.sum(item => item.cost())
 
   <section class="summary" aria-label="Your estimate">
     <dl>
@@ -21,6 +22,7 @@ pub view Summary() {
       </Figure>
       <Figure tone="uncovered" label="Not covered" cents={@uncovered}>
         "Out of {money(@cost)} listed"
+        if @unplaced > 0 { ". {money(@unplaced)} only lacks a category." }
       </Figure>
     </dl>
     <PaidBar paid={@paid} cost={@cost}/>

@@ -6,6 +6,7 @@ li > div { overflow-wrap: anywhere; }
 .stake b { font: 600 1.25rem var(--font-heading); }
 .stake small { color: var(--muted-foreground); }
 .reminder { display: flex; align-items: center; gap: 0.5rem; max-width: none; margin: -0.3rem 0 0.9rem; color: var(--attention-text); }
+.calm { color: var(--primary-text); }
 .reminder button { flex: none; }
 
 @media (max-width: 60rem) {

@@ -20,6 +20,10 @@ pub view ToDo() {
         <p class="muted">
           "Nothing is missing, and no money is at risk in the next {approaching_days} days."
         </p>
+      } else {
+        <p class="muted">
+          "For a row with a blank, the sum is what filling it in could add to the first payment."
+        </p>
       }
       <RiskList risks={@pressing}/>
       if not @distant.is_empty() {
@@ -36,7 +40,7 @@ view RiskList(risks: [Risk]) {
 
   <ol class="list">
     for at, risk in risks[..min(@shown, risks.size)] key at {
-      advice = advice_for(risk.concern, state.today)
+      advice = advice_for(risk, state.today)
       <li class="risk">
         <span class="stake">
           if risk.stake > 0 {
@@ -98,7 +102,7 @@ view ShowMore(edit shown: Int, total: Int) {
 // The top of the list in one line, to show beside the grid.
 pub view Reminder() {
   if @pressing.first() is some(risk) {
-    advice = advice_for(risk.concern, state.today)
+    advice = advice_for(risk, state.today)
     <p class="reminder">
       <Icon name={icons.bell}/>
       <span>
@@ -108,5 +112,7 @@ pub view Reminder() {
       </span>
       <button class="link" on.click={screens.show(:to_do)}>"See what to do"</button>
     </p>
+  } else {
+    <p class="reminder calm"><Icon name={icons.check}/>"Nothing needs your attention right now."</p>
   }
 }

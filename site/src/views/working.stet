@@ -74,7 +74,7 @@ view Groups() {
       if @used.is_empty() {
         "A category shows here once it has a row."
       } else {
-        "Each bar is what the category's rows cost new, in the colors of the totals above."
+        "The most that each could be paid in all, out of what its rows cost new. The colors are those of the totals above."
       }
     </p>
     <ul>
