@@ -1,6 +1,8 @@
 import json
 import test_tabs { BrowserTab, css, open_tab }
-import ../rules/item { Item }
+import ../rules/helpers as rule_helpers { day }
+import ../rules/item { Item, Receipt }
+import ../rules/receipts { add_receipt }
 import ../rules/sheet { Sheet }
 import ./helpers { figures, open_sheet, small_house }
 
@@ -81,4 +83,24 @@ test "the insurer's list has every row, and says what's to follow" {
       "Kitchen|Vase, blue|1|to follow|to follow|to follow",
       "Bedroom|Ring|Jewelry|1|9|$3,000.00|$3,000.00",
     ].join("|")
+}
+
+test "a long list prints in full, with its receipts" {
+  var sheet = small_house()
+  for number in 0..150 { sheet.add(Item { room: "Kitchen", name: "Box {number}" }) }
+
+  add_receipt(edit sheet, 1, Receipt {
+    date: day("2027-02-20"),
+    amount: 190,
+    quantity: 2,
+    store: "Oakline",
+  })
+
+  tab = open_sheet(sheet)
+  tab.click("Files")
+  tab.click("List for your insurer")
+  tab.set_printing(true)
+  expect tab.texts(css("dialog td")).count(cell => cell.starts_with("Box")) == 150
+  expect tab.texts(css("dialog li"))
+    == ["Chair (Living room): 2 for $190.00 on Feb 20, 2027 at Oakline"]
 }

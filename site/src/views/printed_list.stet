@@ -44,8 +44,27 @@ pub view PrintedList(on.close) {
     >
       view cell(line, field) { {cell_text(line, field) else "to follow"} }
     </data_table.Table>
+    <Replacements/>
     <small>"Listed as of {locale.date(state.today)}. More may be added as it's remembered."</small>
   </dialog.Dialog>
+}
+
+view Replacements() {
+  live replaced = state.sheet.items.filter(item => not item.receipts.is_empty())
+
+  if @replaced.is_empty() { return }
+  <h3>"Replaced so far"</h3>
+  <ul>
+    for item in @replaced key item.id {
+      for at, receipt in item.receipts key at {
+        <li>
+          "{name_of(item.name)} ({item.room}): {receipt.quantity} for {money(receipt.amount.units)}"
+          " on {locale.date(receipt.date)}"
+          if not receipt.store.is_empty() { " at {receipt.store}" }
+        </li>
+      }
+    }
+  </ul>
 }
 
 fn cell_text(line: Line, field: Str) -> Text? {
