@@ -41,8 +41,8 @@ form + .grid-tools { padding-top: 0.85rem; border-top: 1px solid var(--border); 
 /* A press focuses the grid, and the page would jump to show all of it. This margin makes it count as in view. */
 .loss-grid:hover, .loss-grid:hover [role="grid"] { scroll-margin-block: 100vh; }
 .loss-grid td:has(.row-buttons) { padding-block: 0; }
-/* The table takes an inline width from its columns, which cards don't have. */
-.loss-cards table { width: 100% !important; min-width: 0 !important; }
+/* A table takes an inline width from its columns, which is too wide for a phone. */
+:is(.loss-cards, .categories) table { width: 100% !important; min-width: 0 !important; }
 .loss-cards tr:has(.row-card) > :not(:first-child, .cell-name) { display: none; }
 .row-card { display: grid; flex: 1; gap: 0.15rem; font-weight: 400; white-space: normal; }
 .row-card strong { flex: 1; overflow-wrap: anywhere; }
@@ -69,6 +69,9 @@ h2 { margin: 0; font-family: var(--font-heading); font-size: 1.25rem; }
 
 @media screen and (max-width: 48rem) {
   .grid-tools > :first-child { flex: 1 1 8rem; width: auto; min-width: 0; }
+  .categories :is(th, td) { padding-inline: 0.2rem; }
+  .categories td:nth-child(2) .input { width: 4.4rem; }
+  .categories td:nth-child(3) .input { width: 6.2rem; }
   .top { column-gap: 0; padding-top: 0.5rem; }
   .title { font-size: 0.95rem; }
   .top > [role="tablist"] { order: 1; width: 100%; justify-content: space-between; gap: 0; min-height: 2.75rem; }

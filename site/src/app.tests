@@ -1,4 +1,6 @@
-import test_tabs { css, open_blank_tab, open_tab, role }
+import test_tabs { css, open_tab }
+import ./rules/item { Item }
+import ./views/helpers { edit_cell, enter, figures, open_sheet, small_house }
 
 with test_tabs
 
@@ -32,6 +34,7 @@ test "every screen fits a phone, where rows are cards that open a dialog" {
   for at in reverse 1..=4 {
     tab.click(css(".top [role=tab]:nth-child({at})"))
     expect not tab.overflows_horizontally(css("html"))
+    if at == 2 { expect not tab.overflows_horizontally(css(".categories")) }
   }
 
   expect not tab.overflows_horizontally(css(".loss-cards"))
@@ -40,4 +43,31 @@ test "every screen fits a phone, where rows are cards that open a dialog" {
   tab.type("Price of one", "3000")
   tab.click("Done")
   expect tab.count(css("[role=grid]")) == 0 and tab.has_text(css(".loss-cards"), "$3,000.00")
+}
+
+test "a row that can't be saved isn't lost in silence" {
+  tab = open_sheet(small_house())
+  tab.set_storage_full(true)
+  enter(tab, "What did you lose?", "Pew")
+  expect tab.screen().contains("couldn't be saved")
+}
+
+test "random use never breaks the page" {
+  set_time_limit(5m)
+  tab = open_sheet(small_house())
+  tab.run_random_steps(80)
+}
+
+test "a house of 2,000 rows adds up, and can be edited" {
+  set_time_limit(5m)
+  var sheet = small_house()
+  for number in 0..2000 {
+    sheet.add(Item { room: "Kitchen", name: "Stool {number}", category: "Furniture", price: 10.05 })
+  }
+
+  tab = open_sheet(sheet)
+  edit_cell(tab, "$100.00", "200")
+
+  // Each stool has no age, and so is worth $2.01.
+  expect figures(tab)[0] == "$6,440.00"
 }

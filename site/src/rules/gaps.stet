@@ -34,11 +34,12 @@ pub fn best_gain(
 ) -> Cents {
   now = owed_for(item, policy, today).first
   is_placed = policy.find_category(item.category) is not none
+  var filled = Item { ..item, age: item.age else 0, price: item.price else typical }
   var best = 0
   for group in found.groups {
     category = group.category.name
     if is_placed and category != item.category { continue }
-    filled = Item { ..item, category, age: item.age else 0, price: item.price else typical }
+    filled.category = category
     extra = max(owed_for(filled, policy, today).first - now, 0)
     best = max(best, first_payment_with(extra, group, found, policy) - found.paid.first)
   }

@@ -90,3 +90,22 @@ test "a press on a grid that runs off the window stays on its row" {
   tab.click("Copy Dresser")
   expect tab.is_visible("1 row ticked") and tab.count(css("td", text: "Dresser")) == 2
 }
+
+test "a block from a spreadsheet is pasted as one step, and Delete leaves a row in sight" {
+  tab = open_sheet(small_house())
+  tab.click(css("td", text: "4 yr"))
+  tab.paste(css("[role=grid]"), "1\t$50\n1\t$1,000.00")
+  expect figures(tab)[0] == "$1,570.00"
+  tab.click("Undo")
+  tab.click(css("td", text: "$2,000.00"))
+  tab.press("delete")
+  expect column_texts(tab, "price") == ["$100.00", "Add price"] and figures(tab)[0] == "$860.00"
+}
+
+test "a row's name, category and quantity are edited in place" {
+  tab = open_sheet(small_house())
+  edit_cell(tab, "Chair", "Radio")
+  edit_cell(tab, "Furniture", "Electronics")
+  edit_cell(tab, "6", "3")
+  expect column_texts(tab, "name") == ["Radio", "TV"] and figures(tab)[0] == "$1,760.00"
+}

@@ -21,8 +21,11 @@ pub view Summary() {
         "If you replace the rest in time"
       </Figure>
       <Figure tone="uncovered" label="Not covered" cents={@uncovered}>
-        "Out of {money(@cost)} listed"
-        if @unplaced > 0 { ". {money(@unplaced)} only lacks a category." }
+        if @unplaced > 0 {
+          "Includes {money(@unplaced)} with no category yet"
+        } else {
+          "Out of {money(@cost)} listed"
+        }
       </Figure>
     </dl>
     <PaidBar paid={@paid} cost={@cost}/>

@@ -1,6 +1,7 @@
 .to-do { display: grid; grid-template-columns: minmax(0, 1.7fr) minmax(0, 1fr); align-items: start; gap: 1rem; }
 ol:empty { display: none; }
 li > div { overflow-wrap: anywhere; }
+li small { white-space: normal; }
 .risk { gap: 0.4rem 1rem; padding-block: 0.8rem; }
 .stake { display: grid; flex: none; min-width: 7rem; }
 .stake b { font: 600 1.25rem var(--font-heading); }
