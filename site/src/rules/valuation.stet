@@ -1,7 +1,7 @@
 // What the policy owes for one row taken alone, before any limit or the deductible.
 import time { Date }
 import ./amounts { Amounts, Cents }
-import ./item { Item, Receipt }
+import ./item { Item, Receipt, Years }
 import ./policy { Policy }
 
 // Wear is counted in tenths of a percent, which is exact for ages in tenths of a year.
@@ -18,6 +18,12 @@ pub fn wear_of(item: Item, policy: Policy) -> Wear? {
   most = policy.max_wear * 10
   age = item.age else return most
   min(age.units * category.yearly_wear, most)
+}
+
+// Nobody is counting on money that goes once they remember how old the thing was.
+pub proof fn a_blank_age_is_cautious(item: Item, age: Years, policy: Policy) {
+  claim (wear_of(Item { ..item, age }, policy) else 0)
+    <= (wear_of(Item { ..item, age: none }, policy) else 0)
 }
 
 // Half a cent goes to the family.
