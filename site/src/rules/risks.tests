@@ -64,3 +64,9 @@ test "a missing age's stake is what the estimate gains if the thing was new" (dr
   expect risks_of(sheet, found, today)
     .has(Risk { concern: :incomplete(sheet.items[0], [:age]), stake: gain })
 }
+
+test "a missing term's stake is the money that depends on it" {
+  var sheet = insured([chairs, television])
+  (sheet.policy.deductible, sheet.policy.replace_by) = (none, none)
+  expect ranked(sheet) == ["send $2100", "deductible $2100", "replace_by $540"]
+}

@@ -4,7 +4,7 @@ import ../rules/helpers as rule_helpers { day }
 import ../rules/item { Item, Receipt }
 import ../rules/receipts { add_receipt }
 import ../rules/sheet { Sheet }
-import ./helpers { figures, open_sheet, small_house }
+import ./helpers { figures, in_days, open_sheet, small_house }
 
 with test_tabs
 
@@ -60,11 +60,13 @@ test "the example leaves the sheet alone, and starting over clears it" {
 }
 
 test "the spreadsheet has every row, room by room" {
-  tab = open_sheet(house_with_blanks())
+  var sheet = house_with_blanks()
+  add_receipt(edit sheet, 1, Receipt { date: in_days(-1), amount: 170, quantity: 2 })
+  tab = open_sheet(sheet)
   tab.click("Files")
   tab.click("Download a spreadsheet")
   expect tab.downloads()[0].text().replace(`"`, "").lines()[1..] == [
-    "Living room,Chair,Furniture,6,4.0,100.00,600.00,40.0,289.68,0.00,240.00,0",
+    "Living room,Chair,Furniture,6,4.0,100.00,600.00,40.0,289.68,50.00,160.00,2",
     "Living room,TV,Electronics,1,2.0,2000.00,2000.00,40.0,965.63,0.00,300.00,0",
     "Kitchen,Vase, blue,,1,,,,,,,,0",
     "Bedroom,Ring,Jewelry,1,9.0,3000.00,3000.00,0.0,804.69,0.00,0.00,0",

@@ -74,3 +74,13 @@ test "a deadline is typed, or counted from the fire" {
   tab.focus("Deductible")
   expect tab.value("Replace things by") == "{in_days(160)}" and figures(tab)[2] == "$540.00"
 }
+
+test "the names and the day of the fire reach the printed list" {
+  tab = open_policy()
+  enter(tab, "Day of the fire", "2026-11-05")
+  enter(tab, "Your name", "The Lees")
+  enter(tab, "Claim number", "A-7")
+  tab.click("Files")
+  tab.click("List for your insurer")
+  expect tab.texts(css(".facts span")) == ["The Lees", "Claim A-7", "Fire on Nov 5, 2026"]
+}

@@ -12,6 +12,7 @@ test "a receipt's worth shows as it's typed, and is what the estimate then gains
   expect tab.texts(css(".outcome strong")) == ["You could claim $50.00 more."]
   tab.double_click("Add receipt")
   expect figures(tab) == ["$2,060.00", "$50.00", "$460.00", "$3,030.00"]
+  expect tab.attribute(css(".summary .bar .claimable"), "style") == "width: 0.9%;"
   tab.click("Receipts for Chair")
   expect tab.texts(css(".row-figures dd")) == ["$600.00", "$360.00", "$289.68", "$50.00", "$160.00"]
   expect tab.value("How many it's for") == "4"

@@ -61,3 +61,12 @@ test "a deadline passes while the page is open" {
   wait(24h + 1m)
   expect tab.is_visible("Time to replace things ended yesterday") and figures(tab)[2] == "$0.00"
 }
+
+test "every incomplete row can be reached in a long list" {
+  var sheet = house_with_piano()
+  for number in 0..20 { sheet.add(Item { room: "Kitchen", name: "Box {number}" }) }
+
+  tab = open_to_do(sheet)
+  tab.click("Show more (14 left)")
+  expect tab.texts(css(".risk strong")).count(title => title.starts_with("Box")) == 20
+}
