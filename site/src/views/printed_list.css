@@ -2,6 +2,7 @@
 small { display: block; margin-top: 0.75rem; }
 
 @media screen {
+  .printed-list :global(table) { table-layout: auto; }
   .printed-list { width: 58rem; max-width: calc(100vw - 1.5rem); }
 }
 
