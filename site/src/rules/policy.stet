@@ -10,7 +10,11 @@ pub type Usd = Decimal(2)
 pub type Dollars = Usd where 0 <= it <= 99_999_999, "must be from $0 to $99,999,999"
 pub type Percent = Int where 0 <= it <= 100, "must be from 0 to 100"
 
-pub fn cents(amount: Dollars?) -> Cents? { (try amount).units }
+pub fn cents(amount: Dollars?) -> Cents? {
+  claim if amount is some(dollars) { result == dollars.units } else { result is none }
+
+  (try amount).units
+}
 
 pub data Category { name: Text, yearly_wear: Percent = 10, limit: Dollars? = none }
 pub Category is Json
@@ -52,6 +56,14 @@ const usual_categories: List<Category> = [
 
 // Returns the category's place in `categories`.
 pub fn Policy.find_category(self, name: Str) -> Size? {
+  claim if result is some(at) {
+    at < @categories.size
+      and @categories[at].name == name
+      and every earlier in 0..at { @categories[earlier].name != name }
+  } else {
+    every category in @categories { category.name != name }
+  }
+
   @categories.find_where(category => category.name == name)
 }
 

@@ -1,0 +1,70 @@
+// What README.md says that a policy pays, written for the claims to name. None of this ever runs.
+// It's kept apart from the code that it judges, so that one slip can't change both.
+import time { Date }
+import ./item { Item, Receipt }
+import ./policy { Policy }
+
+// In tenths of a percent. A blank age is the oldest that there could be.
+pub spec fn wear_by_rule(item: Item, yearly_wear: Int, policy: Policy) -> Int {
+  if item.agreed_wear is some(percent) { return percent * 10 }
+  min((item.age?.units else 9990) * yearly_wear, policy.max_wear * 10)
+}
+
+// What one of the row's things was worth, to the nearest cent.
+pub spec fn worth_each(item: Item, policy: Policy) -> Int {
+  at = policy.find_category(item.category) else return 0
+  wear = wear_by_rule(item, policy.categories[at].yearly_wear, policy)
+  ((item.price?.units else 0) * (1000 - wear) + 500) / 1000
+}
+
+// The wear on one of the row's things, if replacing it would get that back.
+pub spec fn withheld_each(item: Item, policy: Policy) -> Int {
+  if not policy.pays_replacement or policy.find_category(item.category) is none { return 0 }
+  (item.price?.units else 0) - worth_each(item, policy)
+}
+
+// A day is in time if it meets the policy's deadline or the row's extension, or if there's neither.
+pub spec fn meets_deadline(day: Date, extended_to: Date?, policy: Policy) -> Bool {
+  (policy.replace_by is some(usual) and day <= usual)
+    or (extended_to is some(extended) and day <= extended)
+    or (policy.replace_by is none and extended_to is none)
+}
+
+pub spec fn counts(receipt: Receipt, extended_to: Date?, policy: Policy) -> Bool {
+  (policy.fire_date else receipt.date) <= receipt.date
+    and meets_deadline(receipt.date, extended_to, policy)
+}
+
+// How many of the row's things still need a receipt that counts, once it has `receipts`.
+pub spec fn unreplaced(receipts: [Receipt], item: Item, policy: Policy) -> Int {
+  bought = receipts.sum(it => if counts(it, item.extended_to, policy) { it.quantity } else { 0 })
+  max(item.quantity - bought, 0)
+}
+
+// What was spent beyond the worn value, up to what was withheld, on the things that the `earlier`
+// receipts left to be replaced.
+pub spec fn release(receipt: Receipt, earlier: [Receipt], item: Item, policy: Policy) -> Int {
+  if not counts(receipt, item.extended_to, policy) { return 0 }
+  things = min(receipt.quantity, unreplaced(earlier, item, policy))
+  beyond = receipt.amount.units * things / receipt.quantity - worth_each(item, policy) * things
+  min(max(beyond, 0), withheld_each(item, policy) * things)
+}
+
+pub spec fn released(receipts: [Receipt], item: Item, policy: Policy) -> Int {
+  last = receipts.last() else return 0
+  earlier = receipts[..receipts.size - 1]
+  released(earlier, item, policy) + release(last, earlier, item, policy)
+}
+
+pub spec fn first_due(item: Item, policy: Policy) -> Int {
+  worth_each(item, policy) * item.quantity
+}
+
+pub spec fn claimable_due(item: Item, policy: Policy) -> Int {
+  released(item.receipts, item, policy)
+}
+
+pub spec fn recoverable_due(item: Item, policy: Policy, today: Date) -> Int {
+  if not meets_deadline(today, item.extended_to, policy) { return 0 }
+  withheld_each(item, policy) * unreplaced(item.receipts, item, policy)
+}
