@@ -10,7 +10,23 @@ pub data Amounts {
   recoverable: Cents = 0,  // It's withheld, and there's still time to get a receipt for it.
 }
 
-pub fn Amounts.total(self) -> Cents { @first + @claimable + @recoverable }
+pub fn Amounts.total(self) -> Cents {
+  claim result == @through(:recoverable)
+
+  @first + @claimable + @recoverable
+}
+
+// Claims name a stage to say one thing of all three.
+pub type Stage = first | claimable | recoverable
+
+// What's been paid by the end of `stage`.
+pub spec fn Amounts.through(self, stage: Stage) -> Int {
+  match stage {
+    :first => @first
+    :claimable => @first + @claimable
+    :recoverable => @first + @claimable + @recoverable
+  }
+}
 
 pub fn Amounts.fits_in(self, other: Amounts) -> Bool {
   @first <= other.first and @claimable <= other.claimable and @recoverable <= other.recoverable
@@ -38,7 +54,7 @@ pub fn Amounts.limited_to(self, limit: Cents?) -> Amounts {
   claim if limit is some(most) {
     result.first == min(@first, most)
       and result.first + result.claimable == min(@first + @claimable, most)
-      and result.total() == min(@total(), most)
+      and result.through(:recoverable) == min(@through(:recoverable), most)
   } else {
     result == self
   }
@@ -54,7 +70,7 @@ pub fn Amounts.less(self, deductible: Cents) -> Amounts {
   claim result.fits_in(self)
   claim result.first == max(@first - deductible, 0)
   claim result.first + result.claimable == max(@first + @claimable - deductible, 0)
-  claim result.total() == max(@total() - deductible, 0)
+  claim result.through(:recoverable) == max(@through(:recoverable) - deductible, 0)
 
   taken = @limited_to(deductible)
   Amounts {

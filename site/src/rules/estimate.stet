@@ -1,10 +1,13 @@
 // The whole claim: wear, then each category's limit, then the deductible, then the overall limit.
 // What's left is shared back among the rows, so that every column adds up to the cent.
 import time { Date }
-import ./amounts { Amounts, Cents, add_up, adds_up, share_out }
+import ./amounts { Amounts, Cents, Stage, add_up, adds_up, share_out }
 import ./item { Item }
 import ./policy { Category, Policy, cents }
 import ./valuation { owed_for }
+import ./wording { is_due, net_of, placed }
+
+part proofs/estimate
 
 // `owed` is for the row taken alone, and `paid` is its share after the limits and the deductible.
 pub type Row { pub readonly item: Item, pub readonly owed: Amounts, pub readonly paid: Amounts }
@@ -37,8 +40,32 @@ pub type Estimate {
   claim adds_up(@groups.map(group => group.covered), @covered)
   claim adds_up(@groups.map(group => group.paid), @paid)
 
+// True if these groups, rows and totals are the ones for `items` under `policy`.
+pub spec fn Estimate.is_for(self, items: [Item], policy: Policy, today: Date) -> Bool {
+  @groups.size == policy.categories.size
+    and (every at in 0..@groups.size { @groups[at].is_for(at, items, policy, today) })
+    and is_permutation(@uncategorized, placed(none, items, policy))
+    and every stage: Stage {
+      @paid.through(stage) == net_of(@covered.through(stage), policy)
+    }
+}
+
+// A group has the policy's own limit, each of its category's rows once, and what each is owed.
+pub spec fn Group.is_for(self, at: Size, items: [Item], policy: Policy, today: Date) -> Bool {
+  policy.categories.get(at) == @category
+    and is_permutation(@rows.map(row => row.item), placed(at, items, policy))
+    and every row in @rows { is_due(row.owed, row.item, policy, today) }
+}
+
 // A spare cent goes by the rows' ids, so the order that they come in makes no difference.
 pub fn estimate(items: [Item], policy: Policy, today: Date) -> Estimate {
+  claim result.is_for(items, policy, today)
+
+  // The totals are what the policy's wording gives for these rows, with one deductible.
+  claim every stage: Stage {
+    result.paid.through(stage) == wording.paid(stage, items, policy, today)
+  }
+
   // No row is left out, however incomplete it is.
   claim every item in items {
     if policy.find_category(item.category) is some(at) {
@@ -48,7 +75,15 @@ pub fn estimate(items: [Item], policy: Policy, today: Date) -> Estimate {
     }
   }
 
-  settle(in_id_order(items), policy, today)
+  found = settle(in_id_order(items), policy, today)
+  proof in_any_order(found, in_id_order(items), items, policy, today)
+  prove every stage: Stage {
+    found.paid.through(stage) == wording.paid(stage, items, policy, today)
+  } by {
+    totals_follow_the_wording(found, stage, items, policy, today)
+  }
+
+  found
 }
 
 fn in_id_order(items: [Item]) -> List<Item> { items.sorted_by(item => item.id) }
@@ -66,6 +101,7 @@ pub proof fn order_makes_no_difference(items: [Item], sorted: [Item], policy: Po
 }
 
 fn settle(items: [Item], policy: Policy, today: Date) -> Estimate {
+  claim result.is_for(items, policy, today)
   claim result.paid == payable(result.covered, policy)
 
   // Each category has one group, which has just that category's rows.
@@ -89,12 +125,8 @@ fn settle(items: [Item], policy: Policy, today: Date) -> Estimate {
   paid = payable(covered, policy)
   shares = share_out(paid, asks)
   groups = List.filled_by(unpaid.size, at => unpaid[at].paying(shares[at]))
+  prove every at in 0..groups.size { groups[at].is_for(at, items, policy, today) }
   Estimate { groups, uncategorized: items_in(none, items, policy), covered, paid }
-}
-
-spec fn net_of(covered: Int, policy: Policy) -> Int {
-  due = max(covered - (policy.deductible?.units else 0), 0)
-  min(due, policy.overall_limit?.units else due)
 }
 
 // What the policy pays when the categories' limits have left `covered`.
@@ -110,6 +142,8 @@ pub fn payable(covered: Amounts, policy: Policy) -> Amounts {
 }
 
 fn items_in(category: Size?, items: [Item], policy: Policy) -> List<Item> {
+  claim identical(result, placed(category, items, policy))
+
   items.filter(item => policy.find_category(item.category) == category)
 }
 

@@ -1,8 +1,9 @@
 // What README.md says that a policy pays, written for the claims to name. None of this ever runs.
 // It's kept apart from the code that it judges, so that one slip can't change both.
 import time { Date }
+import ./amounts { Amounts, Stage }
 import ./item { Item, Receipt }
-import ./policy { Policy }
+import ./policy { Dollars, Policy }
 
 // In tenths of a percent. A blank age is the oldest that there could be.
 pub spec fn wear_by_rule(item: Item, yearly_wear: Int, policy: Policy) -> Int {
@@ -67,4 +68,52 @@ pub spec fn claimable_due(item: Item, policy: Policy) -> Int {
 pub spec fn recoverable_due(item: Item, policy: Policy, today: Date) -> Int {
   if not meets_deadline(today, item.extended_to, policy) { return 0 }
   withheld_each(item, policy) * unreplaced(item.receipts, item, policy)
+}
+
+// What the row is owed by the end of `stage`, taken alone.
+pub spec fn due(stage: Stage, item: Item, policy: Policy, today: Date) -> Int {
+  match stage {
+    :first => first_due(item, policy)
+    :claimable => first_due(item, policy) + claimable_due(item, policy)
+    :recoverable =>
+      first_due(item, policy) + claimable_due(item, policy) + recoverable_due(item, policy, today)
+  }
+}
+
+pub spec fn is_due(owed: Amounts, item: Item, policy: Policy, today: Date) -> Bool {
+  owed.first == first_due(item, policy)
+    and owed.claimable == claimable_due(item, policy)
+    and owed.recoverable == recoverable_due(item, policy, today)
+}
+
+// The rows of the policy's category number `at`, or else those that have no category.
+pub spec fn placed(at: Size?, items: [Item], policy: Policy) -> [Item] {
+  items.filter(item => policy.find_category(item.category) == at)
+}
+
+pub spec fn capped(cents: Int, limit: Dollars?) -> Int { min(cents, limit?.units else cents) }
+
+// What the rows of the policy's category number `at` are owed, before its limit.
+pub spec fn due_in(at: Int, stage: Stage, items: [Item], policy: Policy, today: Date) -> Int {
+  items.sum(item => if policy.find_category(item.category) == at {
+    due(stage, item, policy, today)
+  } else {
+    0
+  })
+}
+
+// What all the categories' limits leave.
+pub spec fn covered(stage: Stage, items: [Item], policy: Policy, today: Date) -> Int {
+  range_list(0, policy.categories.size)
+    .sum(at => capped(due_in(at, stage, items, policy, today), policy.categories[at].limit))
+}
+
+// The deductible comes off once, and then the overall limit applies.
+pub spec fn net_of(cents: Int, policy: Policy) -> Int {
+  capped(max(cents - (policy.deductible?.units else 0), 0), policy.overall_limit)
+}
+
+// All that the policy has paid by the end of `stage`.
+pub spec fn paid(stage: Stage, items: [Item], policy: Policy, today: Date) -> Int {
+  net_of(covered(stage, items, policy, today), policy)
 }
