@@ -80,6 +80,17 @@ pub fn Amounts.less(self, deductible: Cents) -> Amounts {
   }
 }
 
+// True if `share` is within a cent of the part of `paid` that `ask` is of `whole`.
+spec fn is_in_proportion(share: Int, ask: Int, paid: Int, whole: Int) -> Bool {
+  -max(whole, 1) < share * whole - paid * ask < max(whole, 1)
+}
+
+pub spec fn Amounts.is_fair_share(self, ask: Amounts, paid: Amounts, whole: Amounts) -> Bool {
+  is_in_proportion(@first, ask.first, paid.first, whole.first)
+    and is_in_proportion(@claimable, ask.claimable, paid.claimable, whole.claimable)
+    and is_in_proportion(@recoverable, ask.recoverable, paid.recoverable, whole.recoverable)
+}
+
 // Shares `paid` out in proportion to `asks`, stage by stage.
 pub fn share_out(paid: Amounts, asks: [Amounts]) -> List<Amounts> {
   proved require paid.first <= asks.sum(ask => ask.first)
@@ -87,6 +98,11 @@ pub fn share_out(paid: Amounts, asks: [Amounts]) -> List<Amounts> {
   proved require paid.recoverable <= asks.sum(ask => ask.recoverable)
   claim result.size == asks.size and adds_up(result, paid)
   claim every i in 0..asks.size { result[i].fits_in(asks[i]) }
+  claim every whole: Amounts {
+    if adds_up(asks, whole) {
+      every i in 0..asks.size { result[i].is_fair_share(asks[i], paid, whole) }
+    }
+  }
 
   first = share_cents(paid.first, asks.map(ask => ask.first))
   claimable = share_cents(paid.claimable, asks.map(ask => ask.claimable))
@@ -103,6 +119,7 @@ fn share_cents(paid: Cents, asks: [Cents]) -> List<Cents> {
   proved require paid <= asks.sum()
   claim result.size == asks.size and result.sum() == paid
   claim every i in 0..asks.size { result[i] <= asks[i] }
+  claim every i in 0..asks.size { is_in_proportion(result[i], asks[i], paid, asks.sum()) }
 
   whole = i128(max(asks.sum(), 1))
   var shares = List<Cents>(), carry = i128(0)
@@ -110,6 +127,7 @@ fn share_cents(paid: Cents, asks: [Cents]) -> List<Cents> {
     invariant 0 <= carry < whole and shares.sum() * whole + carry == paid * asks[..at].sum()
 
     invariant shares.size == at and every i in 0..at { shares[i] <= asks[i] }
+    invariant every i in 0..at { is_in_proportion(shares[i], asks[i], paid, asks.sum()) }
 
     due = i128(paid) * i128(ask) + carry
     prove due < whole * (ask + 1)

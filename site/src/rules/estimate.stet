@@ -26,6 +26,7 @@ pub type Group {
 }
   claim adds_up(@rows.map(row => row.owed), @owed) and adds_up(@rows.map(row => row.paid), @paid)
   claim @covered == @owed.limited_to(cents(@category.limit)) and @paid.fits_in(@covered)
+  claim every row in @rows { row.paid.is_fair_share(row.owed, @paid, @owed) }
   // No category exceeds its limit, however many payments there are.
   claim if @category.limit is some(limit) {
     @paid.first + @paid.claimable + @paid.recoverable <= limit.units
@@ -39,6 +40,7 @@ pub type Estimate {
 }
   claim adds_up(@groups.map(group => group.covered), @covered)
   claim adds_up(@groups.map(group => group.paid), @paid)
+  claim every group in @groups { group.paid.is_fair_share(group.covered, @paid, @covered) }
 
 // True if these groups, rows and totals are the ones for `items` under `policy`.
 pub spec fn Estimate.is_for(self, items: [Item], policy: Policy, today: Date) -> Bool {
