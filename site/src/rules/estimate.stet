@@ -5,7 +5,7 @@ import ./amounts { Amounts, Cents, Stage, add_up, adds_up, share_out }
 import ./item { Item }
 import ./policy { Category, Policy, cents }
 import ./valuation { owed_for }
-import ./wording { is_due, net_of, placed }
+import ./wording { has_distinct_ids, is_due, net_of, placed }
 
 part proofs/estimate
 
@@ -170,15 +170,61 @@ fn Group.paying(self, paid: Amounts) -> Group {
   Group { ..self, rows, paid }
 }
 
+// True if no id is in two places. A sheet's estimate is like that, as `counts_each_row_once` shows.
+pub spec fn Estimate.has_each_row_once(self) -> Bool {
+  has_distinct_ids(@uncategorized) and every at, group in @groups {
+    every place, row in group.rows {
+      (every item in @uncategorized { item.id != row.item.id })
+        and every other_at, other_group in @groups {
+          every other_place, other in other_group.rows {
+            other.item.id != row.item.id or (other_at == at and other_place == place)
+          }
+        }
+    }
+  }
+}
+
+spec fn has_rows(index: Map<Int, Row>, rows: [Row]) -> Bool {
+  every row in rows { index.get(row.item.id) == row }
+}
+
+spec fn has_unpaid(index: Map<Int, Row>, items: [Item]) -> Bool {
+  every item in items {
+    index.get(item.id) is some(row) and row.item == item and row.owed == Amounts {}
+  }
+}
+
+// True if each id leads to that row's own figures, which are zero if it has no category.
+pub spec fn Estimate.is_indexed_by(self, rows: Map<Int, Row>) -> Bool {
+  has_unpaid(rows, @uncategorized) and every group in @groups { has_rows(rows, group.rows) }
+}
+
 // Every row, by its item's id.
 pub fn Estimate.rows(self) -> Map<Int, Row> {
+  claim if @has_each_row_once() { @is_indexed_by(result) }
+
   var rows = Map<Int, Row>()
-  for item in @uncategorized {
+  for at, item in @uncategorized {
+    invariant if @has_each_row_once() { has_unpaid(rows, @uncategorized[..at]) }
+
     rows[item.id] = Row { item, owed: Amounts {}, paid: Amounts {} }
   }
 
-  for group in @groups {
-    for row in group.rows { rows[row.item.id] = row }
+  for at, group in @groups {
+    invariant if @has_each_row_once() {
+      has_unpaid(rows, @uncategorized)
+        and every done in 0..at { has_rows(rows, @groups[done].rows) }
+    }
+
+    for place, row in group.rows {
+      invariant if @has_each_row_once() {
+        has_unpaid(rows, @uncategorized)
+          and has_rows(rows, group.rows[..place])
+          and every done in 0..at { has_rows(rows, @groups[done].rows) }
+      }
+
+      rows[row.item.id] = row
+    }
   }
 
   rows

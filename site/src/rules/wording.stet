@@ -52,6 +52,9 @@ pub spec fn release(receipt: Receipt, earlier: [Receipt], item: Item, policy: Po
 }
 
 pub spec fn released(receipts: [Receipt], item: Item, policy: Policy) -> Int {
+  claim result >= 0
+  claim if withheld_each(item, policy) == 0 { result == 0 }
+
   last = receipts.last() else return 0
   earlier = receipts[..receipts.size - 1]
   released(earlier, item, policy) + release(last, earlier, item, policy)
@@ -90,6 +93,8 @@ pub spec fn is_due(owed: Amounts, item: Item, policy: Policy, today: Date) -> Bo
 pub spec fn placed(at: Size?, items: [Item], policy: Policy) -> [Item] {
   items.filter(item => policy.find_category(item.category) == at)
 }
+
+pub spec fn has_distinct_ids(items: [Item]) -> Bool { items.all_distinct(item => item.id) }
 
 pub spec fn capped(cents: Int, limit: Dollars?) -> Int { min(cents, limit?.units else cents) }
 

@@ -73,3 +73,157 @@ pub proof fn totals_follow_the_wording(
     group_follows_the_wording(found.groups[at], at, stage, items, policy, today)
   }
 }
+
+proof fn filter_keeps_ids_distinct(at: Size?, items: [Item], policy: Policy) {
+  require has_distinct_ids(items)
+  claim has_distinct_ids(placed(at, items, policy))
+}
+
+proof fn rows_are_the_groups_own(
+  group: Group,
+  at: Size,
+  items: [Item],
+  policy: Policy,
+  today: Date,
+) {
+  require group.is_for(at, items, policy, today), has_distinct_ids(items)
+  claim every row in group.rows {
+    items.has(row.item) and policy.find_category(row.item.category) == at
+  }
+
+  claim group.rows.all_distinct(row => row.item.id)
+
+  filter_keeps_ids_distinct(at, items, policy)
+  permutation_distinct(group.rows.map(row => row.item), placed(at, items, policy), item => item.id)
+  permutation_has_same_items(group.rows.map(row => row.item), placed(at, items, policy))
+}
+
+pub proof fn counts_each_row_once(found: Estimate, items: [Item], policy: Policy, today: Date) {
+  require found.is_for(items, policy, today), has_distinct_ids(items)
+  claim found.has_each_row_once()
+
+  filter_keeps_ids_distinct(none, items, policy)
+  permutation_distinct(found.uncategorized, placed(none, items, policy), item => item.id)
+  prove every item in found.uncategorized {
+    items.has(item) and policy.find_category(item.category) is none
+  }
+
+  prove every at, group in found.groups {
+    group.rows.all_distinct(row => row.item.id) and every row in group.rows {
+      items.has(row.item) and policy.find_category(row.item.category) == at
+    }
+  } by {
+    rows_are_the_groups_own(group, at, items, policy, today)
+  }
+}
+
+// Adding up the categories, and then the rows that have none, counts every row once.
+pub proof fn sum_by_category(items: [Item], policy: Policy, f: fn(Item) -> Int) {
+  claim items.sum(f)
+    == placed(none, items, policy).sum(f)
+      + range_list(0, policy.categories.size).sum(at => placed(at, items, policy).sum(f))
+
+  spec places = range_list(0, policy.categories.size)
+  prove every item in items {
+    places.sum(at => if policy.find_category(item.category) == at { f(item) } else { 0 })
+      == if policy.find_category(item.category) is none { 0 } else { f(item) }
+  } by {
+    if policy.find_category(item.category) is some(own) {
+      sum_differs_at(
+        places,
+        own,
+        at => if policy.find_category(item.category) == at { f(item) } else { 0 },
+        at => 0,
+      )
+    }
+  }
+
+  prove every at in places {
+    placed(at, items, policy).sum(f)
+      == items.sum(item => if policy.find_category(item.category) == at { f(item) } else { 0 })
+  } by {
+    filter_sum(items, item => policy.find_category(item.category) == at, f)
+  }
+
+  sum_by_rows_or_columns(
+    items,
+    places,
+    (item, at) => if policy.find_category(item.category) == at { f(item) } else { 0 },
+    item => if policy.find_category(item.category) is none { 0 } else { f(item) },
+    at => placed(at, items, policy).sum(f),
+  )
+  filter_sum(items, item => policy.find_category(item.category) == none, f)
+}
+
+pub proof fn sum_by_group(
+  found: Estimate,
+  items: [Item],
+  policy: Policy,
+  today: Date,
+  f: fn(Item) -> Int,
+) {
+  require found.is_for(items, policy, today)
+  claim items.sum(f)
+    == found.uncategorized.sum(f) + found.groups.sum(group => group.rows.sum(row => f(row.item)))
+
+  sum_by_category(items, policy, f)
+  permutation_sum(found.uncategorized, placed(none, items, policy), f)
+  prove every at in 0..found.groups.size {
+    found.groups[at].rows.sum(row => f(row.item)) == placed(at, items, policy).sum(f)
+  } by {
+    permutation_sum(found.groups[at].rows.map(row => row.item), placed(at, items, policy), f)
+  }
+}
+
+pub spec fn share_of(item: Item, stage: Stage, rows: Map<Int, Row>) -> Int {
+  row = rows.get(item.id) else return 0
+  row.paid.through(stage)
+}
+
+pub proof fn shares_add_up(
+  found: Estimate,
+  rows: Map<Int, Row>,
+  stage: Stage,
+  items: [Item],
+  policy: Policy,
+  today: Date,
+) {
+  require found.is_for(items, policy, today), found.is_indexed_by(rows)
+  claim items.sum(item => share_of(item, stage, rows)) == found.paid.through(stage)
+
+  sum_by_group(found, items, policy, today, item => share_of(item, stage, rows))
+  prove found.uncategorized.sum(item => share_of(item, stage, rows)) == 0
+  prove every group in found.groups {
+    group.rows.sum(row => share_of(row.item, stage, rows)) == group.paid.through(stage)
+  } by {
+    sum_same(group.rows, row => share_of(row.item, stage, rows), row => row.paid.through(stage))
+    prove group.rows.sum(row => row.paid.through(stage)) == group.paid.through(stage) by {
+      cases stage
+    }
+  }
+
+  prove found.groups.sum(group => group.paid.through(stage)) == found.paid.through(stage) by {
+    cases stage
+  }
+}
+
+pub proof fn finds_every_row(
+  found: Estimate,
+  rows: Map<Int, Row>,
+  item: Item,
+  items: [Item],
+  policy: Policy,
+  today: Date,
+) {
+  require found.is_for(items, policy, today), found.is_indexed_by(rows), items.has(item)
+  claim rows.get(item.id) is some(row)
+    and row.item == item
+    and is_due(row.owed, item, policy, today)
+
+  if policy.find_category(item.category) is some(at) {
+    prove placed(at, items, policy).has(item)
+    prove found.groups[at].rows.map(row => row.item).has(item)
+  } else {
+    prove found.uncategorized.has(item)
+  }
+}
