@@ -5,7 +5,7 @@ import time { Date }
 import extra/undo
 import ./rules/estimate as estimates
 import ./rules/example { example_sheet }
-import ./rules/lines { lines_of }
+import ./rules/lines { by_room, lines_of }
 import ./rules/risks { risks_of }
 import ./rules/sheet { Sheet }
 
@@ -21,7 +21,7 @@ pub live sheet = @example else @saved.value
 pub live estimate = estimates.estimate(@sheet.items, @sheet.policy, @today)
 pub live rows = @estimate.rows()
 pub live lines = lines_of(@sheet, @rows)
-pub live lines_by_room = @lines.sorted_by(line => @sheet.rooms.find(line.room) else 0)
+pub live lines_by_room = by_room(@lines, @sheet.rooms)
 pub live risks = risks_of(@sheet, @estimate, @today)
 pub live is_example = @example is not none
 pub live can_undo = @history.can_undo()
@@ -29,6 +29,13 @@ pub live can_redo = @history.can_redo()
 pub live is_unreadable = @saved.is_unreadable
 pub live has_own_sheet = @saved.found is not none
 pub live has_begun = @is_example or @has_own_sheet
+
+// Proofs can't follow live values, so the page tests check after each event that these are joined
+// up as the proofs suppose.
+tested claim @lines_by_room.size == @sheet.items.size
+  and @lines_by_room.sum(line => line.first else 0) == @estimate.paid.first
+  and @lines_by_room.sum(line => line.claimable else 0) == @estimate.paid.claimable
+  and @lines_by_room.sum(line => line.recoverable else 0) == @estimate.paid.recoverable
 
 // Each call is one step for Undo.
 pub fn change(make_change: pure fn(edit Sheet)) {

@@ -1,12 +1,18 @@
 // A row with its figures, flattened into the columns of a grid.
 import fields
-import ./amounts { Amounts }
-import ./estimate { Row }
+import time { Date }
+import ./amounts { Amounts, Stage }
+import ./estimate {
+  Estimate, Row, counts_each_row_once, estimate, finds_every_row, share_of, shares_add_up,
+}
 import ./item { Item, Quantity, Years }
 import ./policy { Policy }
 import ./sheet { Sheet }
 import ./typed_sum { TypedSum, as_typed }
 import ./valuation { wear_of }
+import ./wording
+
+part proofs/lines
 
 // The computed sums are in cents, and are none while the row lacks what they need.
 pub data Line {
@@ -27,10 +33,41 @@ pub data Line {
 
 pub Line is fields.Fields { writes_null = true }
 
+// True if the line has just what was typed for `item`, and `paid` unless it can't be counted yet.
+pub spec fn Line.shows(self, item: Item, paid: Amounts, policy: Policy) -> Bool {
+  is_counted = item.price is not none and policy.find_category(item.category) is not none
+  @id == item.id
+    and @name == item.name
+    and @room == item.room
+    and @category == item.category
+    and @quantity == item.quantity
+    and @age == item.age
+    and @price?.dollars == item.price
+    and @wear == wear_of(item, policy)
+    and @replaced == min(item.receipts.sum(receipt => receipt.quantity), item.quantity)
+    and (if item.price is some(price) {
+      @cost == price.units * item.quantity
+    } else {
+      @cost is none
+    })
+    and if is_counted {
+      @first == paid.first and @claimable == paid.claimable and @recoverable == paid.recoverable
+    } else {
+      @first is none and @claimable is none and @recoverable is none
+    }
+}
+
+pub spec fn are_lines_of(lines: [Line], sheet: Sheet, rows: Map<Int, Row>) -> Bool {
+  lines.size == sheet.items.size and every at, item in sheet.items {
+    rows.get(item.id) is some(row) and lines[at].shows(item, row.paid, sheet.policy)
+  }
+}
+
 // `rows` has to be from this sheet's estimate.
 pub fn lines_of(sheet: Sheet, rows: Map<Int, Row>) -> List<Line> {
   // Incomplete rows stay visible: every item has a line.
   claim result.map(line => line.id) == sheet.items.map(item => item.id)
+  claim are_lines_of(result, sheet, rows)
 
   sheet.items.map(item => {
     row = rows.get(item.id) else panic("an estimate has every row")
@@ -38,7 +75,66 @@ pub fn lines_of(sheet: Sheet, rows: Map<Int, Row>) -> List<Line> {
   })
 }
 
+// A sheet's estimate has figures for every one of its rows, and they're that row's own.
+pub proof fn every_row_has_figures(sheet: Sheet, today: Date) {
+  claim if estimate(sheet.items, sheet.policy, today) returns found and found.rows() returns rows {
+    found.is_indexed_by(rows) and every item in sheet.items {
+      rows.get(item.id) is some(row)
+        and row.item == item
+        and wording.is_due(row.owed, item, sheet.policy, today)
+    }
+  }
+
+  if estimate(sheet.items, sheet.policy, today) returns found and found.rows() returns rows {
+    counts_each_row_once(found, sheet.items, sheet.policy, today)
+    prove every item in sheet.items {
+      rows.get(item.id) is some(row)
+        and row.item == item
+        and wording.is_due(row.owed, item, sheet.policy, today)
+    } by {
+      finds_every_row(found, rows, item, sheet.items, sheet.policy, today)
+    }
+  }
+}
+
+// Each column of the grid and the spreadsheet adds up to its total at the top of the page.
+pub proof fn the_grid_adds_up(sheet: Sheet, today: Date) {
+  claim if estimate(sheet.items, sheet.policy, today) returns found
+      and found.rows() returns rows
+      and lines_of(sheet, rows) returns lines {
+    lines.sum(line => line.first else 0) == found.paid.first
+      and lines.sum(line => line.claimable else 0) == found.paid.claimable
+      and lines.sum(line => line.recoverable else 0) == found.paid.recoverable
+  }
+
+  if estimate(sheet.items, sheet.policy, today) returns found
+      and found.rows() returns rows
+      and lines_of(sheet, rows) returns lines {
+    columns_add_up(lines, sheet, found, rows, today)
+  }
+}
+
+// None stands for the whole house.
+pub fn in_room(lines: [Line], room: Text?) -> List<Line> {
+  claim if room is some(name) {
+    result == lines.filter(line => line.room == name)
+  } else {
+    result == lines
+  }
+
+  lines.filter(line => room is none or room == line.room)
+}
+
+// The order of the spreadsheet and the printed list.
+pub fn by_room(lines: [Line], rooms: [Text]) -> List<Line> {
+  claim is_permutation(result, lines)
+
+  lines.sorted_by(line => rooms.find(line.room) else 0)
+}
+
 fn line_of(item: Item, paid: Amounts, policy: Policy) -> Line {
+  claim result.shows(item, paid, policy)
+
   wear = wear_of(item, policy)
   is_counted = wear is not none and item.price is not none
   Line {

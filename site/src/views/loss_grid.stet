@@ -4,7 +4,7 @@ import extra/data_table/cells
 import extra/data_table/grid
 import widgets/shortcuts
 import widgets/toasts
-import ../rules/lines { Line, store_line }
+import ../rules/lines { Line, in_room, store_line }
 import ../state
 import ./add_row { AddRow, Prompts }
 import ./device
@@ -48,7 +48,7 @@ fn store(edits: [grid.Edit<Line>]) {
 
 pub view LossGrid(room: Text?) {
   var rows_added = 0
-  live lines = state.lines.filter(line => room is none or room == line.room)
+  live lines = in_room(state.lines, room)
   live columns = columns_for(state.sheet.policy.category_names())
   live table =
     data_table.table(@lines, line => "{line.id}", @columns, is_paged: false, selectable: true)
