@@ -102,6 +102,43 @@ pub proof fn order_makes_no_difference(items: [Item], sorted: [Item], policy: Po
   permutation_sorted(in_id_order(sorted), in_id_order(items), (a, b) => a.id < b.id)
 }
 
+// The whole claim is never paid more than its rows with a category would cost new.
+pub proof fn never_pays_more_than_cost(
+  found: Estimate,
+  stage: Stage,
+  items: [Item],
+  policy: Policy,
+  today: Date,
+) {
+  require found.is_for(items, policy, today)
+  claim found.paid.through(stage)
+    <= found.covered.through(stage)
+    <= found.groups.sum(group => group.owed.through(stage))
+    <= items.sum(item => wording.cost(item)) - found.uncategorized.sum(item => wording.cost(item))
+
+  sum_by_group(found, items, policy, today, item => wording.cost(item))
+  prove every group in found.groups {
+    group.owed.through(stage) <= group.rows.sum(row => wording.cost(row.item))
+  } by {
+    prove group.owed.through(stage) == group.rows.sum(row => row.owed.through(stage)) by {
+      cases stage
+    }
+
+    sum_le(group.rows, row => row.owed.through(stage), row => wording.cost(row.item))
+  }
+
+  sum_le(
+    found.groups,
+    group => group.owed.through(stage),
+    group => group.rows.sum(row => wording.cost(row.item)),
+  )
+  prove found.covered.through(stage) == found.groups.sum(group => group.covered.through(stage)) by {
+    cases stage
+  }
+
+  sum_le(found.groups, group => group.covered.through(stage), group => group.owed.through(stage))
+}
+
 fn settle(items: [Item], policy: Policy, today: Date) -> Estimate {
   claim result.is_for(items, policy, today)
   claim result.paid == payable(result.covered, policy)

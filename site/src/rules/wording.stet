@@ -5,6 +5,12 @@ import ./amounts { Amounts, Stage }
 import ./item { Item, Receipt }
 import ./policy { Dollars, Policy }
 
+pub spec fn cost(item: Item) -> Int {
+  claim result >= 0
+
+  (item.price?.units else 0) * item.quantity
+}
+
 // In tenths of a percent. A blank age is the oldest that there could be.
 pub spec fn wear_by_rule(item: Item, yearly_wear: Int, policy: Policy) -> Int {
   if item.agreed_wear is some(percent) { return percent * 10 }

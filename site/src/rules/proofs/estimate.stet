@@ -117,30 +117,40 @@ pub proof fn counts_each_row_once(found: Estimate, items: [Item], policy: Policy
   }
 }
 
+spec fn if_placed(at: Int?, item: Item, policy: Policy, cents: Int) -> Int {
+  if policy.find_category(item.category) == at { cents } else { 0 }
+}
+
+proof fn is_in_one_place(item: Item, policy: Policy, cents: Int) {
+  claim range_list(0, policy.categories.size).sum(at => if_placed(at, item, policy, cents))
+    == cents - if_placed(none, item, policy, cents)
+
+  if policy.find_category(item.category) is some(own) {
+    sum_differs_at(
+      range_list(0, policy.categories.size),
+      own,
+      at => if_placed(at, item, policy, cents),
+      at => 0,
+    )
+  }
+}
+
 // Adding up the categories, and then the rows that have none, counts every row once.
-pub proof fn sum_by_category(items: [Item], policy: Policy, f: fn(Item) -> Int) {
+proof fn sum_by_category(items: [Item], policy: Policy, f: fn(Item) -> Int) {
   claim items.sum(f)
     == placed(none, items, policy).sum(f)
       + range_list(0, policy.categories.size).sum(at => placed(at, items, policy).sum(f))
 
   spec places = range_list(0, policy.categories.size)
   prove every item in items {
-    places.sum(at => if policy.find_category(item.category) == at { f(item) } else { 0 })
-      == if policy.find_category(item.category) is none { 0 } else { f(item) }
+    places.sum(at => if_placed(at, item, policy, f(item)))
+      == f(item) - if_placed(none, item, policy, f(item))
   } by {
-    if policy.find_category(item.category) is some(own) {
-      sum_differs_at(
-        places,
-        own,
-        at => if policy.find_category(item.category) == at { f(item) } else { 0 },
-        at => 0,
-      )
-    }
+    is_in_one_place(item, policy, f(item))
   }
 
   prove every at in places {
-    placed(at, items, policy).sum(f)
-      == items.sum(item => if policy.find_category(item.category) == at { f(item) } else { 0 })
+    placed(at, items, policy).sum(f) == items.sum(item => if_placed(at, item, policy, f(item)))
   } by {
     filter_sum(items, item => policy.find_category(item.category) == at, f)
   }
@@ -148,14 +158,17 @@ pub proof fn sum_by_category(items: [Item], policy: Policy, f: fn(Item) -> Int) 
   sum_by_rows_or_columns(
     items,
     places,
-    (item, at) => if policy.find_category(item.category) == at { f(item) } else { 0 },
-    item => if policy.find_category(item.category) is none { 0 } else { f(item) },
+    (item, at) => if_placed(at, item, policy, f(item)),
+    item => f(item) - if_placed(none, item, policy, f(item)),
     at => placed(at, items, policy).sum(f),
   )
-  filter_sum(items, item => policy.find_category(item.category) == none, f)
+  prove placed(none, items, policy).sum(f)
+    == items.sum(item => if_placed(none, item, policy, f(item)))
+  prove items.sum(item => f(item) - if_placed(none, item, policy, f(item)))
+    == items.sum(f) - items.sum(item => if_placed(none, item, policy, f(item)))
 }
 
-pub proof fn sum_by_group(
+proof fn sum_by_group(
   found: Estimate,
   items: [Item],
   policy: Policy,
