@@ -1,13 +1,22 @@
 // Adding a receipt, and what it would be worth.
 import time { Date }
-import ./estimate { estimate }
+import ./estimate { estimate, totals_follow_the_wording }
 import ./item { Item, Receipt }
 import ./policy { Policy, cents }
 import ./sheet { Sheet }
 import ./valuation { owed_for, timing_of, wear_of }
+import ./wording { with_row }
 
 // Each of a row's things can have only one receipt.
 pub fn add_receipt(edit sheet: Sheet, id: Int, receipt: Receipt) {
+  claim sheet.policy == old sheet.policy
+  claim if old sheet.item(id) is some(item)
+      and receipt.quantity + item.receipts.sum(it => it.quantity) <= item.quantity {
+    sheet.items == with_row(old sheet.items, with_receipt(item, receipt))
+  } else {
+    identical(sheet, old sheet)
+  }
+
   var item = sheet.item(id) else return
   if receipt.quantity > item.count_without_receipt() { return }
   item.receipts.push(receipt)
@@ -19,6 +28,13 @@ pub fn remove_receipt(edit sheet: Sheet, id: Int, receipt: Receipt) {
   at = item.receipts.find(receipt) else return
   _ = item.receipts.remove(at)
   sheet.update(item)
+}
+
+fn with_receipt(item: Item, receipt: Receipt) -> Item {
+  claim result.receipts == item.receipts + [receipt]
+    and Item { ..result, receipts: item.receipts } == item
+
+  Item { ..item, receipts: item.receipts + [receipt] }
 }
 
 // The main reason that a receipt is worth what it is.
@@ -38,8 +54,34 @@ pub data Outcome { gain: Int, reason: Reason }
 
 // How much more the family could claim, over the whole sheet, if `item` had this receipt too.
 pub fn outcome_of(receipt: Receipt, item: Item, sheet: Sheet, today: Date) -> Outcome {
+  // It's just what the claim gains when `add_receipt` adds it, all of it at the claimable stage.
+  claim if sheet.items.has(item) {
+    result.gain
+        == wording.gain(:claimable, with_receipt(item, receipt), sheet.items, sheet.policy, today)
+      and wording.gain(:first, with_receipt(item, receipt), sheet.items, sheet.policy, today) == 0
+  }
+
+  // A receipt never costs the family anything, and is never said to be worth more than they spent.
+  claim if sheet.items.has(item) { 0 <= result.gain <= receipt.amount.units }
+
+  // The deductible or a limit is blamed just when something's held back, and only if there is one.
+  claim if sheet.items.has(item) {
+    (result.reason is :limited | :under_deductible)
+      == (result.gain < wording.release(receipt, item.receipts, item, sheet.policy))
+  }
+
+  claim if sheet.items.has(item) and result.reason == :under_deductible {
+    sheet.policy.deductible is some(deductible)
+      and wording.covered(:claimable, sheet.items, sheet.policy, today) < deductible.units
+  }
+
+  claim if sheet.items.has(item) and result.reason == :limited {
+    sheet.policy.overall_limit is not none
+      or sheet.policy.category(item.category)?.limit is not none
+  }
+
   policy = sheet.policy
-  replaced = Item { ..item, receipts: item.receipts + [receipt] }
+  replaced = with_receipt(item, receipt)
   items_after = sheet.items.map(other => if other.id == item.id { replaced } else { other })
   before = estimate(sheet.items, policy, today)
   after = estimate(items_after, policy, today)
@@ -47,6 +89,17 @@ pub fn outcome_of(receipt: Receipt, item: Item, sheet: Sheet, today: Date) -> Ou
   released = owed_for(replaced, policy, today).claimable - owed_for(item, policy, today).claimable
   covered = after.covered.claimable - before.covered.claimable
   gain = after.paid.claimable - before.paid.claimable
+  proof if sheet.items.has(item) {
+    wording.one_more_receipt(receipt, item, replaced, policy)
+    wording.one_row_changes(:first, item, replaced, sheet.items, policy, today)
+    wording.one_row_changes(:claimable, item, replaced, sheet.items, policy, today)
+    totals_follow_the_wording(before, :claimable, sheet.items, policy, today)
+    totals_follow_the_wording(after, :claimable, items_after, policy, today)
+    totals_follow_the_wording(before, :first, sheet.items, policy, today)
+    totals_follow_the_wording(after, :first, items_after, policy, today)
+    prove identical(items_after, with_row(sheet.items, replaced))
+  }
+
   if gain == released {
     return Outcome { gain, reason: reason_in_row(receipt, item, policy) }
   }

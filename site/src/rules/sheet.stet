@@ -3,6 +3,7 @@ import json { Json }
 import text_search
 import ./item { Item }
 import ./policy { Category, Policy }
+import ./wording { with_row }
 
 pub type Sheet {
   pub policy: Policy,
@@ -30,7 +31,15 @@ pub fn Sheet.cost(self) -> Int { @items.sum(item => item.cost()) }
 
 fn Sheet.find(self, id: Int) -> Size? { @items.find_where(item => item.id == id) }
 
-pub fn Sheet.item(self, id: Int) -> Item? { @items[try @find(id)] }
+pub fn Sheet.item(self, id: Int) -> Item? {
+  claim if result is some(found) {
+    found.id == id and @items.has(found)
+  } else {
+    every item in @items { item.id != id }
+  }
+
+  @items[try @find(id)]
+}
 
 // Gives the row an id, which is returned, and adds its room if that's new.
 pub fn Sheet.add(edit self, item: Item) -> ignorable Int { @insert(@items.size, item) }
@@ -47,6 +56,7 @@ fn Sheet.insert(edit self, at: Size, item: Item) -> Int {
 // Replaces the row that has this one's id, unless it has gone.
 pub fn Sheet.update(edit self, item: Item) {
   claim @items.size == old @items.size
+  claim @items == with_row(old @items, item) and @policy == old @policy
 
   at = @find(item.id) else return
   if not @rooms.has(item.room) { @rooms.push(item.room) }

@@ -5,6 +5,8 @@ import ./amounts { Amounts, Stage }
 import ./item { Item, Receipt }
 import ./policy { Dollars, Policy }
 
+part proofs/wording
+
 pub spec fn cost(item: Item) -> Int {
   claim result >= 0
 
@@ -127,4 +129,14 @@ pub spec fn net_of(cents: Int, policy: Policy) -> Int {
 // All that the policy has paid by the end of `stage`.
 pub spec fn paid(stage: Stage, items: [Item], policy: Policy, today: Date) -> Int {
   net_of(covered(stage, items, policy, today), policy)
+}
+
+// The rows, with `item` in the place of the one that has its id.
+pub spec fn with_row(items: [Item], item: Item) -> [Item] {
+  items.map(other => if other.id == item.id { item } else { other })
+}
+
+// How much more the whole claim is paid by the end of `stage`, once a row has become `changed`.
+pub spec fn gain(stage: Stage, changed: Item, items: [Item], policy: Policy, today: Date) -> Int {
+  paid(stage, with_row(items, changed), policy, today) - paid(stage, items, policy, today)
 }

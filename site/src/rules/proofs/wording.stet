@@ -1,0 +1,97 @@
+part of wording
+
+proof fn one_row_changes_a_sum(item: Item, changed: Item, items: [Item], f: fn(Item) -> Int) {
+  require has_distinct_ids(items), items.has(item), changed.id == item.id
+  claim with_row(items, changed).sum(f) == items.sum(f) + f(changed) - f(item)
+
+  if items.find(item) is some(place) {
+    sum_differs_at(
+      items,
+      place,
+      other => f(if other.id == changed.id { changed } else { other }),
+      f,
+    )
+  }
+}
+
+// A row that's changed within one category, or first given one, moves only that category's sum.
+pub proof fn one_row_changes(
+  stage: Stage,
+  item: Item,
+  changed: Item,
+  items: [Item],
+  policy: Policy,
+  today: Date,
+) {
+  require has_distinct_ids(items), items.has(item), changed.id == item.id
+  require policy.find_category(item.category) is none or changed.category == item.category
+  claim covered(stage, with_row(items, changed), policy, today)
+      - covered(stage, items, policy, today)
+    == if policy.find_category(changed.category) is some(at) {
+      capped(
+        due_in(at, stage, items, policy, today)
+          + due(stage, changed, policy, today)
+          - due(stage, item, policy, today),
+        policy.categories[at].limit,
+      ) - capped(due_in(at, stage, items, policy, today), policy.categories[at].limit)
+    } else {
+      0
+    }
+
+  spec after = with_row(items, changed)
+  spec places = range_list(0, policy.categories.size)
+  spec extra = due(stage, changed, policy, today) - due(stage, item, policy, today)
+  prove if policy.find_category(item.category) is none { due(stage, item, policy, today) == 0 }
+  prove every at in places {
+    due_in(at, stage, after, policy, today)
+      == due_in(at, stage, items, policy, today)
+        + if policy.find_category(changed.category) == at { extra } else { 0 }
+  } by {
+    one_row_changes_a_sum(item, changed, items, row => if policy.find_category(row.category) == at {
+      due(stage, row, policy, today)
+    } else {
+      0
+    })
+  }
+
+  if policy.find_category(changed.category) is some(own) {
+    sum_differs_at(
+      places,
+      own,
+      at => capped(due_in(at, stage, after, policy, today), policy.categories[at].limit),
+      at => capped(due_in(at, stage, items, policy, today), policy.categories[at].limit),
+    )
+  } else {
+    sum_same(
+      places,
+      at => capped(due_in(at, stage, after, policy, today), policy.categories[at].limit),
+      at => capped(due_in(at, stage, items, policy, today), policy.categories[at].limit),
+    )
+  }
+}
+
+proof fn released_ignores_the_rows_receipts(
+  receipts: [Receipt],
+  item: Item,
+  other: Item,
+  policy: Policy,
+) {
+  require other == Item { ..item, receipts: other.receipts }
+  claim released(receipts, other, policy) == released(receipts, item, policy)
+
+  if receipts.size > 0 {
+    released_ignores_the_rows_receipts(receipts[..receipts.size - 1], item, other, policy)
+  }
+}
+
+pub proof fn one_more_receipt(receipt: Receipt, item: Item, replaced: Item, policy: Policy) {
+  require replaced == Item { ..item, receipts: replaced.receipts },
+    replaced.receipts == item.receipts + [receipt]
+  claim first_due(replaced, policy) == first_due(item, policy)
+  claim claimable_due(replaced, policy)
+    == claimable_due(item, policy) + release(receipt, item.receipts, item, policy)
+  claim 0 <= release(receipt, item.receipts, item, policy) <= receipt.amount.units
+
+  released_ignores_the_rows_receipts(replaced.receipts, item, replaced, policy)
+  prove replaced.receipts[..replaced.receipts.size - 1] == item.receipts
+}
