@@ -1,14 +1,23 @@
 // What a row lacks, and what filling that in could add to the first payment.
 import time { Date }
 import ./amounts { Amounts, Cents }
-import ./estimate { Estimate, Group, payable }
-import ./item { Item }
+import ./estimate { Estimate, Group, group_follows_the_wording, payable, totals_follow_the_wording }
+import ./item { Item, Years }
 import ./policy { Dollars, Policy, cents }
+import ./sheet { Sheet }
 import ./valuation { owed_for }
+import ./wording { capped, first_due, net_of }
+
+part proofs/gaps
 
 pub type Gap = name | category | age | price
 
 pub fn gaps_of(item: Item, policy: Policy) -> List<Gap> {
+  claim result.has(:name) == item.name.is_blank()
+  claim result.has(:category)
+    == every category in policy.categories { category.name != item.category }
+  claim result.has(:age) == (item.age is none) and result.has(:price) == (item.price is none)
+
   Gap.all.filter(gap => match gap {
     :name => item.name.is_blank()
     :category => policy.find_category(item.category) is none
@@ -19,29 +28,108 @@ pub fn gaps_of(item: Item, policy: Policy) -> List<Gap> {
 
 // The middle one of the prices that have been given, which stands in for one that hasn't.
 pub fn typical_price(items: [Item]) -> Dollars? {
+  spec given = items.filter_map(item => item.price)
+  claim (result is none) == given.is_empty()
+  claim if result is some(middle) {
+    given.count(price => price < middle) * 2
+      < given.size
+      <= given.count(price => price <= middle) * 2
+  }
+
   prices = items.filter_map(item => item.price).sorted()
+  proof if not prices.is_empty() { splits_at(prices, (prices.size - 1) / 2) }
   if prices.is_empty() { none } else { prices[(prices.size - 1) / 2] }
 }
 
+// The row with its blanks filled in, and the details that it already has left alone.
+pub spec fn filled_in(
+  item: Item,
+  category: Text,
+  age: Years,
+  price: Dollars?,
+  policy: Policy,
+) -> Item {
+  Item {
+    ..item,
+    category: if policy.find_category(item.category) is none { category } else { item.category },
+    age: item.age else age,
+    price: item.price else price,
+  }
+}
+
+// No age or category adds more than `stake` to the whole claim's first payment, and one adds just
+// that.
+pub spec fn is_most_gained(
+  stake: Int,
+  item: Item,
+  typical: Dollars?,
+  sheet: Sheet,
+  today: Date,
+) -> Bool {
+  (every category in sheet.policy.categories {
+    every age: Years {
+      wording.gain(
+        :first,
+        filled_in(item, category.name, age, typical, sheet.policy),
+        sheet.items,
+        sheet.policy,
+        today,
+      ) <= stake
+    }
+  })
+    and (stake == 0 or any category in sheet.policy.categories {
+      wording.gain(
+        :first,
+        filled_in(item, category.name, 0, typical, sheet.policy),
+        sheet.items,
+        sheet.policy,
+        today,
+      ) == stake
+    })
+}
+
 // This supposes that a row with no age was new, and that one with no category belongs in whichever
-// pays the most.
+// pays the most. `found` is the sheet's estimate.
 pub fn best_gain(
   item: Item,
   typical: Dollars?,
+  sheet: Sheet,
   found: Estimate,
-  policy: Policy,
   today: Date,
 ) -> Cents {
+  claim if found.is_for(sheet.items, sheet.policy, today) and sheet.items.has(item) {
+    is_most_gained(result, item, typical, sheet, today)
+  }
+
+  policy = sheet.policy
   now = owed_for(item, policy, today).first
   is_placed = policy.find_category(item.category) is not none
   var filled = Item { ..item, age: item.age else 0, price: item.price else typical }
   var best = 0
-  for group in found.groups {
-    category = group.category.name
-    if is_placed and category != item.category { continue }
-    filled.category = category
+  for at, group in found.groups {
+    invariant filled == Item {
+      ..item,
+      category: filled.category,
+      age: item.age else 0,
+      price: item.price else typical,
+    }
+
+    invariant if is_placed { filled.category == item.category }
+    invariant best >= 0
+      and every done in 0..at { gain_in(done, item, typical, found, policy) <= best }
+    invariant best == 0 or any done in 0..at { gain_in(done, item, typical, found, policy) == best }
+
+    if not is_placed { filled.category = group.category.name }
+
+    // If a backup has two categories of one name, rows go in the first.
+    if policy.find_category(filled.category) != at { continue }
     extra = max(owed_for(filled, policy, today).first - now, 0)
     best = max(best, first_payment_with(extra, group, found, policy) - found.paid.first)
+    prove gain_in(at, item, typical, found, policy) <= best
+  }
+
+  proof if found.is_for(sheet.items, policy, today) and sheet.items.has(item) {
+    best_group_gains_most(best, item, typical, sheet, found, today)
   }
 
   best
@@ -49,6 +137,8 @@ pub fn best_gain(
 
 // The first payment if `group` were owed `extra` more, found without going through every row again.
 fn first_payment_with(extra: Cents, group: Group, found: Estimate, policy: Policy) -> Cents {
+  claim result == paid_with(extra, group, found, policy)
+
   in_group = Amounts { first: group.owed.first + extra }.limited_to(cents(group.category.limit))
   payable(
     Amounts { first: found.covered.first - group.covered.first + in_group.first },

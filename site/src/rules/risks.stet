@@ -88,7 +88,7 @@ fn incomplete_rows(sheet: Sheet, found: Estimate, today: Date) -> List<Risk> {
     if gaps.is_empty() { return none }
     some(Risk {
       concern: :incomplete(item, gaps),
-      stake: best_gain(item, typical, found, sheet.policy, today),
+      stake: best_gain(item, typical, sheet, found, today),
     })
   })
 }

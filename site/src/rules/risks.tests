@@ -1,5 +1,6 @@
 import ./helpers { Drawn, chairs, day, items_from, ring, sheet_of, television, today }
 import ./item { Receipt }
+import ./policy { Category }
 
 fn ranked(sheet: Sheet, on: Date = today) -> List<Text> {
   risks_of(sheet, estimate(sheet.items, sheet.policy, on), on).map(risk => {
@@ -69,4 +70,10 @@ test "a missing term's stake is the money that depends on it" {
   var sheet = insured([chairs, television])
   (sheet.policy.deductible, sheet.policy.replace_by) = (none, none)
   expect ranked(sheet) == ["send $2100", "deductible $2100", "replace_by $540"]
+}
+
+test "a second category of the same name, which only a backup can bring, adds to no stake" {
+  var sheet = insured([chairs, Item { ..television, age: none }])
+  sheet.policy.categories.push(Category { name: "Electronics" })
+  expect ranked(sheet).has("TV $1100")
 }
