@@ -221,6 +221,22 @@ pub spec fn Estimate.has_each_row_once(self) -> Bool {
   }
 }
 
+// The rows whose withheld money is still waiting for a receipt.
+pub fn Estimate.waiting(self) -> List<Row> {
+  claim every row in result {
+    row.paid.recoverable > 0 and any group in @groups { group.rows.has(row) }
+  }
+
+  claim every group in @groups {
+    every row in group.rows { row.paid.recoverable == 0 or result.has(row) }
+  }
+
+  claim result.sum(row => row.paid.recoverable) == @paid.recoverable
+
+  proof waiting_adds_up(@groups)
+  @groups.flat_map(group => group.rows.filter(row => row.paid.recoverable > 0))
+}
+
 spec fn has_rows(index: Map<Int, Row>, rows: [Row]) -> Bool {
   every row in rows { index.get(row.item.id) == row }
 }

@@ -1,12 +1,13 @@
 // The missing details and the deadlines, ranked by the money that hangs on each.
 import time { Date }
 import ./amounts { Cents }
-import ./estimate { Estimate, estimate }
-import ./gaps { Gap, best_gain, gaps_of, typical_price }
+import ./estimate { Estimate, Row, estimate, totals_follow_the_wording }
+import ./gaps { Gap, best_gain, gaps_of, is_most_gained, typical_price }
 import ./item { Item }
 import ./policy { Policy }
 import ./sheet { Sheet }
 import ./valuation { deadline_of }
+import ./wording
 
 // A deadline counts as approaching once it's this near.
 pub const approaching_days = 60
@@ -29,12 +30,108 @@ pub fn Risk.is_distant(self, today: Date) -> Bool {
   }
 }
 
+// True if the risk is one that this sheet has, with the stake that README.md gives it. `waiting` is
+// the rows with money still to recover.
+pub spec fn Risk.is_true_of(self, sheet: Sheet, waiting: [Row], today: Date) -> Bool {
+  policy = sheet.policy
+  all_payments = wording.paid(:recoverable, sheet.items, policy, today)
+  match @concern {
+    :send_list(by) => policy.list_due == by and not policy.is_list_sent and @stake == all_payments
+    :replace(by, rows) => rows > 0
+      and rows == due_on(by, waiting, policy).size
+      and @stake == due_on(by, waiting, policy).sum(row => row.paid.recoverable)
+    :lapsed(since) => since < today
+      and (any item in sheet.items { deadline_of(item, policy) == since })
+      and @stake > 0
+      and @stake == lapsed_sum(sheet, today)
+    :missing_term(:replace_by) => lacks(policy, :replace_by)
+      and @stake == all_payments - wording.paid(:claimable, sheet.items, policy, today)
+    :missing_term(term) => lacks(policy, term) and @stake == all_payments
+    :incomplete(item, gaps) => sheet.items.has(item)
+      and gaps == gaps_of(item, policy)
+      and not gaps.is_empty()
+      and is_most_gained(@stake, item, typical_price(sheet.items), sheet, today)
+  }
+}
+
+spec fn due_on(day: Date, rows: [Row], policy: Policy) -> [Row] {
+  rows.filter(row => deadline_of(row.item, policy) == day)
+}
+
+// What the claim would gain if the policy's deadline were moved to today.
+spec fn lapsed_sum(sheet: Sheet, today: Date) -> Int {
+  wording.paid(:recoverable, sheet.items, Policy { ..sheet.policy, replace_by: today }, today)
+    - wording.paid(:recoverable, sheet.items, sheet.policy, today)
+}
+
+spec fn lacks(policy: Policy, term: Term) -> Bool {
+  match term {
+    :deductible => policy.deductible is none
+    :overall_limit => policy.overall_limit is none
+    :list_due => policy.list_due is none and not policy.is_list_sent
+    :replace_by => policy.replace_by is none and policy.pays_replacement
+  }
+}
+
 // The largest stake comes first, but distant deadlines come last. `found` is the sheet's estimate.
 pub fn risks_of(sheet: Sheet, found: Estimate, today: Date) -> List<Risk> {
-  deadlines =
-    sending(sheet.policy, found) + replacing(sheet.policy, found) + lapsed(sheet, found, today)
+  claim every later in 0..result.size {
+    every earlier in 0..later {
+      if result[earlier].is_distant(today) == result[later].is_distant(today) {
+        result[earlier].stake >= result[later].stake
+      } else {
+        result[later].is_distant(today)
+      }
+    }
+  }
+
+  spec is_current = found.is_for(sheet.items, sheet.policy, today)
+  claim if is_current {
+    every risk in result { risk.is_true_of(sheet, found.waiting(), today) }
+  }
+
+  // Nothing that puts money at stake is left off.
+  claim every item in sheet.items {
+    gaps_of(item, sheet.policy).is_empty() or any risk in result {
+      risk.concern == :incomplete(item, gaps_of(item, sheet.policy))
+    }
+  }
+
+  claim every term: Term {
+    if lacks(sheet.policy, term) {
+      any risk in result { risk.concern == :missing_term(term) }
+    }
+  }
+
+  claim if sheet.policy.list_due is some(by) and not sheet.policy.is_list_sent {
+    any risk in result { risk.concern == :send_list(by) }
+  }
+
+  claim every row in found.waiting() {
+    if deadline_of(row.item, sheet.policy) is some(by) {
+      any risk in result { risk.concern is :replace(day, _) and day == by }
+    }
+  }
+
+  claim if is_current and lapsed_sum(sheet, today) > 0 {
+    every item in sheet.items {
+      wording.meets_deadline(today, item.extended_to, sheet.policy)
+        or any risk in result { risk.concern is :lapsed(_) }
+    }
+  }
+
+  proof if is_current {
+    totals_follow_the_wording(found, :claimable, sheet.items, sheet.policy, today)
+    totals_follow_the_wording(found, :recoverable, sheet.items, sheet.policy, today)
+  }
+
+  passed = lapsed(sheet, found, today)
+  spec lapse = passed.first()
+  deadlines = sending(sheet.policy, found) + replacing(sheet.policy, found.waiting()) + passed
   details = missing_terms(sheet.policy, found) + incomplete_rows(sheet, found, today)
-  (deadlines + details).sorted_by(risk => (risk.is_distant(today), -risk.stake))
+  ranked = (deadlines + details).sorted_by(risk => (risk.is_distant(today), -risk.stake))
+  prove if lapse is some(first) { ranked.has(first) and first.concern is :lapsed(_) }
+  ranked
 }
 
 fn sending(policy: Policy, found: Estimate) -> List<Risk> {
@@ -47,10 +144,33 @@ fn sending(policy: Policy, found: Estimate) -> List<Risk> {
 }
 
 // Rows may have extensions, so there's a risk for each different last day.
-fn replacing(policy: Policy, found: Estimate) -> List<Risk> {
+fn replacing(policy: Policy, rows: [Row]) -> List<Risk> {
+  claim every risk in result {
+    risk.concern is :replace(by, count)
+      and count > 0
+      and count == due_on(by, rows, policy).size
+      and risk.stake == due_on(by, rows, policy).sum(row => row.paid.recoverable)
+  }
+
+  claim every row in rows {
+    if deadline_of(row.item, policy) is some(by) {
+      any risk in result { risk.concern is :replace(day, _) and day == by }
+    }
+  }
+
   var waiting = Map<Date, List<Cents>>()
-  for _, row in found.rows() {
-    if row.paid.recoverable > 0 and deadline_of(row.item, policy) is some(by) {
+  for at, row in rows {
+    invariant every day: Date {
+      if waiting.get(day) is some(sums) {
+        sums.size > 0
+          and sums.size == due_on(day, rows[..at], policy).size
+          and sums.sum() == due_on(day, rows[..at], policy).sum(it => it.paid.recoverable)
+      } else {
+        due_on(day, rows[..at], policy).size == 0
+      }
+    }
+
+    if deadline_of(row.item, policy) is some(by) {
       waiting.get_or_insert(by, []).push(row.paid.recoverable)
     }
   }
@@ -60,6 +180,25 @@ fn replacing(policy: Policy, found: Estimate) -> List<Risk> {
 
 // Money that has lapsed stays on the list, since an extension would bring it back.
 fn lapsed(sheet: Sheet, found: Estimate, today: Date) -> List<Risk> {
+  spec is_current = found.is_for(sheet.items, sheet.policy, today)
+  claim every risk in result {
+    risk.concern is :lapsed(since)
+      and since < today
+      and (any item in sheet.items { deadline_of(item, sheet.policy) == since })
+      and risk.stake > 0
+      and (not is_current or risk.stake == lapsed_sum(sheet, today))
+  }
+
+  claim if is_current and lapsed_sum(sheet, today) > 0 and result.is_empty() {
+    every item in sheet.items {
+      wording.meets_deadline(today, item.extended_to, sheet.policy)
+    }
+  }
+
+  proof if is_current {
+    totals_follow_the_wording(found, :recoverable, sheet.items, sheet.policy, today)
+  }
+
   since = sheet.items.filter_map(item => deadline_of(item, sheet.policy)).min() else return []
   if since >= today { return [] }
   extended = Policy { ..sheet.policy, replace_by: today }
@@ -69,6 +208,23 @@ fn lapsed(sheet: Sheet, found: Estimate, today: Date) -> List<Risk> {
 
 // A term's stake is the part of the estimate that can't be trusted without it.
 fn missing_terms(policy: Policy, found: Estimate) -> List<Risk> {
+  claim every risk in result {
+    risk.concern is :missing_term(term)
+      and lacks(policy, term)
+      and risk.stake
+        == if term == :replace_by {
+          found.paid.recoverable
+        } else {
+          found.paid.through(:recoverable)
+        }
+  }
+
+  claim every term: Term {
+    if lacks(policy, term) {
+      any risk in result { risk.concern == :missing_term(term) }
+    }
+  }
+
   paid = found.paid
   terms = [
     (Term.deductible, policy.deductible is none, paid.total()),
@@ -82,6 +238,18 @@ fn missing_terms(policy: Policy, found: Estimate) -> List<Risk> {
 }
 
 fn incomplete_rows(sheet: Sheet, found: Estimate, today: Date) -> List<Risk> {
+  claim if found.is_for(sheet.items, sheet.policy, today) {
+    every risk in result {
+      risk.concern is :incomplete(_, _) and risk.is_true_of(sheet, [], today)
+    }
+  }
+
+  claim every item in sheet.items {
+    gaps_of(item, sheet.policy).is_empty() or any risk in result {
+      risk.concern == :incomplete(item, gaps_of(item, sheet.policy))
+    }
+  }
+
   typical = typical_price(sheet.items)
   sheet.items.filter_map(item => {
     gaps = gaps_of(item, sheet.policy)

@@ -61,9 +61,7 @@ view RiskList(risks: [Risk]) {
 
 view ToReplace() {
   var shown = rows_at_first
-  live waiting = state.rows.values()
-    .filter(row => row.paid.recoverable > 0)
-    .sorted_by(row => -row.paid.recoverable)
+  live waiting = state.estimate.waiting().sorted_by(row => -row.paid.recoverable)
 
   <section class="paper" id="to-replace" tabindex="-1">
     <h2>"Most to recover"</h2>

@@ -240,3 +240,17 @@ pub proof fn finds_every_row(
     prove found.uncategorized.has(item)
   }
 }
+
+proof fn waiting_adds_up(groups: [Group]) {
+  claim groups
+      .flat_map(group => group.rows.filter(row => row.paid.recoverable > 0))
+      .sum(row => row.paid.recoverable)
+    == groups.sum(group => group.paid.recoverable)
+
+  if groups.last() is some(last) {
+    waiting_adds_up(groups[..groups.size - 1])
+    filter_sum(last.rows, row => row.paid.recoverable > 0, row => row.paid.recoverable)
+    prove last.rows.filter(row => row.paid.recoverable > 0).sum(row => row.paid.recoverable)
+      == last.paid.recoverable
+  }
+}
