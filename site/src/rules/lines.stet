@@ -160,6 +160,24 @@ fn only_if(is_known: Bool, cents: Int) -> Int? {
 
 // Keeps only the `edited` fields of a line, since another tab may have changed the others.
 pub fn store_line(edit sheet: Sheet, line: Line, edited: [Text]) {
+  // An edit in the grid can't touch another row, or this one's receipts and agreements.
+  claim sheet.items.size == old sheet.items.size and sheet.policy == old sheet.policy
+  claim every at, item in old sheet.items {
+    sheet.items[at]
+      == if item.id != line.id {
+        item
+      } else {
+        Item {
+          ..item,
+          name: if edited.has("name") { line.name.trim() } else { item.name },
+          category: if edited.has("category") { line.category } else { item.category },
+          quantity: if edited.has("quantity") { line.quantity else 1 } else { item.quantity },
+          age: if edited.has("age") { line.age } else { item.age },
+          price: if edited.has("price") { line.price?.dollars } else { item.price },
+        }
+      }
+  }
+
   var item = sheet.item(line.id) else return
   if edited.has("name") { item.name = line.name.trim() }
   if edited.has("category") { item.category = line.category }

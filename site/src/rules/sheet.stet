@@ -42,10 +42,16 @@ pub fn Sheet.item(self, id: Int) -> Item? {
 }
 
 // Gives the row an id, which is returned, and adds its room if that's new.
-pub fn Sheet.add(edit self, item: Item) -> ignorable Int { @insert(@items.size, item) }
+pub fn Sheet.add(edit self, item: Item) -> ignorable Int {
+  claim @items == old @items + [Item { ..item, id: result }] and @policy == old @policy
+
+  @insert(@items.size, item)
+}
 
 fn Sheet.insert(edit self, at: Size, item: Item) -> Int {
   require at <= @items.size
+  claim @items == (old @items)[..at] + [Item { ..item, id: result }] + (old @items)[at..]
+  claim @policy == old @policy
 
   if not @rooms.has(item.room) { @rooms.push(item.room) }
   @items.insert(at, Item { ..item, id: @next_id })
@@ -67,6 +73,23 @@ pub fn Sheet.update(edit self, item: Item) {
 // purchase mustn't be claimed twice, nor anything that the insurer agreed for the original alone.
 pub fn Sheet.duplicate(edit self, id: Int, room: Str? = none) -> ignorable Int? {
   claim every item in @items { item.receipts.is_empty() or (old @items).has(item) }
+
+  // It adds just one row, and leaves the others alone.
+  claim if old @item(id) is some(original) {
+    result is some(new_id)
+      and @items.filter(item => item.id != new_id) == old @items
+      and @items.has(Item {
+        id: new_id,
+        room: room else original.room,
+        name: original.name,
+        category: original.category,
+        quantity: original.quantity,
+        age: original.age,
+        price: original.price,
+      })
+  } else {
+    result is none and identical(self, old self)
+  }
 
   at = try @find(id)
   var twin = Item { ..@items[at], receipts: [], agreed_wear: none, extended_to: none }
@@ -94,6 +117,10 @@ pub fn Sheet.add_room(edit self, name: Str) {
 }
 
 pub fn Sheet.rename_room(edit self, from: Str, to: Str) {
+  // Every row stays, and only its room can change.
+  claim @policy == old @policy and @items.size == old @items.size
+  claim every at, item in old @items { Item { ..@items[at], room: item.room } == item }
+
   if not is_free_name(to, @rooms.filter(room => room != from)) { return }
   @rooms = @rooms.map(room => renamed(room, from, to))
   @items = @items.map(item => Item { ..item, room: renamed(item.room, from, to) })
@@ -105,6 +132,8 @@ fn renamed(name: Str, from: Str, to: Str) -> Text {
 
 // A room that still has rows stays.
 pub fn Sheet.remove_room(edit self, name: Str) {
+  claim @items == old @items
+
   if @items.all(item => item.room != name) { @rooms.retain(room => room != name) }
 }
 
@@ -113,6 +142,13 @@ pub fn Sheet.add_category(edit self, name: Str) {
 }
 
 pub fn Sheet.rename_category(edit self, from: Str, to: Str) {
+  // Every row stays, and every limit and rate of wear.
+  claim @items.size == old @items.size and @policy.categories.size == old @policy.categories.size
+  claim every at, item in old @items { Item { ..@items[at], category: item.category } == item }
+  claim every at, category in old @policy.categories {
+    Category { ..@policy.categories[at], name: category.name } == category
+  }
+
   at = @policy.find_category(from) else return
   if not is_free_name(to, @policy.category_names().filter(name => name != from)) { return }
   @policy.categories[at].name = to
@@ -122,6 +158,11 @@ pub fn Sheet.rename_category(edit self, from: Str, to: Str) {
 // Its rows stay, and need a category again.
 pub fn Sheet.remove_category(edit self, name: Str) {
   claim @items.size == old @items.size
+  claim every at, item in old @items {
+    @items[at] == if item.category == name { Item { ..item, category: "" } } else { item }
+  }
+
+  claim @policy.categories == (old @policy.categories).filter(category => category.name != name)
 
   @policy.categories.retain(category => category.name != name)
   @items = @items.map(item => Item { ..item, category: renamed(item.category, name, "") })
