@@ -1,6 +1,7 @@
 import random
 import ./helpers { Drawn, chairs, items_from, ring, television, terms, today }
 import ./item { Receipt }
+import ./model { Draw, plain_owed, plain_paid }
 import ./policy { Usd }
 
 test "wear, then limits, then one deductible" {
@@ -66,4 +67,42 @@ test "receipts never change a row's first payment" (drawn: List<Drawn>) {
   for id, row in estimate(items, terms, today).rows() {
     expect before.get(id)?.paid.first == row.paid.first
   }
+}
+
+test "every payment matches a plain model, under any terms" (seed: Int) {
+  var draw = Draw(seed, today)
+  sheet = draw.sheet()
+  found = estimate(sheet.items, sheet.policy, today)
+  expect found.paid == plain_paid(sheet.items, sheet.policy, today)
+  for _, row in found.rows() {
+    expect [row.owed.first, row.owed.claimable, row.owed.recoverable]
+      == plain_owed(row.item, sheet.policy, today)
+  }
+}
+
+// Otherwise the model could agree only because the term never came into play.
+test "each term changes the estimate of many of the drawn sheets" {
+  var changed = List.filled(9, 0)
+  for seed in 0..200 {
+    var draw = Draw(seed, today)
+    sheet = draw.sheet()
+    (items, policy) = (sheet.items, sheet.policy)
+    unlimited = policy.categories.map(category => Category { ..category, limit: none })
+    without = [
+      plain_paid(items, Policy { ..policy, deductible: none }, today),
+      plain_paid(items, Policy { ..policy, overall_limit: none }, today),
+      plain_paid(items, Policy { ..policy, categories: unlimited }, today),
+      plain_paid(items, Policy { ..policy, pays_replacement: true }, today),
+      plain_paid(items, Policy { ..policy, fire_date: none }, today),
+      plain_paid(items, Policy { ..policy, replace_by: none }, today),
+      plain_paid(items.map(item => Item { ..item, extended_to: none }), policy, today),
+      plain_paid(items.map(item => Item { ..item, agreed_wear: none }), policy, today),
+      plain_paid(items.map(item => Item { ..item, receipts: [] }), policy, today),
+    ]
+    for at, paid in without {
+      if paid != plain_paid(items, policy, today) { changed[at] += 1 }
+    }
+  }
+
+  expect changed.filter(count => count < 10) == []
 }

@@ -1,5 +1,6 @@
 import ./helpers { chairs, day, ring, sheet_of, television, today }
-import ./policy { Dollars }
+import ./model { Draw, last_day, plain_paid }
+import ./policy { Dollars, Usd }
 
 // Tries a receipt for one of the first row's things.
 fn outcome(items: [Item], amount: Dollars, date: Date = today) -> Outcome {
@@ -27,4 +28,49 @@ test "a row takes receipts for no more things than it has" {
   expect sheet.items[0].receipts.size == 2
   remove_receipt(edit sheet, 1, receipt)
   expect sheet.items[0].receipts.size == 1
+}
+
+test "removing a receipt leaves the row's others" {
+  var sheet = sheet_of([chairs])
+  receipts = [70, 80, 90].map(dollars => Receipt { date: today, amount: Usd.units(dollars * 100) })
+  for receipt in receipts { add_receipt(edit sheet, 1, receipt) }
+
+  remove_receipt(edit sheet, 1, receipts[1])
+  remove_receipt(edit sheet, 1, receipts[1])
+  expect sheet.items[0].receipts == [receipts[0], receipts[2]]
+}
+
+test "the reason says so when the policy or the row is why nothing is paid" {
+  var sheet = sheet_of([chairs, ring])
+  receipt = Receipt { date: today, amount: 200, quantity: 2 }
+  expect outcome_of(receipt, sheet.items[0], sheet, today)
+    == Outcome { gain: 80_00, reason: :in_full }
+  sheet.policy.overall_limit = 900
+  expect outcome_of(receipt, sheet.items[0], sheet, today)
+    == Outcome { gain: 40_00, reason: :limited }
+  sheet.policy.pays_replacement = false
+  expect outcome_of(receipt, sheet.items[0], sheet, today)
+    == Outcome { gain: 0, reason: :cash_value }
+  expect outcome([Item { ..chairs, category: "" }], 100)
+    == Outcome { gain: 0, reason: :not_counted }
+}
+
+test "a receipt is worth what a plain model gains once it's added" (seed: Int) {
+  var draw = Draw(seed, today)
+  sheet = draw.sheet()
+  before = plain_paid(sheet.items, sheet.policy, today)
+  for item in sheet.items {
+    receipt = draw.receipt(item)
+    if receipt.quantity > item.count_without_receipt() { continue }
+    var added = copy sheet
+    add_receipt(edit added, item.id, receipt)
+    after = plain_paid(added.items, sheet.policy, today)
+    expect outcome_of(receipt, item, sheet, today).gain == after.claimable - before.claimable
+    expect after.first == before.first
+
+    // The total rises only when a receipt from before the deadline is entered after it.
+    if after.total() > before.total() {
+      expect last_day(item, sheet.policy) is some(last) and receipt.date <= last < today
+    }
+  }
 }
