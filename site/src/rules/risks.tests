@@ -1,5 +1,6 @@
 import ./helpers { Drawn, chairs, day, items_from, ring, sheet_of, television, today }
-import ./item { Receipt }
+import ./item { Receipt, Years }
+import ./model { Draw, last_day, plain_paid }
 import ./policy { Category }
 
 fn ranked(sheet: Sheet, on: Date = today) -> List<Text> {
@@ -76,4 +77,89 @@ test "a second category of the same name, which only a backup can bring, adds to
   var sheet = insured([chairs, Item { ..television, age: none }])
   sheet.policy.categories.push(Category { name: "Electronics" })
   expect ranked(sheet).has("TV $1100")
+}
+
+test "a deadline has its own stake, and counts only the rows that have money waiting" {
+  var sheet = insured([chairs, chairs, ring, Item { ..television, extended_to: day("2027-08-01") }])
+  sheet.policy.is_list_sent = true
+  expect ranked(sheet, on: day("2027-06-30")) == ["replace 2 $480", "replace 1 $300"]
+}
+
+// Tries each way of filling the row's blanks in, and works the whole claim out again for each.
+fn plain_stake(item: Item, sheet: Sheet) -> Int {
+  prices = sheet.items.filter_map(other => other.price)
+  middle = prices.filter(price => prices.count(other => other <= price) * 2 >= prices.size).min()
+  names = sheet.policy.categories.map(category => category.name)
+  others = sheet.items.filter(other => other.id != item.id)
+  ages: List<Years> = [0, 0.1, 3, 999]
+  now = plain_paid(sheet.items, sheet.policy, today).first
+  var most = 0
+  for category in if names.has(item.category) { [item.category] } else { names } {
+    for age in ages {
+      filled = Item { ..item, category, age: item.age else age, price: item.price else middle }
+      most = max(most, plain_paid(others + [filled], sheet.policy, today).first - now)
+    }
+  }
+
+  most
+}
+
+// Leaves out the deadlines for replacing, whose stakes are shares that the model doesn't have.
+fn plain_list(sheet: Sheet) -> List<(Text, Int)> {
+  policy = sheet.policy
+  paid = plain_paid(sheet.items, policy, today)
+  var list = List<(Text, Int)>()
+  if not policy.is_list_sent {
+    list.push((if policy.list_due is none { "list_due" } else { "send" }, paid.total()))
+  }
+
+  if policy.deductible is none { list.push(("deductible", paid.total())) }
+  if policy.overall_limit is none { list.push(("overall_limit", paid.total())) }
+  if policy.replace_by is none and policy.pays_replacement {
+    list.push(("replace_by", paid.recoverable))
+  }
+
+  overdue = sheet.items.map(item => {
+    if (last_day(item, policy) else today) < today {
+      Item { ..item, extended_to: today }
+    } else {
+      item
+    }
+  })
+
+  lost = plain_paid(overdue, policy, today).total() - paid.total()
+  if lost > 0 { list.push(("lapsed", lost)) }
+  for item in sheet.items {
+    has_category = policy.categories.any(category => category.name == item.category)
+    if item.name == "" or not has_category or item.age is none or item.price is none {
+      list.push(("row {item.id}", plain_stake(item, sheet)))
+    }
+  }
+
+  list
+}
+
+test "the list has just what a plain model finds, once each" (seed: Int) {
+  var draw = Draw(seed, today)
+  sheet = draw.sheet()
+  found = estimate(sheet.items, sheet.policy, today)
+  var listed = List<(Text, Int)>(), days = List<Date>(), waiting = 0
+  for risk in risks_of(sheet, found, today) {
+    match risk.concern {
+      :send_list(_) => listed.push(("send", risk.stake))
+      :lapsed(_) => listed.push(("lapsed", risk.stake))
+      :missing_term(term) => listed.push(("{term.name}", risk.stake))
+      :incomplete(item, _) => listed.push(("row {item.id}", risk.stake))
+      :replace(by, _) => {
+        expect by >= today and not days.has(by)
+        days.push(by)
+        waiting += risk.stake
+      }
+    }
+  }
+
+  expect listed.sorted() == plain_list(sheet).sorted()
+  if sheet.policy.replace_by is not none {
+    expect waiting == plain_paid(sheet.items, sheet.policy, today).recoverable
+  }
 }
