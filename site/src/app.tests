@@ -1,6 +1,8 @@
+import json
 import test_tabs { css, open_tab }
 import ./rules/item { Item }
-import ./views/helpers { edit_cell, enter, figures, open_sheet, small_house }
+import ./rules/model { Draw, plain_paid }
+import ./views/helpers { edit_cell, enter, figures, in_days, open_sheet, small_house }
 
 with test_tabs
 
@@ -70,4 +72,34 @@ test "a house of 2,000 rows adds up, and can be edited" {
 
   // Each stool has no age, and so is worth $2.01.
   expect figures(tab)[0] == "$6,440.00"
+}
+
+// A row that isn't counted yet shows a dash.
+fn cents_in(shown: Str) -> Int {
+  if shown == "–" { return 0 }
+  shown.replace("$", "").replace(",", "").replace(".", "").to_int()
+    else panic("{shown} isn't a sum")
+}
+
+test "the page shows a plain model's totals, and its grid adds up to them however it's sorted" {
+  set_time_limit(5m)
+  tab = open_sheet(small_house())
+  tab.click(css(".room b", text: "Whole house"))
+  for seed in 0..12 {
+    var draw = Draw(seed, in_days(0))
+    sheet = draw.sheet()
+    tab.store(:unsent, "sheet", json.encode(sheet))
+    tab.click(css("th button", text: ["Item", "Age", "First payment", "Recoverable"][seed % 4]))
+
+    paid = plain_paid(sheet.items, sheet.policy, in_days(0))
+    cost = sheet.items.sum(item => (item.price?.units else 0) * item.quantity)
+    totals = [paid.first, paid.claimable, paid.recoverable]
+    expect figures(tab).map(cents_in) == totals[..] + [cost - totals.sum()]
+    subtotals = tab.texts(css(".subtotal")).map(cents_in)
+    for at, field in ["first", "claimable", "recoverable"] {
+      cells = tab.texts(css("td.cell-{field}:not(:has(.subtotal))"))
+      expect cells.size == sheet.items.size and cells.sum(cents_in) == totals[at]
+      expect subtotals.chunks(3).list().sum(room => room[at]) == totals[at]
+    }
+  }
 }
