@@ -75,6 +75,15 @@ test "a deadline is typed, or counted from the fire" {
   expect tab.value("Replace things by") == "{in_days(160)}" and figures(tab)[2] == "$540.00"
 }
 
+test "the list's deadline is remembered until it's marked as sent" {
+  tab = open_policy()
+  tab.click("Fire + 60 days")
+  expect tab.value("Send the list by") == "{in_days(40)}"
+    and tab.texts(css(".top .missing")) == ["2"]
+  tab.click("The list has been sent")
+  expect tab.texts(css(".top .missing")) == ["1"]
+}
+
 test "the names and the day of the fire reach the printed list" {
   tab = open_policy()
   enter(tab, "Day of the fire", "2026-11-05")

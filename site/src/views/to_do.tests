@@ -1,4 +1,5 @@
-import test_tabs { BrowserTab, css, wait }
+import json
+import test_tabs { BrowserTab, css, open_blank_tab, role, wait }
 import ../rules/item { Item }
 import ../rules/sheet { Sheet }
 import ./helpers { enter, figures, in_days, open_sheet, small_house }
@@ -69,4 +70,58 @@ test "every incomplete row can be reached in a long list" {
   tab = open_to_do(sheet)
   tab.click("Show more (14 left)")
   expect tab.texts(css(".risk strong")).count(title => title.starts_with("Box")) == 20
+}
+
+test "each entry says what kind of sum its stake is, and why" {
+  var sheet = house_with_piano()
+  sheet.add(Item { room: "Bedroom", name: "Stool", category: "Furniture", age: 5 })
+  tab = open_to_do(sheet)
+  expect tab.texts(css(".stake b")) == ["$3,600.00", "$800.00", "$500.00", "$1,340.00"]
+  expect tab.texts(css(".stake small"))
+    == ["at stake", "more, at most", "more, at a guess", "at stake"]
+  expect tab.texts(css(".risk div small")) == [
+    "The deadline is Mar 11, 2027. If you need longer, ask for that in writing.",
+    "Kitchen · For now it's counted as if it were very old.",
+    "Bedroom · It isn't counted yet. This guess goes by your other prices.",
+    "Money withheld on 3 rows lapses after Jun 9, 2027.",
+  ]
+}
+
+test "a deadline isn't missed until the day after, and a lapsed one leads to its field" {
+  var sheet = small_house()
+  sheet.policy.overall_limit = 50_000
+  (sheet.policy.list_due, sheet.policy.replace_by) = (in_days(0), in_days(-3))
+  tab = open_to_do(sheet)
+  expect tab.texts(css(".risk strong"))
+    == ["Your list is due today", "Time to replace things ended 3 days ago"]
+  expect tab.texts(css(".stake b")) == ["$2,060.00", "$540.00"]
+  tab.click("Change the date: Time to replace things ended 3 days ago")
+  expect tab.is_focused("Replace things by")
+  enter(tab, "Send the list by", "{in_days(-1)}")
+  tab.click(role(:tab, "Belongings"))
+  expect tab.texts(css(".reminder strong")) == ["Your list was due yesterday"]
+}
+
+test "a deadline goes by the family's own clock" {
+  var sheet = small_house()
+  sheet.policy.replace_by = in_days(-1)
+
+  // Tests begin at 9 in the morning in London, when it's still the day before in Honolulu.
+  tab = open_blank_tab()
+  tab.set_time_zone("Pacific/Honolulu")
+  tab.visit("/")
+  tab.store(:unsent, "sheet", json.encode(sheet))
+  expect figures(tab)[2] == "$540.00"
+}
+
+test "things to replace are ranked after their limits, and all can be reached" {
+  var sheet = small_house()
+  for _ in 0..7 {
+    sheet.add(Item { room: "Kitchen", name: "Bench", category: "Furniture", price: 500 })
+  }
+
+  // The television has $800 withheld, which is twice a bench's, but its limit leaves less.
+  tab = open_to_do(sheet)
+  tab.click(css("#to-replace > button", text: "Show more (1 left)"))
+  expect tab.texts(css("#to-replace .number"))[6..] == ["$400.00", "$300.00", "$240.00"]
 }
