@@ -1,11 +1,14 @@
 import test_tabs { css, open_tab }
-import ./helpers { column_texts, edit_cell, figures, open_sheet, small_house }
+import ../rules/item { Receipt }
+import ../rules/receipts { add_receipt }
+import ./helpers { column_texts, edit_cell, figures, in_days, open_sheet, small_house }
 
 with test_tabs
 
 test "a room shows its rows, and their shares of the estimate" {
   tab = open_sheet(small_house())
   expect figures(tab) == ["$2,060.00", "$0.00", "$540.00", "$3,000.00"]
+  expect tab.is_visible("Out of $5,600.00 listed")
   expect tab.attribute(css(".summary .bar .first"), "style") == "width: 36.8%;"
   expect column_texts(tab, "name") == ["Chair", "TV"]
   expect column_texts(tab, "wear") == ["40%", "40%"]
@@ -34,6 +37,7 @@ test "a typed row is counted once, and is there after a reload" {
   expect tab.is_focused("What did you lose?") and tab.value("New price, each") == ""
   tab.reload()
   expect column_texts(tab, "name") == ["Chair", "TV", "Pew"]
+  expect column_texts(tab, "age") == ["4 yr", "2 yr", "2.5 yr"]
   expect figures(tab) == ["$3,560.00", "$0.00", "$1,040.00", "$3,000.00"]
 }
 
@@ -108,4 +112,12 @@ test "a row's name, category and quantity are edited in place" {
   edit_cell(tab, "Furniture", "Electronics")
   edit_cell(tab, "6", "3")
   expect column_texts(tab, "name") == ["Radio", "TV"] and figures(tab)[0] == "$1,760.00"
+}
+
+test "a phone's card counts what's claimable as well as what's recoverable" {
+  var sheet = small_house()
+  add_receipt(edit sheet, 1, Receipt { date: in_days(-1), amount: 170, quantity: 2 })
+  tab = open_sheet(sheet)
+  tab.resize(360, 740)
+  expect tab.is_visible("$289.68 first, $210.00 later")
 }

@@ -1,5 +1,7 @@
 import test_tabs { css, open_tab, role }
-import ./helpers { column_texts, figures, open_sheet, small_house }
+import ../rules/item { Receipt }
+import ../rules/receipts { add_receipt }
+import ./helpers { column_texts, figures, in_days, open_sheet, small_house }
 
 with test_tabs
 
@@ -32,6 +34,17 @@ test "ticked rows are copied, moved and deleted" {
   tab.click("Delete")
   expect tab.texts(css(".room small"))[1..]
     == ["0 rows · $0.00", "2 rows · $2,600.00", "2 rows · $5,000.00"]
+}
+
+test "a moved row keeps its receipts" {
+  var sheet = small_house()
+  add_receipt(edit sheet, 1, Receipt { date: in_days(-1), amount: 100 })
+  tab = open_sheet(sheet)
+  tab.click("Select Chair")
+  tab.click("Move to")
+  tab.click(role(:menuitem, "Kitchen"))
+  expect column_texts(tab, "name") == ["TV"]
+  expect figures(tab) == ["$2,060.00", "$40.00", "$500.00", "$3,000.00"]
 }
 
 test "Undo can't erase another tab's work" {

@@ -1,5 +1,6 @@
 import test_tabs { css, open_tab, role }
-import ../rules/item { Item }
+import ../rules/item { Item, Receipt }
+import ../rules/receipts { add_receipt }
 import ./helpers { column_texts, enter, figures, in_days, open_sheet, small_house }
 
 with test_tabs
@@ -11,8 +12,10 @@ test "a receipt's worth shows as it's typed, and is what the estimate then gains
   tab.type("Total spent", "$170")
   expect tab.texts(css(".outcome strong")) == ["You could claim $50.00 more."]
   tab.double_click("Add receipt")
+  expect tab.is_visible("Receipt added. You could claim $50.00 more.")
   expect figures(tab) == ["$2,060.00", "$50.00", "$460.00", "$3,030.00"]
   expect tab.attribute(css(".summary .bar .claimable"), "style") == "width: 0.9%;"
+  expect tab.texts(css(".receipts")) == ["2 of 6", "Receipt"]
   tab.click("Receipts for Chair")
   expect tab.texts(css(".row-figures dd")) == ["$600.00", "$360.00", "$289.68", "$50.00", "$160.00"]
   expect tab.value("How many it's for") == "4"
@@ -96,4 +99,49 @@ test "the grid's keys open both dialogs" {
   tab.press("end")
   tab.press("enter")
   expect tab.is_visible("Replacing: TV")
+}
+
+test "a row's dialog shows its share after the limit, and not all that was withheld" {
+  tab = open_sheet(small_house())
+  tab.click("Receipts for TV")
+  expect tab.texts(css(".row-figures dd"))[3..] == ["$0.00", "$300.00"]
+  enter(tab, "Total spent", "2000")
+  tab.click("Receipts for TV")
+  expect tab.texts(css(".row-figures dd"))[3..] == ["$300.00", "$0.00"]
+}
+
+test "a receipt keeps its date and store, and is marked if that date doesn't count" {
+  var sheet = small_house()
+  sheet.policy.replace_by = in_days(-2)
+  tab = open_sheet(sheet)
+  for (days, gain, why) in [
+    (-21, "$0.00", "It's dated before the fire"),
+    (-2, "$40.00", "That's all that was withheld"),
+    (-1, "$0.00", "It's dated after the deadline"),
+  ] {
+    tab.click("Receipts for Chair")
+    tab.type("Total spent", "100")
+    tab.type("How many it's for", "1")
+    tab.type("Bought on", "{in_days(days)}")
+    tab.type("Store", " Oakline ")
+    expect tab.has_text(css(".outcome"), "You could claim {gain} more.")
+      and tab.has_text(css(".outcome"), why)
+    tab.click("Add receipt")
+  }
+
+  tab.click("Receipts for Chair")
+  expect tab.texts(css("dialog li small"))
+    == ["Feb 8, 2027 · Oakline", "Feb 27, 2027 · Oakline", "Feb 28, 2027 · Oakline"]
+  expect tab.texts(css("dialog li .missing")) == ["Before the fire", "After the deadline"]
+  expect figures(tab)[1] == "$40.00"
+}
+
+test "a double click removes just one receipt" {
+  var sheet = small_house()
+  add_receipt(edit sheet, 1, Receipt { date: in_days(-1), amount: 70 })
+  add_receipt(edit sheet, 1, Receipt { date: in_days(-1), amount: 90 })
+  tab = open_sheet(sheet)
+  tab.click("Receipts for Chair")
+  tab.double_click("Remove the receipt for $70.00")
+  expect figures(tab)[1] == "$30.00"
 }

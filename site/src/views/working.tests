@@ -15,6 +15,13 @@ test "each step from the cost to the payment is shown and drawn" {
     == "$6,000.00 − $400.00 − $1,040.00 − $2,000.00 − $500.00 − $0.00 $2,060.00"
   expect tab.texts(css(".all_payments .number")).join(" ")
     == "$6,000.00 − $400.00 − $0.00 − $2,500.00 − $500.00 − $100.00 $2,500.00"
+  expect tab.texts(css(".first_payment dt"))[1..6] == [
+    "Rows with no category yet",
+    "Wear",
+    "Over category limits",
+    "Deductible",
+    "Over the overall limit",
+  ]
   expect tab.is_visible("Includes $400.00 with no category yet")
   limits = ".first_payment dl > :nth-child(4)"
   expect tab.attribute(css("{limits} .gap"), "style") == "width: 42.7%;"
