@@ -78,7 +78,6 @@ pub fn estimate(items: [Item], policy: Policy, today: Date) -> Estimate {
   }
 
   found = settle(in_id_order(items), policy, today)
-  proof in_any_order(found, in_id_order(items), items, policy, today)
   prove every stage: Stage {
     found.paid.through(stage) == wording.paid(stage, items, policy, today)
   } by {

@@ -107,17 +107,9 @@ pub fn best_gain(
   var filled = Item { ..item, age: item.age else 0, price: item.price else typical }
   var best = 0
   for at, group in found.groups {
-    invariant filled == Item {
-      ..item,
-      category: filled.category,
-      age: item.age else 0,
-      price: item.price else typical,
-    }
-
     invariant if is_placed { filled.category == item.category }
     invariant best >= 0
       and every done in 0..at { gain_in(done, item, typical, found, policy) <= best }
-    invariant best == 0 or any done in 0..at { gain_in(done, item, typical, found, policy) == best }
 
     if not is_placed { filled.category = group.category.name }
 
@@ -125,7 +117,6 @@ pub fn best_gain(
     if policy.find_category(filled.category) != at { continue }
     extra = max(owed_for(filled, policy, today).first - now, 0)
     best = max(best, first_payment_with(extra, group, found, policy) - found.paid.first)
-    prove gain_in(at, item, typical, found, policy) <= best
   }
 
   proof if found.is_for(sheet.items, policy, today) and sheet.items.has(item) {

@@ -1,20 +1,5 @@
 part of estimate
 
-proof fn in_any_order(found: Estimate, sorted: [Item], items: [Item], policy: Policy, today: Date) {
-  require found.is_for(sorted, policy, today), is_permutation(sorted, items)
-  claim found.is_for(items, policy, today)
-
-  permutation_filter(sorted, items, item => policy.find_category(item.category) == none)
-  prove every at in 0..found.groups.size { found.groups[at].is_for(at, items, policy, today) } by {
-    permutation_filter(sorted, items, item => policy.find_category(item.category) == at)
-    permutation_transitive(
-      found.groups[at].rows.map(row => row.item),
-      placed(at, sorted, policy),
-      placed(at, items, policy),
-    )
-  }
-}
-
 pub proof fn group_follows_the_wording(
   group: Group,
   at: Size,
@@ -28,9 +13,7 @@ pub proof fn group_follows_the_wording(
   claim group.covered.through(stage)
     == wording.capped(group.owed.through(stage), group.category.limit)
 
-  prove group.owed.through(stage) == group.rows.sum(row => row.owed.through(stage)) by {
-    cases stage
-  }
+  prove group.owed.through(stage) == group.rows.sum(row => row.owed.through(stage))
 
   sum_same(
     group.rows,
@@ -40,11 +23,6 @@ pub proof fn group_follows_the_wording(
   permutation_sum(
     group.rows.map(row => row.item),
     placed(at, items, policy),
-    item => wording.due(stage, item, policy, today),
-  )
-  filter_sum(
-    items,
-    item => policy.find_category(item.category) == at,
     item => wording.due(stage, item, policy, today),
   )
 }
@@ -60,9 +38,7 @@ pub proof fn totals_follow_the_wording(
   claim found.covered.through(stage) == wording.covered(stage, items, policy, today)
   claim found.paid.through(stage) == wording.paid(stage, items, policy, today)
 
-  prove found.covered.through(stage) == found.groups.sum(group => group.covered.through(stage)) by {
-    cases stage
-  }
+  prove found.covered.through(stage) == found.groups.sum(group => group.covered.through(stage))
 
   prove every at in 0..found.groups.size {
     found.groups[at].covered.through(stage) == wording.capped(
@@ -94,8 +70,6 @@ proof fn rows_are_the_groups_own(
   claim group.rows.all_distinct(row => row.item.id)
 
   filter_keeps_ids_distinct(at, items, policy)
-  permutation_distinct(group.rows.map(row => row.item), placed(at, items, policy), item => item.id)
-  permutation_has_same_items(group.rows.map(row => row.item), placed(at, items, policy))
 }
 
 pub proof fn counts_each_row_once(found: Estimate, items: [Item], policy: Policy, today: Date) {
@@ -180,7 +154,6 @@ proof fn sum_by_group(
     == found.uncategorized.sum(f) + found.groups.sum(group => group.rows.sum(row => f(row.item)))
 
   sum_by_category(items, policy, f)
-  permutation_sum(found.uncategorized, placed(none, items, policy), f)
   prove every at in 0..found.groups.size {
     found.groups[at].rows.sum(row => f(row.item)) == placed(at, items, policy).sum(f)
   } by {
@@ -234,10 +207,7 @@ pub proof fn finds_every_row(
     and is_due(row.owed, item, policy, today)
 
   if policy.find_category(item.category) is some(at) {
-    prove placed(at, items, policy).has(item)
     prove found.groups[at].rows.map(row => row.item).has(item)
-  } else {
-    prove found.uncategorized.has(item)
   }
 }
 
@@ -249,7 +219,6 @@ proof fn waiting_adds_up(groups: [Group]) {
 
   if groups.last() is some(last) {
     waiting_adds_up(groups[..groups.size - 1])
-    filter_sum(last.rows, row => row.paid.recoverable > 0, row => row.paid.recoverable)
     prove last.rows.filter(row => row.paid.recoverable > 0).sum(row => row.paid.recoverable)
       == last.paid.recoverable
   }

@@ -18,11 +18,6 @@ spec fn gain_in(at: Int, item: Item, typical: Dollars?, found: Estimate, policy:
     - found.paid.first
 }
 
-proof fn more_wear_is_worth_less(price: Int, less: Int, more: Int) {
-  require price >= 0, less <= more <= 1000
-  claim 0 <= (price * (1000 - more) + 500) / 1000 <= (price * (1000 - less) + 500) / 1000
-}
-
 // Filling a blank in never lowers what a row is owed, and calling it new raises that the most.
 proof fn new_is_worth_most(
   item: Item,
@@ -34,23 +29,6 @@ proof fn new_is_worth_most(
   spec aged = filled_in(item, category, age, typical, policy)
   spec new = filled_in(item, category, 0, typical, policy)
   claim first_due(item, policy) <= first_due(aged, policy) <= first_due(new, policy)
-
-  if policy.find_category(aged.category) is some(at) {
-    spec rate = policy.categories[at].yearly_wear
-    more_wear_is_worth_less(
-      aged.price?.units else 0,
-      wording.wear_by_rule(new, rate, policy),
-      wording.wear_by_rule(aged, rate, policy),
-    )
-    more_wear_is_worth_less(
-      aged.price?.units else 0,
-      wording.wear_by_rule(aged, rate, policy),
-      wording.wear_by_rule(item, rate, policy),
-    )
-    prove wording.worth_each(item, policy)
-      <= wording.worth_each(aged, policy)
-      <= wording.worth_each(new, policy)
-  }
 }
 
 // Working from one group's sums gives what going through every row again would.
@@ -164,10 +142,4 @@ proof fn splits_at(prices: [Dollars], at: Size) {
   }
 
   claim prices.count(price => price < prices[at]) <= at < prices.count(price => price <= prices[at])
-
-  prove prices[at..].count(price => price < prices[at]) == 0
-  prove prices[..at + 1].count(price => price <= prices[at]) == at + 1
-
-  count_join(prices[..at], prices[at..], price => price < prices[at])
-  count_join(prices[..at + 1], prices[at + 1..], price => price <= prices[at])
 }

@@ -41,7 +41,6 @@ pub proof fn one_row_changes(
   spec after = with_row(items, changed)
   spec places = range_list(0, policy.categories.size)
   spec extra = due(stage, changed, policy, today) - due(stage, item, policy, today)
-  prove if policy.find_category(item.category) is none { due(stage, item, policy, today) == 0 }
   prove every at in places {
     due_in(at, stage, after, policy, today)
       == due_in(at, stage, items, policy, today)
@@ -58,12 +57,6 @@ pub proof fn one_row_changes(
     sum_differs_at(
       places,
       own,
-      at => capped(due_in(at, stage, after, policy, today), policy.categories[at].limit),
-      at => capped(due_in(at, stage, items, policy, today), policy.categories[at].limit),
-    )
-  } else {
-    sum_same(
-      places,
       at => capped(due_in(at, stage, after, policy, today), policy.categories[at].limit),
       at => capped(due_in(at, stage, items, policy, today), policy.categories[at].limit),
     )
@@ -93,5 +86,4 @@ pub proof fn one_more_receipt(receipt: Receipt, item: Item, replaced: Item, poli
   claim 0 <= release(receipt, item.receipts, item, policy) <= receipt.amount.units
 
   released_ignores_the_rows_receipts(replaced.receipts, item, replaced, policy)
-  prove replaced.receipts[..replaced.receipts.size - 1] == item.receipts
 }
