@@ -1,5 +1,5 @@
-// A slow, plain version of the estimate, and sheets to try it on. It goes thing by thing and payment
-// by payment, and shares nothing with the code or with wording.stet.
+// A slow, plain version of the estimate, and sheets to try it on. It goes thing by thing and
+// payment by payment, and shares nothing with the code or with wording.stet.
 import random
 import time { Date }
 import ./amounts { Amounts }

@@ -142,6 +142,9 @@ test "a double click removes just one receipt" {
   add_receipt(edit sheet, 1, Receipt { date: in_days(-1), amount: 90 })
   tab = open_sheet(sheet)
   tab.click("Receipts for Chair")
+
+  // In a tall window the dialog would move as it shrank, and the second click would miss anyway.
+  tab.resize(1000, 400)
   tab.double_click("Remove the receipt for $70.00")
   expect figures(tab)[1] == "$30.00"
 }
