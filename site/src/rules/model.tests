@@ -111,8 +111,14 @@ fn Draw.policy(edit self) -> Policy {
   if not @one_in(4) { policy.deductible = @sum(900) }
   if not @one_in(3) { policy.overall_limit = @sum(3000) }
   if not @one_in(4) { policy.fire_date = @day(-4, -3) }
-  if not @one_in(4) { policy.list_due = if @one_in(2) { @day(-1, 1) } else { @day(59, 62) } }
-  if not @one_in(5) { policy.replace_by = if @one_in(4) { @day(59, 62) } else { @day(-2, 2) } }
+  if not @one_in(4) {
+    policy.list_due = if @one_in(2) { @day(-1, 1) } else { @day(59, 62) }
+  }
+
+  if not @one_in(5) {
+    policy.replace_by = if @one_in(4) { @day(59, 62) } else { @day(-2, 2) }
+  }
+
   policy
 }
 
