@@ -163,3 +163,12 @@ test "the list has just what a plain model finds, once each" (seed: Int) {
     expect waiting == plain_paid(sheet.items, sheet.policy, today).recoverable
   }
 }
+
+test "a deadline puts nothing at stake if a row that has longer would fill their limit" {
+  radio = Item { ..television, age: 4, price: 1000 }
+  var sheet = insured([radio, radio, Item { ..radio, price: 2000, extended_to: day("2027-08-01") }])
+  sheet.policy.is_list_sent = true
+
+  // The rows are worth $800, so the limit leaves $700, and the last alone has $1,600 withheld.
+  expect ranked(sheet, on: day("2027-06-30")) == ["replace 1 $700", "replace 2 $0"]
+}

@@ -125,3 +125,22 @@ test "things to replace are ranked after their limits, and all can be reached" {
   tab.click(css("#to-replace > button", text: "Show more (1 left)"))
   expect tab.texts(css("#to-replace .number"))[6..] == ["$400.00", "$300.00", "$240.00"]
 }
+
+test "a deadline's stake is what lapses when it passes, though the deductible is shared" {
+  set_time_limit(120s)
+  var sheet = small_house()
+  sheet.remove([1, 2, 3])
+  (sheet.policy.deductible, sheet.policy.overall_limit) = (1000, 50_000)
+  (sheet.policy.is_list_sent, sheet.policy.replace_by) = (true, in_days(0))
+  bench = Item { room: "Kitchen", name: "Bench", category: "Furniture", age: 8, price: 1000 }
+  sheet.add(bench)
+  sheet.add(Item { ..bench, extended_to: in_days(30) })
+
+  // Each bench is worth $200 and has $800 withheld, and $600 of the deductible is still to be met.
+  tab = open_to_do(sheet)
+  expect figures(tab)[2] == "$1,000.00"
+  expect tab.texts(css(".stake")) == ["$800.00 at stake", "$200.00 at stake"]
+  wait(24h + 1m)
+  expect figures(tab)[2] == "$200.00"
+  expect tab.texts(css(".stake")) == ["$800.00 has lapsed", "$200.00 at stake"]
+}
