@@ -37,9 +37,8 @@ pub spec fn Risk.is_true_of(self, sheet: Sheet, waiting: [Row], today: Date) -> 
   all_payments = wording.paid(:recoverable, sheet.items, policy, today)
   match @concern {
     :send_list(by) => policy.list_due == by and not policy.is_list_sent and @stake == all_payments
-    :replace(by, rows) => rows > 0
-      and rows == due_on(by, waiting, policy).size
-      and @stake == due_on(by, waiting, policy).sum(row => row.paid.recoverable)
+    :replace(by, rows) =>
+      rows > 0 and rows == due_on(by, waiting, policy).size and @stake == lost_after(by, sheet)
     :lapsed(since) => since < today
       and (any item in sheet.items { deadline_of(item, policy) == since })
       and @stake > 0
@@ -56,6 +55,12 @@ pub spec fn Risk.is_true_of(self, sheet: Sheet, waiting: [Row], today: Date) -> 
 
 spec fn due_on(day: Date, rows: [Row], policy: Policy) -> [Row] {
   rows.filter(row => deadline_of(row.item, policy) == day)
+}
+
+// How much less the claim is paid once `day` has passed, if nothing more has been replaced.
+spec fn lost_after(day: Date, sheet: Sheet) -> Int {
+  wording.paid(:recoverable, sheet.items, sheet.policy, day)
+    - wording.paid(:recoverable, sheet.items, sheet.policy, day.plus_days(1) else day)
 }
 
 // What the claim would gain if the policy's deadline were moved to today.

@@ -104,7 +104,7 @@ fn plain_stake(item: Item, sheet: Sheet) -> Int {
   most
 }
 
-// Leaves out the deadlines for replacing, whose stakes are shares that the model doesn't have.
+// Leaves out the deadlines for replacing, which have a test of their own.
 fn plain_list(sheet: Sheet) -> List<(Text, Int)> {
   policy = sheet.policy
   paid = plain_paid(sheet.items, policy, today)
@@ -171,4 +171,22 @@ test "a deadline puts nothing at stake if a row that has longer would fill their
 
   // The rows are worth $800, so the limit leaves $700, and the last alone has $1,600 withheld.
   expect ranked(sheet, on: day("2027-06-30")) == ["replace 1 $700", "replace 2 $0"]
+}
+
+test "a deadline's stake is what a plain model loses when it passes" (seed: Int) {
+  var draw = Draw(seed, today)
+  var sheet = draw.sheet()
+
+  // Few drawn sheets have several deadlines ahead, so each row is given one.
+  for item in copy sheet.items {
+    sheet.update(Item { ..item, extended_to: today.plus_days(item.id % 4) })
+  }
+
+  for risk in risks_of(sheet, estimate(sheet.items, sheet.policy, today), today) {
+    :replace(by, _) = risk.concern else continue
+    next = by.plus_days(1) else panic("a drawn date is near today")
+    expect risk.stake
+      == plain_paid(sheet.items, sheet.policy, by).total()
+        - plain_paid(sheet.items, sheet.policy, next).total()
+  }
 }
