@@ -132,7 +132,7 @@ pub fn risks_of(sheet: Sheet, found: Estimate, today: Date) -> List<Risk> {
 
   passed = lapsed(sheet, found, today)
   spec lapse = passed.first()
-  deadlines = sending(sheet.policy, found) + replacing(sheet.policy, found.waiting()) + passed
+  deadlines = sending(sheet.policy, found) + replacing(sheet, found.waiting()) + passed
   details = missing_terms(sheet.policy, found) + incomplete_rows(sheet, found, today)
   ranked = (deadlines + details).sorted_by(risk => (risk.is_distant(today), -risk.stake))
   prove if lapse is some(first) { ranked.has(first) and first.concern is :lapsed(_) }
@@ -149,38 +149,44 @@ fn sending(policy: Policy, found: Estimate) -> List<Risk> {
 }
 
 // Rows may have extensions, so there's a risk for each different last day.
-fn replacing(policy: Policy, rows: [Row]) -> List<Risk> {
+fn replacing(sheet: Sheet, rows: [Row]) -> List<Risk> {
   claim every risk in result {
     risk.concern is :replace(by, count)
       and count > 0
-      and count == due_on(by, rows, policy).size
-      and risk.stake == due_on(by, rows, policy).sum(row => row.paid.recoverable)
+      and count == due_on(by, rows, sheet.policy).size
+      and risk.stake == lost_after(by, sheet)
   }
 
   claim every row in rows {
-    if deadline_of(row.item, policy) is some(by) {
+    if deadline_of(row.item, sheet.policy) is some(by) {
       any risk in result { risk.concern is :replace(day, _) and day == by }
     }
   }
 
-  var waiting = Map<Date, List<Cents>>()
+  var waiting = Map<Date, Int>()
   for at, row in rows {
     invariant every day: Date {
-      if waiting.get(day) is some(sums) {
-        sums.size > 0
-          and sums.size == due_on(day, rows[..at], policy).size
-          and sums.sum() == due_on(day, rows[..at], policy).sum(it => it.paid.recoverable)
+      if waiting.get(day) is some(count) {
+        count > 0 and count == due_on(day, rows[..at], sheet.policy).size
       } else {
-        due_on(day, rows[..at], policy).size == 0
+        due_on(day, rows[..at], sheet.policy).size == 0
       }
     }
 
-    if deadline_of(row.item, policy) is some(by) {
-      waiting.get_or_insert(by, []).push(row.paid.recoverable)
-    }
+    if deadline_of(row.item, sheet.policy) is some(by) { waiting.get_or_insert(by, 0) += 1 }
   }
 
-  waiting.map((by, sums) => Risk { concern: :replace(by, sums.size), stake: sums.sum() })
+  waiting.map((by, count) => Risk { concern: :replace(by, count), stake: stake_of(by, sheet) })
+}
+
+// The rows' shares won't do, since those that have longer would take up the room under a limit, or
+// be left to meet the deductible alone.
+fn stake_of(deadline: Date, sheet: Sheet) -> Cents {
+  claim result == lost_after(deadline, sheet)
+
+  next = deadline.plus_days(1) else return 0
+  estimate(sheet.items, sheet.policy, deadline).paid.total()
+    - estimate(sheet.items, sheet.policy, next).paid.total()
 }
 
 // Money that has lapsed stays on the list, since an extension would bring it back.
