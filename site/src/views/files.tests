@@ -106,3 +106,17 @@ test "a long list prints in full, with its receipts" {
   expect tab.texts(css("dialog li"))
     == ["Chair (Living room): 2 for $190.00 on Feb 20, 2027 at Oakline"]
 }
+
+test "the insurer isn't told that a purchase from before the fire was a replacement" {
+  var sheet = small_house()
+  add_receipt(edit sheet, 1, Receipt { date: day("2023-02-20"), amount: 80 })
+  add_receipt(edit sheet, 1, Receipt { date: day("2027-02-20"), amount: 95 })
+  add_receipt(edit sheet, 2, Receipt { date: day("2025-02-20"), amount: 1800 })
+  tab = open_sheet(sheet)
+  tab.click("Files")
+  tab.click("Download a spreadsheet")
+  rows = tab.downloads()[0].text().replace(`"`, "").lines()
+  expect rows[1..].map(row => Text(row.cut_last(',').1 else "")) == ["1", "0", "0"]
+  tab.click("List for your insurer")
+  expect tab.texts(css("dialog li")) == ["Chair (Living room): 1 for $95.00 on Feb 20, 2027"]
+}

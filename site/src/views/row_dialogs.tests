@@ -148,3 +148,13 @@ test "a double click removes just one receipt" {
   tab.double_click("Remove the receipt for $70.00")
   expect figures(tab)[1] == "$30.00"
 }
+
+test "a receipt from before the fire leaves its thing still to be replaced" {
+  var sheet = small_house()
+  add_receipt(edit sheet, 2, Receipt { date: in_days(-700), amount: 1800 })
+  tab = open_sheet(sheet)
+  expect figures(tab)[2] == "$540.00" and tab.texts(css(".receipts")) == ["Receipt", "Receipt"]
+  tab.click("Receipts for TV")
+  enter(tab, "Total spent", "2000")
+  expect figures(tab)[1] == "$300.00" and tab.texts(css(".receipts")) == ["Receipt", "1 of 1"]
+}
