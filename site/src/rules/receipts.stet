@@ -23,6 +23,15 @@ pub fn add_receipt(edit sheet: Sheet, id: Int, receipt: Receipt) {
   sheet.update(item)
 }
 
+// While there's time, a row has room for a receipt for just the things that still have money
+// withheld. So nothing is called recoverable that can't be claimed, and nothing is claimed twice.
+pub proof fn has_room_for_what_is_withheld(item: Item, policy: Policy, today: Date) {
+  require every receipt in item.receipts { receipt.date <= today }
+  claim if wording.meets_deadline(today, item.extended_to, policy) {
+    item.count_without_receipt() == wording.unreplaced(item.receipts, item, policy)
+  }
+}
+
 pub fn remove_receipt(edit sheet: Sheet, id: Int, receipt: Receipt) {
   var item = sheet.item(id) else return
   at = item.receipts.find(receipt) else return
