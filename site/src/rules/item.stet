@@ -2,7 +2,8 @@
 import json { Json }
 import time { Date }
 import ./amounts { Cents }
-import ./policy { Dollars, Percent, cents }
+import ./policy { Dollars, Percent, Policy, cents }
+import ./wording
 
 pub type Tenths = Decimal(1)
 pub type Years = Tenths where 0 <= it <= 999, "must be a number of years, from 0 to 999"
@@ -35,6 +36,14 @@ pub fn Item.cost(self) -> Cents {
   @price_each() * @quantity
 }
 
-pub fn Item.count_without_receipt(self) -> Int {
-  max(@quantity - @receipts.sum(receipt => receipt.quantity), 0)
+// A receipt from before the fire is for the thing that was lost. A late one is still for its
+// replacement, and would count if the insurer allowed longer.
+pub fn Item.replacements(self, policy: Policy) -> List<Receipt> {
+  @receipts.filter(receipt => receipt.date >= (policy.fire_date else receipt.date))
+}
+
+pub fn Item.count_to_replace(self, policy: Policy) -> Int {
+  claim result == max(@quantity - wording.bought_since_fire(self, policy), 0)
+
+  max(@quantity - @replacements(policy).sum(receipt => receipt.quantity), 0)
 }

@@ -44,7 +44,7 @@ pub spec fn Line.shows(self, item: Item, paid: Amounts, policy: Policy) -> Bool 
     and @age == item.age
     and @price?.dollars == item.price
     and @wear == wear_of(item, policy)
-    and @replaced == min(item.receipts.sum(receipt => receipt.quantity), item.quantity)
+    and @replaced == min(wording.bought_since_fire(item, policy), item.quantity)
     and (if item.price is some(price) {
       @cost == price.units * item.quantity
     } else {
@@ -150,7 +150,7 @@ fn line_of(item: Item, paid: Amounts, policy: Policy) -> Line {
     first: only_if(is_counted, paid.first),
     claimable: only_if(is_counted, paid.claimable),
     recoverable: only_if(is_counted, paid.recoverable),
-    replaced: item.quantity - item.count_without_receipt(),
+    replaced: item.quantity - item.count_to_replace(policy),
   }
 }
 

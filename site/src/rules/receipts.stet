@@ -7,18 +7,18 @@ import ./sheet { Sheet }
 import ./valuation { owed_for, timing_of, wear_of }
 import ./wording { with_row }
 
-// Each of a row's things can have only one receipt.
+// Each of a row's things can be replaced only once.
 pub fn add_receipt(edit sheet: Sheet, id: Int, receipt: Receipt) {
   claim sheet.policy == old sheet.policy
   claim if old sheet.item(id) is some(item)
-      and receipt.quantity + item.receipts.sum(it => it.quantity) <= item.quantity {
+      and receipt.quantity + wording.bought_since_fire(item, sheet.policy) <= item.quantity {
     sheet.items == with_row(old sheet.items, with_receipt(item, receipt))
   } else {
     identical(sheet, old sheet)
   }
 
   var item = sheet.item(id) else return
-  if receipt.quantity > item.count_without_receipt() { return }
+  if receipt.quantity > item.count_to_replace(sheet.policy) { return }
   item.receipts.push(receipt)
   sheet.update(item)
 }
@@ -28,7 +28,7 @@ pub fn add_receipt(edit sheet: Sheet, id: Int, receipt: Receipt) {
 pub proof fn has_room_for_what_is_withheld(item: Item, policy: Policy, today: Date) {
   require every receipt in item.receipts { receipt.date <= today }
   claim if wording.meets_deadline(today, item.extended_to, policy) {
-    item.count_without_receipt() == wording.unreplaced(item.receipts, item, policy)
+    item.count_to_replace(policy) == wording.unreplaced(item.receipts, item, policy)
   }
 }
 

@@ -61,7 +61,7 @@ test "a receipt is worth what a plain model gains once it's added" (seed: Int) {
   before = plain_paid(sheet.items, sheet.policy, today)
   for item in sheet.items {
     receipt = draw.receipt(item)
-    if receipt.quantity > item.count_without_receipt() { continue }
+    if receipt.quantity > item.count_to_replace(sheet.policy) { continue }
     var added = copy sheet
     add_receipt(edit added, item.id, receipt)
     after = plain_paid(added.items, sheet.policy, today)

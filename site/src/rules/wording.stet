@@ -44,6 +44,11 @@ pub spec fn counts(receipt: Receipt, extended_to: Date?, policy: Policy) -> Bool
     and meets_deadline(receipt.date, extended_to, policy)
 }
 
+// How many new things the row has receipts for, whether or not they were in time.
+pub spec fn bought_since_fire(item: Item, policy: Policy) -> Int {
+  item.receipts.sum(it => if (policy.fire_date else it.date) <= it.date { it.quantity } else { 0 })
+}
+
 // How many of the row's things still need a receipt that counts, once it has `receipts`.
 pub spec fn unreplaced(receipts: [Receipt], item: Item, policy: Policy) -> Int {
   bought = receipts.sum(it => if counts(it, item.extended_to, policy) { it.quantity } else { 0 })

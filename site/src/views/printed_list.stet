@@ -50,13 +50,14 @@ pub view PrintedList(on.close) {
 }
 
 view Replacements() {
-  live replaced = state.sheet.items.filter(item => not item.receipts.is_empty())
+  live policy = state.sheet.policy
+  live replaced = state.sheet.items.filter(item => not item.replacements(@policy).is_empty())
 
   if @replaced.is_empty() { return }
   <h3>"Replaced so far"</h3>
   <ul>
     for item in @replaced key item.id {
-      for at, receipt in item.receipts key at {
+      for at, receipt in item.replacements(@policy) key at {
         <li>
           "{name_of(item.name)} ({item.room}): {receipt.quantity} for {money(receipt.amount.units)}"
           " on {locale.date(receipt.date)}"

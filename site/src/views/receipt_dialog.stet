@@ -37,7 +37,7 @@ pub view ReceiptDialog(row: Row, on.close) {
           for at, receipt in @item.receipts key at { <ReceiptLine item={@item} receipt={receipt}/> }
         </ul>
       }
-      if @item.count_without_receipt() > 0 {
+      if @item.count_to_replace(state.sheet.policy) > 0 {
         <NewReceipt item={@item} key={@item.receipts.size} on.close={on.close()}/>
       } else {
         <p class="muted">"Everything on this row has a receipt."</p>
@@ -86,8 +86,9 @@ view ReceiptLine(item: Item, receipt: Receipt) {
 }
 
 view NewReceipt(item: Item, on.close) {
+  live left = item.count_to_replace(state.sheet.policy)
   var amount: TypedSum? = none
-  var quantity = Quantity.of(item.count_without_receipt())
+  var quantity = Quantity.of(@left)
   var date: Date? = state.today
   var store = ""
   live outcome = typed_receipt().map(receipt => outcome_of(receipt, item, state.sheet, state.today))
@@ -100,7 +101,7 @@ view NewReceipt(item: Item, on.close) {
       store: @store.trim(),
     }
 
-    if receipt.quantity > item.count_without_receipt() or receipt.date > state.today { return none }
+    if receipt.quantity > @left or receipt.date > state.today { return none }
     receipt
   }
 
@@ -120,13 +121,7 @@ view NewReceipt(item: Item, on.close) {
       </label>
       <label>
         "How many it's for"
-        <input
-          type="number"
-          required
-          min="1"
-          max={item.count_without_receipt()}
-          value={edit @quantity}
-        />
+        <input type="number" required min="1" max={@left} value={edit @quantity}/>
       </label>
       <label>
         "Bought on" <input type="date" required max="{state.today}" value={edit @date}/>
@@ -138,7 +133,7 @@ view NewReceipt(item: Item, on.close) {
         <strong>"You could claim {money(outcome.gain)} more."</strong>
         {explain(outcome.reason)}
       } else {
-        "Enter what you've spent, on up to {item.count_without_receipt()} of these, to see what you could claim."
+        "Enter what you've spent, on up to {@left} of these, to see what you could claim."
       }
     </p>
     <footer>
