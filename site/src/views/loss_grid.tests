@@ -121,3 +121,12 @@ test "a phone's card counts what's claimable as well as what's recoverable" {
   tab.resize(360, 740)
   expect tab.is_visible("$289.68 first, $210.00 later")
 }
+
+test "copied cells have dollars and percents, as the grid shows them" {
+  tab = open_sheet(small_house())
+  tab.click(css("td", text: "$100.00"))
+  for _ in 0..4 { tab.press("shift+right") }
+
+  tab.press("ctrl+c")
+  expect tab.copied() == "100\t40.0\t289.68\t0.00\t240.00\r\n"
+}
