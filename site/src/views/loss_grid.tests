@@ -1,5 +1,8 @@
+import json
 import test_tabs { css, open_tab }
-import ../rules/item { Receipt }
+import ../rules/item { Item, Receipt }
+import ../rules/model { Draw }
+import ../rules/policy { Usd }
 import ../rules/receipts { add_receipt }
 import ./helpers { column_texts, edit_cell, figures, in_days, open_sheet, small_house }
 
@@ -129,4 +132,30 @@ test "copied cells have dollars and percents, as the grid shows them" {
 
   tab.press("ctrl+c")
   expect tab.copied() == "100\t40.0\t289.68\t0.00\t240.00\r\n"
+}
+
+// This is none for a cell that has no number yet.
+fn number_in(cell: Str) -> Usd? {
+  Usd.read(cell.replace("$", "").replace(",", "").replace("%", "").replace(" yr", ""))
+}
+
+test "every number that's copied from a drawn sheet is the one that its cell shows" {
+  set_time_limit(5m)
+  tab = open_sheet(small_house())
+  fields = ["quantity", "age", "price", "wear", "first", "claimable", "recoverable"]
+  for seed in 0..6 {
+    var draw = Draw(seed, in_days(0))
+    var sheet = draw.sheet()
+    for item in copy sheet.items { sheet.update(Item { ..item, room: "Living room" }) }
+
+    tab.store(:unsent, "sheet", json.encode(sheet))
+    tab.press_in(css("[role=grid]"), "ctrl+a")
+    tab.press("ctrl+c")
+    copied = tab.copied() else ""
+    rows = copied.lines().map(row => row.split('\t').list().map(number_in))
+    expect rows.size == sheet.items.size
+    for at, field in fields {
+      expect rows.map(row => row[at + 2]) == column_texts(tab, field).map(number_in)
+    }
+  }
 }
