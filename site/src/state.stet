@@ -33,9 +33,9 @@ pub live has_begun = @is_example or @has_own_sheet
 // Proofs can't follow live values, so the page tests check after each event that these are joined
 // up as the proofs suppose.
 tested claim @lines_by_room.size == @sheet.items.size
-  and @lines_by_room.sum(line => line.first else 0) == @estimate.paid.first
-  and @lines_by_room.sum(line => line.claimable else 0) == @estimate.paid.claimable
-  and @lines_by_room.sum(line => line.recoverable else 0) == @estimate.paid.recoverable
+  and @lines_by_room.sum(line => line.first?.units else 0) == @estimate.paid.first
+  and @lines_by_room.sum(line => line.claimable?.units else 0) == @estimate.paid.claimable
+  and @lines_by_room.sum(line => line.recoverable?.units else 0) == @estimate.paid.recoverable
 
 // Each call is one step for Undo.
 pub fn change(make_change: pure fn(edit Sheet)) {

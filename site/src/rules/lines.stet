@@ -5,8 +5,8 @@ import ./amounts { Amounts, Stage }
 import ./estimate {
   Estimate, Row, counts_each_row_once, estimate, finds_every_row, share_of, shares_add_up,
 }
-import ./item { Item, Quantity, Years }
-import ./policy { Policy }
+import ./item { Item, Quantity, Tenths, Years }
+import ./policy { Policy, Usd }
 import ./sheet { Sheet }
 import ./typed_sum { TypedSum, as_typed }
 import ./valuation { wear_of }
@@ -14,7 +14,8 @@ import ./wording
 
 part proofs/lines
 
-// The computed sums are in cents, and are none while the row lacks what they need.
+// The grid copies these fields as they are, so each is in the units that its cell shows. The
+// computed ones are none while the row lacks what they need.
 pub data Line {
   id: Int,
   name: Text,
@@ -23,11 +24,11 @@ pub data Line {
   quantity: Quantity?,
   age: Years?,
   price: TypedSum?,
-  wear: Int?,
-  cost: Int?,
-  first: Int?,
-  claimable: Int?,
-  recoverable: Int?,
+  wear: Tenths?,
+  cost: Usd?,
+  first: Usd?,
+  claimable: Usd?,
+  recoverable: Usd?,
   replaced: Int,
 }
 
@@ -43,15 +44,17 @@ pub spec fn Line.shows(self, item: Item, paid: Amounts, policy: Policy) -> Bool 
     and @quantity == item.quantity
     and @age == item.age
     and @price?.dollars == item.price
-    and @wear == wear_of(item, policy)
+    and @wear?.units == wear_of(item, policy)
     and @replaced == min(wording.bought_since_fire(item, policy), item.quantity)
     and (if item.price is some(price) {
-      @cost == price.units * item.quantity
+      @cost?.units == price.units * item.quantity
     } else {
       @cost is none
     })
     and if is_counted {
-      @first == paid.first and @claimable == paid.claimable and @recoverable == paid.recoverable
+      @first?.units == paid.first
+        and @claimable?.units == paid.claimable
+        and @recoverable?.units == paid.recoverable
     } else {
       @first is none and @claimable is none and @recoverable is none
     }
@@ -102,9 +105,9 @@ pub proof fn the_grid_adds_up(sheet: Sheet, today: Date) {
   claim if estimate(sheet.items, sheet.policy, today) returns found
       and found.rows() returns rows
       and lines_of(sheet, rows) returns lines {
-    lines.sum(line => line.first else 0) == found.paid.first
-      and lines.sum(line => line.claimable else 0) == found.paid.claimable
-      and lines.sum(line => line.recoverable else 0) == found.paid.recoverable
+    lines.sum(line => line.first?.units else 0) == found.paid.first
+      and lines.sum(line => line.claimable?.units else 0) == found.paid.claimable
+      and lines.sum(line => line.recoverable?.units else 0) == found.paid.recoverable
   }
 
   if estimate(sheet.items, sheet.policy, today) returns found
@@ -145,7 +148,7 @@ fn line_of(item: Item, paid: Amounts, policy: Policy) -> Line {
     quantity: item.quantity,
     age: item.age,
     price: as_typed(item.price),
-    wear,
+    wear: wear.map(tenths => Tenths.units(tenths)),
     cost: only_if(item.price is not none, item.cost()),
     first: only_if(is_counted, paid.first),
     claimable: only_if(is_counted, paid.claimable),
@@ -154,8 +157,8 @@ fn line_of(item: Item, paid: Amounts, policy: Policy) -> Line {
   }
 }
 
-fn only_if(is_known: Bool, cents: Int) -> Int? {
-  if is_known { cents } else { none }
+fn only_if(is_known: Bool, cents: Int) -> Usd? {
+  if is_known { Usd.units(cents) } else { none }
 }
 
 // Keeps only the `edited` fields of a line, since another tab may have changed the others.

@@ -1,6 +1,5 @@
 // The sheet as a CSV file. A blank stays blank, so that it can't be taken for a zero.
 import csv
-import ./item { Tenths }
 import ./lines { Line }
 import ./policy { Usd }
 
@@ -27,9 +26,9 @@ fn cells_of(line: Line) -> List<Text> {
     line.category,
     "{line.quantity else 1}",
     line.age.map(age => "{age}") else "",
-    dollars(line.price?.dollars.units),
+    dollars(line.price?.dollars),
     dollars(line.cost),
-    line.wear.map(wear => "{Tenths.units(wear)}") else "",
+    line.wear.map(wear => "{wear}") else "",
     dollars(line.first),
     dollars(line.claimable),
     dollars(line.recoverable),
@@ -37,4 +36,4 @@ fn cells_of(line: Line) -> List<Text> {
   ]
 }
 
-fn dollars(cents: Int?) -> Text { "{Usd.units(cents else return "")}" }
+fn dollars(amount: Usd?) -> Text { "{amount else return ""}" }

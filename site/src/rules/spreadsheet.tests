@@ -1,6 +1,6 @@
 import ./estimate { estimate }
 import ./helpers { chairs, sheet_of, today }
-import ./item { Item }
+import ./item { Item, Tenths }
 import ./lines { by_room, lines_of }
 import ./model { Draw, plain_paid }
 import ./sheet { Sheet }

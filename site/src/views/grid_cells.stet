@@ -7,9 +7,9 @@ import ./words { money, name_of, tenths }
 
 pub fn payment(line: Line, field: Str) -> Int? {
   match field {
-    "first" => line.first
-    "claimable" => line.claimable
-    "recoverable" => line.recoverable
+    "first" => line.first?.units
+    "claimable" => line.claimable?.units
+    "recoverable" => line.recoverable?.units
     else => none
   }
 }
@@ -26,7 +26,7 @@ pub view Cell(line: Line, field: Str) {
     } else {
       <Missing what="price"/>
     }
-    "wear" => if line.wear is some(wear) { <span class="muted">"{tenths(wear)}%"</span> }
+    "wear" => if line.wear is some(wear) { <span class="muted">"{tenths(wear.units)}%"</span> }
     else => if payment(line, field) is some(cents) {
       <span class.muted={cents == 0}>{money(cents)}</span>
     } else {
@@ -49,9 +49,8 @@ pub view CardCell(line: Line, field: Str) {
       " · " <Cell line={line} field="category"/>
     </small>
     if line.first is some(first) {
-      <small>
-        "{money(first)} first, {money((line.claimable else 0) + (line.recoverable else 0))} later"
-      </small>
+      later = (line.claimable else 0) + (line.recoverable else 0)
+      <small>"{money(first.units)} first, {money(later.units)} later"</small>
     }
   </div>
 }

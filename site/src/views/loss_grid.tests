@@ -78,6 +78,17 @@ test "sorting by any column keeps every row and every cent" {
   expect column_texts(tab, "price") == ["$2,000.00", "$300.01", "Add price"]
 }
 
+test "wear and payments are sorted as numbers" {
+  var sheet = small_house()
+  sheet.policy.deductible = 0
+  sheet.add(Item { room: "Living room", name: "Pew", category: "Furniture", age: 0.5, price: 100 })
+  tab = open_sheet(sheet)
+  tab.click(css("th button", text: "First payment"))
+  expect column_texts(tab, "first") == ["$95.00", "$360.00", "$1,200.00"]
+  tab.click(css("th button", text: "Wear"))
+  expect column_texts(tab, "wear") == ["5%", "40%", "40%"]
+}
+
 test "two tabs that edit one row at the same time keep both changes" {
   tab = open_sheet(small_house())
   other = open_tab("/")

@@ -76,6 +76,6 @@ fn cell_text(line: Line, field: Str) -> Text? {
     "quantity" => "{try line.quantity}"
     "age" => tenths((try line.age).units)
     "price" => money((try line.price).dollars.units)
-    else => money(try line.cost)
+    else => money((try line.cost).units)
   }
 }
