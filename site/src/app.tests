@@ -1,5 +1,5 @@
 import json
-import test_tabs { css, open_tab }
+import test_tabs { becomes_true, css, open_tab }
 import ./rules/item { Item }
 import ./rules/model { Draw, plain_paid }
 import ./views/helpers { edit_cell, enter, figures, in_days, open_sheet, small_house }
@@ -52,6 +52,15 @@ test "a row that can't be saved isn't lost in silence" {
   tab.set_storage_full(true)
   enter(tab, "What did you lose?", "Pew")
   expect tab.screen().contains("couldn't be saved")
+}
+
+test "rows that can't be saved aren't lost in silence once the first warning is dismissed" {
+  tab = open_sheet(small_house())
+  tab.set_storage_full(true)
+  enter(tab, "What did you lose?", "Pew")
+  tab.click("Dismiss")
+  enter(tab, "What did you lose?", "Font")
+  expect becomes_true(1m, () => tab.screen().contains("couldn't be saved"))
 }
 
 test "random use never breaks the page" {
