@@ -1,5 +1,5 @@
 import json
-import test_tabs { becomes_true, css, open_tab }
+import test_tabs { BrowserTab, becomes_true, css, open_tab, role }
 import ./rules/item { Item }
 import ./rules/model { Draw, plain_paid }
 import ./views/helpers { edit_cell, enter, figures, in_days, open_sheet, small_house }
@@ -61,6 +61,48 @@ test "rows that can't be saved aren't lost in silence once the first warning is 
   tab.click("Dismiss")
   enter(tab, "What did you lose?", "Font")
   expect becomes_true(1m, () => tab.screen().contains("couldn't be saved"))
+}
+
+type Change = add | copy_row | edit_price | receipt | term | undo | start_over
+
+fn make(change: Change, tab: BrowserTab) {
+  match change {
+    :add => enter(tab, "What did you lose?", "Pew")
+    :copy_row => tab.click("Copy TV")
+    :edit_price => edit_cell(tab, "$2,000.00", "900")
+    :receipt => {
+      tab.click("Receipts for TV")
+      enter(tab, "Total spent", "900")
+    }
+    :term => {
+      tab.click(role(:tab, "Policy"))
+      enter(tab, "Deductible", "900")
+    }
+    :undo => tab.click("Undo")
+    :start_over => {
+      tab.click("Files")
+      tab.click("Start over")
+      tab.click("Clear it all")
+    }
+  }
+}
+
+test "the page warns for just as long as the sheet that's showing isn't the one that's saved" {
+  set_time_limit(2m)
+  tab = open_sheet(small_house())
+  tab.set_storage_full(true)
+  enter(tab, "What did you lose?", "Font")
+  tab.click("Dismiss")
+  enter(tab, "What did you lose?", "Lectern")
+  is_mended = each(false, true)
+  tab.set_storage_full(not is_mended)
+  make(each(Change.all), tab)
+  is_warned = tab.screen().contains("couldn't be saved")
+
+  tab.click("Files")
+  tab.click("Download a backup")
+  is_saved = tab.stored(:unsent, "sheet") == tab.downloads()[0].text()
+  expect is_warned == not is_saved and (is_saved or not is_mended)
 }
 
 test "random use never breaks the page" {
