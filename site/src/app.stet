@@ -56,6 +56,13 @@ view Notices() {
       "The sheet that was saved in this browser can't be read. Open a backup if you have one."
     </p>
   }
+
+  // The storage's own notice comes only once, and can be dismissed.
+  if state.is_unsaved and not state.is_example {
+    <p class="notice" role="alert">
+      "Your latest changes couldn't be saved in this browser. Download a backup from Files before you leave."
+    </p>
+  }
 }
 
 view Workspace() {

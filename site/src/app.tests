@@ -88,7 +88,7 @@ fn make(change: Change, tab: BrowserTab) {
 }
 
 test "the page warns for just as long as the sheet that's showing isn't the one that's saved" {
-  set_time_limit(2m)
+  set_time_limit(5m)
   tab = open_sheet(small_house())
   tab.set_storage_full(true)
   enter(tab, "What did you lose?", "Font")

@@ -27,6 +27,7 @@ pub live is_example = @example is not none
 pub live can_undo = @history.can_undo()
 pub live can_redo = @history.can_redo()
 pub live is_unreadable = @saved.is_unreadable
+pub live is_unsaved = @saved.has_failed
 pub live has_own_sheet = @saved.found is not none
 pub live has_begun = @is_example or @has_own_sheet
 
