@@ -73,6 +73,7 @@ pub fn Sheet.update(edit self, item: Item) {
 // purchase mustn't be claimed twice, nor anything that the insurer agreed for the original alone.
 pub fn Sheet.duplicate(edit self, id: Int, room: Str? = none) -> ignorable Int? {
   claim every item in @items { item.receipts.is_empty() or (old @items).has(item) }
+  claim @policy == old @policy
 
   // It adds just one row, and leaves the others alone.
   claim if old @item(id) is some(original) {
@@ -102,7 +103,7 @@ pub fn Sheet.duplicate(edit self, id: Int, room: Str? = none) -> ignorable Int? 
 }
 
 pub fn Sheet.remove(edit self, ids: [Int]) {
-  claim @items == (old @items).filter(item => not ids.has(item.id))
+  claim @items == (old @items).filter(item => not ids.has(item.id)) and @policy == old @policy
 
   @items.retain(item => not ids.has(item.id))
 }
@@ -132,7 +133,7 @@ fn renamed(name: Str, from: Str, to: Str) -> Text {
 
 // A room that still has rows stays.
 pub fn Sheet.remove_room(edit self, name: Str) {
-  claim @items == old @items
+  claim @items == old @items and @policy == old @policy
 
   if @items.all(item => item.room != name) { @rooms.retain(room => room != name) }
 }
@@ -149,6 +150,15 @@ pub fn Sheet.rename_category(edit self, from: Str, to: Str) {
     Category { ..@policy.categories[at], name: category.name } == category
   }
 
+  claim @policy == Policy { ..old @policy, categories: @policy.categories }
+
+  // A row that had a category is still under that one's limit and rate of wear.
+  claim every at, item in old @items {
+    if old @policy.find_category(item.category) is some(place) {
+      @items[at].category == @policy.categories[place].name
+    }
+  }
+
   at = @policy.find_category(from) else return
   if not is_free_name(to, @policy.category_names().filter(name => name != from)) { return }
   @policy.categories[at].name = to
@@ -163,6 +173,7 @@ pub fn Sheet.remove_category(edit self, name: Str) {
   }
 
   claim @policy.categories == (old @policy.categories).filter(category => category.name != name)
+  claim @policy == Policy { ..old @policy, categories: @policy.categories }
 
   @policy.categories.retain(category => category.name != name)
   @items = @items.map(item => Item { ..item, category: renamed(item.category, name, "") })

@@ -47,3 +47,11 @@ test "a sheet reads back, unless it breaks its own rules" {
   expect json.try_decode<Sheet>(saved.replace(`"room":"Kitchen"`, `"room":"Attic"`)) is none
   expect json.try_decode<Sheet>("\{}") is none
 }
+
+test "whatever could be entered reads back" (items: List<Item>, policy: Policy) {
+  var sheet = Sheet()
+  sheet.policy = policy
+  for item in items { sheet.add(item) }
+
+  expect json.try_decode<Sheet>(json.encode(sheet)) == sheet
+}
