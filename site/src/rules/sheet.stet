@@ -110,7 +110,10 @@ pub fn Sheet.remove(edit self, ids: [Int]) {
 
 // A room or a category needs a name that can be told from the others.
 pub fn is_free_name(name: Str, taken: [Text]) -> Bool {
-  not name.is_blank() and not taken.any(other => text_search.equals_no_case(other, name))
+  claim if result { not taken.has(name) }
+
+  not name.is_blank()
+    and not taken.any(other => other == name or text_search.equals_no_case(other, name))
 }
 
 pub fn Sheet.add_room(edit self, name: Str) {
@@ -155,7 +158,7 @@ pub fn Sheet.rename_category(edit self, from: Str, to: Str) {
   // A row that had a category is still under that one's limit and rate of wear.
   claim every at, item in old @items {
     if old @policy.find_category(item.category) is some(place) {
-      @items[at].category == @policy.categories[place].name
+      @policy.find_category(@items[at].category) == place
     }
   }
 
