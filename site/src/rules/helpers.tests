@@ -58,3 +58,33 @@ pub fn sheet_of(items: [Item]) -> Sheet {
 
   sheet
 }
+
+// Nothing here is blank or due soon, and nothing holds a payment back but wear.
+pub const easy_terms = Policy {
+  deductible: 0,
+  overall_limit: 50_000,
+  categories: [
+    Category { name: "Furniture", yearly_wear: 10 },
+    Category { name: "Electronics", yearly_wear: 20 },
+    Category { name: "Jewelry", yearly_wear: 0 },
+  ],
+  fire_date: day("2026-06-01"),
+  is_list_sent: true,
+  replace_by: day("2027-09-01"),
+}
+
+pub fn on_easy_terms(items: [Item]) -> Sheet {
+  var sheet = Sheet()
+  sheet.policy = easy_terms
+  for item in items { sheet.add(Item { ..item, room: "Bedroom" }) }
+
+  sheet
+}
+
+// The dresser's price is guessed as $1,000, of which $200 would be in the first payment.
+pub const furniture: List<Item> = [
+  Item { name: "Sofa", category: "Furniture", age: 9, price: 1000 },
+  Item { name: "Bed", category: "Furniture", age: 2, price: 1200 },
+  Item { name: "Desk", category: "Furniture", price: 400 },
+  Item { name: "Dresser", category: "Furniture", age: 9 },
+]

@@ -1,4 +1,6 @@
-import ./helpers { Drawn, chairs, day, items_from, ring, sheet_of, television, today }
+import ./helpers {
+  Drawn, chairs, day, furniture, items_from, on_easy_terms, ring, sheet_of, television, today,
+}
 import ./item { Receipt, Years }
 import ./model { Draw, last_day, plain_paid }
 import ./policy { Category }
@@ -43,6 +45,19 @@ test "a row with no price is guessed at the middle price, and one with no catego
 
   // The middle of $100, $1,000 and $2,000 is $1,000. Jewelry doesn't wear, and has room.
   expect ranked(insured([chairs, television, stool, vase]))[1..3] == ["Vase $1000", "Stool $500"]
+}
+
+test "a blank's stake is what it adds to the first payment or to all of them, whichever is more" {
+  var sheet = on_easy_terms(furniture)
+  expect ranked(sheet)[..2] == ["Dresser $1000", "Desk $320"]
+
+  // The other rows cost $2,600.
+  sheet.policy.categories[0].limit = 3000
+  expect ranked(sheet)[..2] == ["Dresser $400", "Desk $320"]
+  sheet.policy.categories[0].limit = 2700
+  expect ranked(sheet)[..2] == ["Desk $320", "Dresser $200"]
+  (sheet.policy.categories[0].limit, sheet.policy.pays_replacement) = (none, false)
+  expect ranked(sheet) == ["Desk $320", "Dresser $200"]
 }
 
 test "a lapsed deadline stays, with its late receipts, beside the rows that have extensions" {

@@ -1,5 +1,6 @@
 import json
 import test_tabs { BrowserTab, css, open_blank_tab, role, wait }
+import ../rules/helpers as rule_helpers { furniture, on_easy_terms }
 import ../rules/item { Item }
 import ../rules/sheet { Sheet }
 import ./helpers { enter, figures, in_days, open_sheet, small_house }
@@ -143,4 +144,11 @@ test "a deadline's stake is what lapses when it passes, though the deductible is
   wait(24h + 1m)
   expect figures(tab)[2] == "$200.00"
   expect tab.texts(css(".stake")) == ["$800.00 has lapsed", "$200.00 at stake"]
+}
+
+test "a blank that leaves a row out ranks above one that only brings money forward" {
+  tab = open_to_do(on_easy_terms(furniture))
+  expect tab.texts(css(".risk strong"))[..2] == ["Dresser has no price", "Desk has no age"]
+  expect tab.texts(css(".stake b"))[..2] == ["$1,000.00", "$320.00"]
+  expect figures(tab)[..3] == ["$1,240.00", "$0.00", "$1,360.00"]
 }
