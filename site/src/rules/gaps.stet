@@ -57,8 +57,16 @@ pub spec fn filled_in(
   }
 }
 
-// No age or category adds more than `stake` to the whole claim's first payment, and one adds just
-// that.
+// What the whole claim gains once a row has become `filled`, in its first payment or in all its
+// payments together, whichever is more.
+spec fn larger_gain(filled: Item, sheet: Sheet, today: Date) -> Int {
+  max(
+    wording.gain(:first, filled, sheet.items, sheet.policy, today),
+    wording.gain(:recoverable, filled, sheet.items, sheet.policy, today),
+  )
+}
+
+// No age or category adds more than `stake`, and one adds just that.
 pub spec fn is_most_gained(
   stake: Int,
   item: Item,
@@ -68,23 +76,11 @@ pub spec fn is_most_gained(
 ) -> Bool {
   (every category in sheet.policy.categories {
     every age: Years {
-      wording.gain(
-        :first,
-        filled_in(item, category.name, age, typical, sheet.policy),
-        sheet.items,
-        sheet.policy,
-        today,
-      ) <= stake
+      larger_gain(filled_in(item, category.name, age, typical, sheet.policy), sheet, today) <= stake
     }
   })
     and (stake == 0 or any category in sheet.policy.categories {
-      wording.gain(
-        :first,
-        filled_in(item, category.name, 0, typical, sheet.policy),
-        sheet.items,
-        sheet.policy,
-        today,
-      ) == stake
+      larger_gain(filled_in(item, category.name, 0, typical, sheet.policy), sheet, today) == stake
     })
 }
 

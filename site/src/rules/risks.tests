@@ -107,12 +107,13 @@ fn plain_stake(item: Item, sheet: Sheet) -> Int {
   names = sheet.policy.categories.map(category => category.name)
   others = sheet.items.filter(other => other.id != item.id)
   ages: List<Years> = [0, 0.1, 3, 999]
-  now = plain_paid(sheet.items, sheet.policy, today).first
+  now = plain_paid(sheet.items, sheet.policy, today)
   var most = 0
   for category in if names.has(item.category) { [item.category] } else { names } {
     for age in ages {
       filled = Item { ..item, category, age: item.age else age, price: item.price else middle }
-      most = max(most, plain_paid(others + [filled], sheet.policy, today).first - now)
+      after = plain_paid(others + [filled], sheet.policy, today)
+      most = max(most, max(after.first - now.first, after.total() - now.total()))
     }
   }
 
