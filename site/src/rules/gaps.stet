@@ -1,12 +1,12 @@
-// What a row lacks, and what filling that in could add to the first payment.
+// What a row lacks, and what filling that in could add to the claim.
 import time { Date }
-import ./amounts { Amounts, Cents }
+import ./amounts { Amounts, Cents, Stage }
 import ./estimate { Estimate, Group, group_follows_the_wording, payable, totals_follow_the_wording }
 import ./item { Item, Years }
 import ./policy { Dollars, Policy, cents }
 import ./sheet { Sheet }
 import ./valuation { owed_for }
-import ./wording { capped, first_due, net_of }
+import ./wording { capped, due, net_of }
 
 part proofs/gaps
 
@@ -98,21 +98,21 @@ pub fn best_gain(
   }
 
   policy = sheet.policy
-  now = owed_for(item, policy, today).first
+  now = owed_for(item, policy, today)
   is_placed = policy.find_category(item.category) is not none
   var filled = Item { ..item, age: item.age else 0, price: item.price else typical }
   var best = 0
   for at, group in found.groups {
     invariant if is_placed { filled.category == item.category }
     invariant best >= 0
-      and every done in 0..at { gain_in(done, item, typical, found, policy) <= best }
+      and every done in 0..at { gain_in(done, item, typical, found, policy, today) <= best }
 
     if not is_placed { filled.category = group.category.name }
 
     // If a backup has two categories of one name, rows go in the first.
     if policy.find_category(filled.category) != at { continue }
-    extra = max(owed_for(filled, policy, today).first - now, 0)
-    best = max(best, first_payment_with(extra, group, found, policy) - found.paid.first)
+    paid = paid_after(now, owed_for(filled, policy, today), group, found, policy)
+    best = max(best, max(paid.first - found.paid.first, paid.total() - found.paid.total()))
   }
 
   proof if found.is_for(sheet.items, policy, today) and sheet.items.has(item) {
@@ -122,13 +122,29 @@ pub fn best_gain(
   best
 }
 
-// The first payment if `group` were owed `extra` more, found without going through every row again.
-fn first_payment_with(extra: Cents, group: Group, found: Estimate, policy: Policy) -> Cents {
-  claim result == paid_with(extra, group, found, policy)
+// The claim's payments if a row of `group` were owed `filled` in place of `now`, found without
+// going through every row again.
+fn paid_after(
+  now: Amounts,
+  filled: Amounts,
+  group: Group,
+  found: Estimate,
+  policy: Policy,
+) -> Amounts {
+  claim every stage: Stage {
+    result.through(stage)
+      == paid_with(stage, filled.through(stage) - now.through(stage), group, found, policy)
+  }
 
-  in_group = Amounts { first: group.owed.first + extra }.limited_to(cents(group.category.limit))
-  payable(
-    Amounts { first: found.covered.first - group.covered.first + in_group.first },
-    policy,
-  ).first
+  in_group = swapped(group.owed, now, filled).limited_to(cents(group.category.limit))
+  payable(swapped(found.covered, group.covered, in_group), policy)
+}
+
+// A sum, with one of its parts changed for another.
+fn swapped(whole: Amounts, from: Amounts, to: Amounts) -> Amounts {
+  Amounts {
+    first: whole.first - from.first + to.first,
+    claimable: whole.claimable - from.claimable + to.claimable,
+    recoverable: whole.recoverable - from.recoverable + to.recoverable,
+  }
 }

@@ -43,8 +43,13 @@ test "a row with no price is guessed at the middle price, and one with no catego
   stool = Item { name: "Stool", category: "Furniture", age: 5 }
   vase = Item { name: "Vase", age: 5, price: 1000 }
 
-  // The middle of $100, $1,000 and $2,000 is $1,000. Jewelry doesn't wear, and has room.
-  expect ranked(insured([chairs, television, stool, vase]))[1..3] == ["Vase $1000", "Stool $500"]
+  // The middle of $100, $1,000 and $2,000 is $1,000.
+  var sheet = insured([chairs, television, stool, vase])
+  expect ranked(sheet)[1..3] == ["Stool $1000", "Vase $1000"]
+
+  // If wear is never paid back, the best is Jewelry, which doesn't wear, and has room.
+  sheet.policy.pays_replacement = false
+  expect ranked(sheet)[1..3] == ["Vase $1000", "Stool $500"]
 }
 
 test "a blank's stake is what it adds to the first payment or to all of them, whichever is more" {

@@ -22,7 +22,7 @@ pub view ToDo() {
         </p>
       } else {
         <p class="muted">
-          "For a row with a blank, the sum is what filling it in could add to the first payment."
+          "For a row with a blank, the sum is the most that filling it in could add to the first payment, or to all the payments together, whichever is more."
         </p>
       }
       <RiskList risks={@pressing}/>

@@ -77,13 +77,13 @@ test "each entry says what kind of sum its stake is, and why" {
   var sheet = house_with_piano()
   sheet.add(Item { room: "Bedroom", name: "Stool", category: "Furniture", age: 5 })
   tab = open_to_do(sheet)
-  expect tab.texts(css(".stake b")) == ["$3,600.00", "$800.00", "$500.00", "$1,340.00"]
+  expect tab.texts(css(".stake b")) == ["$3,600.00", "$1,000.00", "$800.00", "$1,340.00"]
   expect tab.texts(css(".stake small"))
-    == ["at stake", "more, at most", "more, at a guess", "at stake"]
+    == ["at stake", "more, at a guess", "more, at most", "at stake"]
   expect tab.texts(css(".risk div small")) == [
     "The deadline is Mar 11, 2027. If you need longer, ask for that in writing.",
-    "Kitchen · For now it's counted as if it were very old.",
     "Bedroom · It isn't counted yet. This guess goes by your other prices.",
+    "Kitchen · For now it's counted as if it were very old.",
     "Money withheld on 3 rows lapses after Jun 9, 2027.",
   ]
 }
@@ -151,4 +151,5 @@ test "a blank that leaves a row out ranks above one that only brings money forwa
   expect tab.texts(css(".risk strong"))[..2] == ["Dresser has no price", "Desk has no age"]
   expect tab.texts(css(".stake b"))[..2] == ["$1,000.00", "$320.00"]
   expect figures(tab)[..3] == ["$1,240.00", "$0.00", "$1,360.00"]
+  expect tab.has_text(css(".to-do"), "the first payment, or to all the payments together")
 }

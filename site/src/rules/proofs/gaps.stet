@@ -1,38 +1,65 @@
 part of gaps
 
-spec fn paid_with(extra: Int, group: Group, found: Estimate, policy: Policy) -> Int {
+spec fn paid_with(stage: Stage, extra: Int, group: Group, found: Estimate, policy: Policy) -> Int {
   net_of(
-    found.covered.first
-      - group.covered.first
-      + capped(group.owed.first + extra, group.category.limit),
+    found.covered.through(stage)
+      - group.covered.through(stage)
+      + capped(group.owed.through(stage) + extra, group.category.limit),
     policy,
   )
 }
 
+spec fn gain_with(
+  stage: Stage,
+  item: Item,
+  filled: Item,
+  group: Group,
+  found: Estimate,
+  policy: Policy,
+  today: Date,
+) -> Int {
+  extra = due(stage, filled, policy, today) - due(stage, item, policy, today)
+  paid_with(stage, extra, group, found, policy) - found.paid.through(stage)
+}
+
 // What `best_gain` finds in group number `at`.
-spec fn gain_in(at: Int, item: Item, typical: Dollars?, found: Estimate, policy: Policy) -> Int {
+spec fn gain_in(
+  at: Int,
+  item: Item,
+  typical: Dollars?,
+  found: Estimate,
+  policy: Policy,
+  today: Date,
+) -> Int {
   group = found.groups.get(at) else return 0
   filled = filled_in(item, group.category.name, 0, typical, policy)
   if policy.find_category(filled.category) != at { return 0 }
-  paid_with(max(first_due(filled, policy) - first_due(item, policy), 0), group, found, policy)
-    - found.paid.first
+  max(
+    gain_with(:first, item, filled, group, found, policy, today),
+    gain_with(:recoverable, item, filled, group, found, policy, today),
+  )
 }
 
-// Filling a blank in never lowers what a row is owed, and calling it new raises that the most.
+// Calling a row new raises what it's owed the most.
 proof fn new_is_worth_most(
+  stage: Stage,
   item: Item,
   category: Text,
   age: Years,
   typical: Dollars?,
   policy: Policy,
+  today: Date,
 ) {
   spec aged = filled_in(item, category, age, typical, policy)
   spec new = filled_in(item, category, 0, typical, policy)
-  claim first_due(item, policy) <= first_due(aged, policy) <= first_due(new, policy)
+  claim due(stage, aged, policy, today) <= due(stage, new, policy, today)
+
+  wording.less_wear_is_owed_more(stage, aged, new, policy, today)
 }
 
 // Working from one group's sums gives what going through every row again would.
 proof fn shortcut_is_exact(
+  stage: Stage,
   at: Size,
   item: Item,
   filled: Item,
@@ -45,17 +72,12 @@ proof fn shortcut_is_exact(
     filled.id == item.id
   require sheet.policy.find_category(item.category) is none or filled.category == item.category
   require sheet.policy.find_category(filled.category) == at
-  claim wording.gain(:first, filled, sheet.items, sheet.policy, today)
-    == paid_with(
-      first_due(filled, sheet.policy) - first_due(item, sheet.policy),
-      found.groups[at],
-      found,
-      sheet.policy,
-    ) - found.paid.first
+  claim wording.gain(stage, filled, sheet.items, sheet.policy, today)
+    == gain_with(stage, item, filled, found.groups[at], found, sheet.policy, today)
 
-  wording.one_row_changes(:first, item, filled, sheet.items, sheet.policy, today)
-  totals_follow_the_wording(found, :first, sheet.items, sheet.policy, today)
-  group_follows_the_wording(found.groups[at], at, :first, sheet.items, sheet.policy, today)
+  wording.one_row_changes(stage, item, filled, sheet.items, sheet.policy, today)
+  totals_follow_the_wording(found, stage, sheet.items, sheet.policy, today)
+  group_follows_the_wording(found.groups[at], at, stage, sheet.items, sheet.policy, today)
 }
 
 proof fn group_gains_at_most(
@@ -73,17 +95,17 @@ proof fn group_gains_at_most(
   require found.is_for(sheet.items, sheet.policy, today), sheet.items.has(item)
   require sheet.policy.find_category(aged.category) == at
 
-  claim wording.gain(:first, aged, sheet.items, sheet.policy, today)
-    <= gain_in(at, item, typical, found, sheet.policy)
+  claim larger_gain(aged, sheet, today) <= gain_in(at, item, typical, found, sheet.policy, today)
   claim if age == 0 {
-    wording.gain(:first, aged, sheet.items, sheet.policy, today)
-      == gain_in(at, item, typical, found, sheet.policy)
+    larger_gain(aged, sheet, today) == gain_in(at, item, typical, found, sheet.policy, today)
   }
 
   prove filled_in(item, found.groups[at].category.name, 0, typical, sheet.policy)
     == filled_in(item, category, 0, typical, sheet.policy)
-  new_is_worth_most(item, category, age, typical, sheet.policy)
-  shortcut_is_exact(at, item, aged, sheet, found, today)
+  new_is_worth_most(:first, item, category, age, typical, sheet.policy, today)
+  new_is_worth_most(:recoverable, item, category, age, typical, sheet.policy, today)
+  shortcut_is_exact(:first, at, item, aged, sheet, found, today)
+  shortcut_is_exact(:recoverable, at, item, aged, sheet, found, today)
 }
 
 proof fn best_group_gains_most(
@@ -97,21 +119,18 @@ proof fn best_group_gains_most(
   spec policy = sheet.policy
 
   require found.is_for(sheet.items, policy, today), sheet.items.has(item)
-  require every at in 0..found.groups.size { gain_in(at, item, typical, found, policy) <= best }
+  require every at in 0..found.groups.size {
+    gain_in(at, item, typical, found, policy, today) <= best
+  }
+
   require best == 0
-    or any at in 0..found.groups.size { gain_in(at, item, typical, found, policy) == best }
+    or any at in 0..found.groups.size { gain_in(at, item, typical, found, policy, today) == best }
 
   claim is_most_gained(best, item, typical, sheet, today)
 
   prove every category in policy.categories {
     every age: Years {
-      wording.gain(
-        :first,
-        filled_in(item, category.name, age, typical, policy),
-        sheet.items,
-        policy,
-        today,
-      ) <= best
+      larger_gain(filled_in(item, category.name, age, typical, policy), sheet, today) <= best
     }
   } by {
     if policy.find_category(filled_in(item, category.name, age, typical, policy).category)
@@ -121,14 +140,9 @@ proof fn best_group_gains_most(
   }
 
   prove every at in 0..found.groups.size {
-    if gain_in(at, item, typical, found, policy) != 0 {
-      wording.gain(
-        :first,
-        filled_in(item, policy.categories[at].name, 0, typical, policy),
-        sheet.items,
-        policy,
-        today,
-      ) == gain_in(at, item, typical, found, policy)
+    if gain_in(at, item, typical, found, policy, today) != 0 {
+      larger_gain(filled_in(item, policy.categories[at].name, 0, typical, policy), sheet, today)
+        == gain_in(at, item, typical, found, policy, today)
     }
   } by {
     group_gains_at_most(at, policy.categories[at].name, 0, item, typical, sheet, found, today)

@@ -87,3 +87,42 @@ pub proof fn one_more_receipt(receipt: Receipt, item: Item, replaced: Item, poli
 
   released_ignores_the_rows_receipts(replaced.receipts, item, replaced, policy)
 }
+
+// What the things that `receipts` replace are owed in all never falls as their worn value rises.
+proof fn less_wear_releases_enough(receipts: [Receipt], older: Item, newer: Item, policy: Policy) {
+  require newer == Item { ..older, age: newer.age },
+    worth_each(older, policy) <= worth_each(newer, policy)
+
+  spec replaced = older.quantity - unreplaced(receipts, older, policy)
+  claim worth_each(older, policy) * replaced + released(receipts, older, policy)
+    <= worth_each(newer, policy) * replaced + released(receipts, newer, policy)
+
+  if receipts.last() is some(last) {
+    spec earlier = receipts[..receipts.size - 1]
+    spec things = unreplaced(earlier, older, policy) - unreplaced(receipts, older, policy)
+    less_wear_releases_enough(earlier, older, newer, policy)
+    prove things
+      == if counts(last, older.extended_to, policy) {
+        min(last.quantity, unreplaced(earlier, older, policy))
+      } else {
+        0
+      }
+
+    prove worth_each(older, policy) * things + release(last, earlier, older, policy)
+      <= worth_each(newer, policy) * things + release(last, earlier, newer, policy)
+  }
+}
+
+pub proof fn less_wear_is_owed_more(
+  stage: Stage,
+  older: Item,
+  newer: Item,
+  policy: Policy,
+  today: Date,
+) {
+  require newer == Item { ..older, age: newer.age },
+    worth_each(older, policy) <= worth_each(newer, policy)
+  claim due(stage, older, policy, today) <= due(stage, newer, policy, today)
+
+  less_wear_releases_enough(older.receipts, older, newer, policy)
+}
