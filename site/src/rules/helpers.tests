@@ -88,3 +88,11 @@ pub const furniture: List<Item> = [
   Item { name: "Desk", category: "Furniture", price: 400 },
   Item { name: "Dresser", category: "Furniture", age: 9 },
 ]
+
+// The policy's deadline was 90 days ago. The television has $400 withheld, and had until yesterday.
+pub fn overdue_with(other: Item) -> Sheet {
+  var sheet =
+    on_easy_terms([other, Item { ..television, price: 1000, extended_to: day("2027-02-28") }])
+  sheet.policy.replace_by = day("2026-12-01")
+  sheet
+}

@@ -1,5 +1,6 @@
 import ./helpers {
-  Drawn, chairs, day, furniture, items_from, on_easy_terms, ring, sheet_of, television, today,
+  Drawn, chairs, day, furniture, items_from, on_easy_terms, overdue_with, ring, sheet_of,
+  television, today,
 }
 import ./item { Receipt, Years }
 import ./model { Draw, last_day, plain_paid }
@@ -73,6 +74,23 @@ test "a lapsed deadline stays, with its late receipts, beside the rows that have
   ])
   sheet.policy.is_list_sent = true
   expect ranked(sheet, on: day("2027-07-01")) == ["replace 1 $300", "lapsed $240"]
+}
+
+fn lapses(sheet: Sheet) -> List<Text> {
+  risks_of(sheet, estimate(sheet.items, sheet.policy, today), today).filter_map(risk => {
+    :lapsed(since) = risk.concern else return none
+    some("${risk.stake / 100} since {since}")
+  })
+}
+
+test "lapsed money is dated from the first deadline that cost something" {
+  expect lapses(overdue_with(Item { ..ring, age: 5, price: 500 })) == ["$400 since 2027-02-28"]
+  var sheet = overdue_with(Item { name: "Sofa", category: "Furniture", age: 5, price: 1000 })
+  expect lapses(sheet) == ["$900 since 2026-12-01"]
+
+  // The sofa's first payment fills this limit, so it had nothing to lose.
+  sheet.policy.categories[0].limit = 200
+  expect lapses(sheet) == ["$400 since 2027-02-28"]
 }
 
 expect ranked(Sheet()) == ["deductible $0", "overall_limit $0", "list_due $0", "replace_by $0"]

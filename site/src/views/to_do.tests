@@ -1,6 +1,6 @@
 import json
 import test_tabs { BrowserTab, css, open_blank_tab, role, wait }
-import ../rules/helpers as rule_helpers { furniture, on_easy_terms }
+import ../rules/helpers as rule_helpers { furniture, on_easy_terms, overdue_with, ring }
 import ../rules/item { Item }
 import ../rules/sheet { Sheet }
 import ./helpers { enter, figures, in_days, open_sheet, small_house }
@@ -152,4 +152,14 @@ test "a blank that leaves a row out ranks above one that only brings money forwa
   expect tab.texts(css(".stake b"))[..2] == ["$1,000.00", "$320.00"]
   expect figures(tab)[..3] == ["$1,240.00", "$0.00", "$1,360.00"]
   expect tab.has_text(css(".to-do"), "the first payment, or to all the payments together")
+}
+
+test "lapsed money isn't dated from a deadline that cost nothing" {
+  tab = open_to_do(overdue_with(Item { ..ring, age: 5, price: 500 }))
+  expect tab.texts(css(".risk strong")) == ["Time to replace things ended yesterday"]
+  expect tab.texts(css(".stake")) == ["$400.00 has lapsed"]
+  sofa = Item { name: "Sofa", category: "Furniture", age: 5, price: 1000 }
+  tab.store(:unsent, "sheet", json.encode(overdue_with(sofa)))
+  expect tab.texts(css(".risk strong")) == ["Time to replace things ended 90 days ago"]
+  expect tab.texts(css(".stake")) == ["$900.00 has lapsed"]
 }
