@@ -39,10 +39,8 @@ pub spec fn Risk.is_true_of(self, sheet: Sheet, waiting: [Row], today: Date) -> 
     :send_list(by) => policy.list_due == by and not policy.is_list_sent and @stake == all_payments
     :replace(by, rows) =>
       rows > 0 and rows == due_on(by, waiting, policy).size and @stake == lost_after(by, sheet)
-    :lapsed(since) => since < today
-      and (any item in sheet.items { deadline_of(item, policy) == since })
-      and @stake > 0
-      and @stake == lapsed_sum(sheet, today)
+    :lapsed(since) =>
+      dates_the_lapse(since, sheet, today) and @stake > 0 and @stake == lapsed_sum(sheet, today)
     :missing_term(:replace_by) => lacks(policy, :replace_by)
       and @stake == all_payments - wording.paid(:claimable, sheet.items, policy, today)
     :missing_term(term) => lacks(policy, term) and @stake == all_payments
@@ -61,6 +59,22 @@ spec fn due_on(day: Date, rows: [Row], policy: Policy) -> [Row] {
 spec fn lost_after(day: Date, sheet: Sheet) -> Int {
   wording.paid(:recoverable, sheet.items, sheet.policy, day)
     - wording.paid(:recoverable, sheet.items, sheet.policy, day.plus_days(1) else day)
+}
+
+// True if `since` is the first passed deadline that cost the claim something, or the first of them
+// all if none did.
+spec fn dates_the_lapse(since: Date, sheet: Sheet, today: Date) -> Bool {
+  since < today
+    and (any item in sheet.items { deadline_of(item, sheet.policy) == since })
+    and every item in sheet.items {
+      if deadline_of(item, sheet.policy) is some(day) and day < today {
+        if lost_after(since, sheet) > 0 {
+          since <= day or lost_after(day, sheet) <= 0
+        } else {
+          since <= day and lost_after(day, sheet) <= 0
+        }
+      }
+    }
 }
 
 // What the claim would gain if the policy's deadline were moved to today.
@@ -194,8 +208,7 @@ fn lapsed(sheet: Sheet, found: Estimate, today: Date) -> List<Risk> {
   spec is_current = found.is_for(sheet.items, sheet.policy, today)
   claim every risk in result {
     risk.concern is :lapsed(since)
-      and since < today
-      and (any item in sheet.items { deadline_of(item, sheet.policy) == since })
+      and dates_the_lapse(since, sheet, today)
       and risk.stake > 0
       and (not is_current or risk.stake == lapsed_sum(sheet, today))
   }

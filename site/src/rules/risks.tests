@@ -229,3 +229,17 @@ test "a deadline's stake is what a plain model loses when it passes" (seed: Int)
         - plain_paid(sheet.items, sheet.policy, next).total()
   }
 }
+
+test "lapsed money is dated from the first day that a plain model is paid less after" (seed: Int) {
+  var draw = Draw(seed, today)
+  sheet = draw.sheet()
+
+  // By this day every drawn deadline has passed, but for the distant ones.
+  later = day("2027-03-05")
+  days = List.filled_by(9, back => later.plus_days(back - 8) else panic("it's near today"))
+  paid = days.map(on => plain_paid(sheet.items, sheet.policy, on).total())
+  first_less = paid.find_where(sum => sum < paid[0]) else return
+  for risk in risks_of(sheet, estimate(sheet.items, sheet.policy, later), later) {
+    if risk.concern is :lapsed(since) { expect since == days[first_less - 1] }
+  }
+}
