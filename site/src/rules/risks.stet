@@ -9,6 +9,8 @@ import ./sheet { Sheet }
 import ./valuation { deadline_of }
 import ./wording
 
+part proofs/risks
+
 // A deadline counts as approaching once it's this near.
 pub const approaching_days = 60
 
@@ -199,8 +201,7 @@ fn stake_of(deadline: Date, sheet: Sheet) -> Cents {
   claim result == lost_after(deadline, sheet)
 
   next = deadline.plus_days(1) else return 0
-  estimate(sheet.items, sheet.policy, deadline).paid.total()
-    - estimate(sheet.items, sheet.policy, next).paid.total()
+  paid_on(deadline, sheet) - paid_on(next, sheet)
 }
 
 // Money that has lapsed stays on the list, since an extension would bring it back.
@@ -223,11 +224,66 @@ fn lapsed(sheet: Sheet, found: Estimate, today: Date) -> List<Risk> {
     totals_follow_the_wording(found, :recoverable, sheet.items, sheet.policy, today)
   }
 
-  since = sheet.items.filter_map(item => deadline_of(item, sheet.policy)).min() else return []
-  if since >= today { return [] }
+  passed = passed_deadlines(sheet, today)
+  if passed.is_empty() { return [] }
   extended = Policy { ..sheet.policy, replace_by: today }
   stake = estimate(sheet.items, extended, today).paid.total() - found.paid.total()
-  if stake > 0 { [Risk { concern: :lapsed(since), stake }] } else { [] }
+  if stake > 0 {
+    [Risk { concern: :lapsed(lapse_date(passed, sheet, today)), stake }]
+  } else {
+    []
+  }
+}
+
+spec fn are_passed_deadlines(days: [Date], sheet: Sheet, today: Date) -> Bool {
+  (every later in 0..days.size {
+    every earlier in 0..later { days[earlier] <= days[later] }
+  })
+    and (every day in days {
+      day < today and any item in sheet.items { deadline_of(item, sheet.policy) == day }
+    })
+    and every item in sheet.items {
+      if deadline_of(item, sheet.policy) is some(day) and day < today { days.has(day) }
+    }
+}
+
+fn passed_deadlines(sheet: Sheet, today: Date) -> List<Date> {
+  claim are_passed_deadlines(result, sheet, today)
+
+  deadlines = sheet.items.filter_map(item => deadline_of(item, sheet.policy))
+  var passed = deadlines.filter(day => day < today).sorted()
+  passed.dedup()
+  passed
+}
+
+// Each day that's tried takes a whole estimate. But the claim only falls as days pass, so a binary
+// search finds its first fall.
+fn lapse_date(passed: [Date], sheet: Sheet, today: Date) -> Date {
+  proved require not passed.is_empty() and are_passed_deadlines(passed, sheet, today)
+  claim dates_the_lapse(result, sheet, today)
+
+  whole = paid_on(passed[0], sheet)
+  var low = 0, high: Int = passed.size
+  while low < high {
+    invariant 0 <= low <= high <= passed.size
+    invariant low == 0 or all_paid(day_after(passed[low - 1]), sheet) >= whole
+    invariant high == passed.size or all_paid(day_after(passed[high]), sheet) < whole
+
+    middle = (low + high) / 2
+    next = passed[middle].plus_days(1) else panic("a day that has passed has a next")
+    if paid_on(next, sheet) < whole { high = middle } else { low = middle + 1 }
+  }
+
+  proof first_fall_is_first_loss(low, passed, sheet, today)
+
+  // It may never have fallen, if all that an extension would do is let a better receipt count.
+  passed.get(low) else passed[0]
+}
+
+fn paid_on(day: Date, sheet: Sheet) -> Cents {
+  claim result == wording.paid(:recoverable, sheet.items, sheet.policy, day)
+
+  estimate(sheet.items, sheet.policy, day).paid.total()
 }
 
 // A term's stake is the part of the estimate that can't be trusted without it.

@@ -93,6 +93,27 @@ test "lapsed money is dated from the first deadline that cost something" {
   expect lapses(sheet) == ["$400 since 2027-02-28"]
 }
 
+test "the deadline that cost something is found among many that didn't" {
+  costly = each(1..=9)
+  var sheet = on_easy_terms(List.filled_by(9, at => {
+    item = if at + 1 == costly { chairs } else { ring }
+    Item { ..item, extended_to: day("2027-02-0{at + 1}") }
+  }))
+
+  sheet.policy.replace_by = day("2026-12-01")
+  expect lapses(sheet) == ["$240 since 2027-02-0{costly}"]
+}
+
+test "money that an extension would bring back is listed even if no deadline cost anything" {
+  late = Receipt { date: today, amount: 2000 }
+  cheap = Receipt { date: day("2027-01-05"), amount: 100 }
+
+  // The quantity has been lowered to one, so with longer, the late receipt would count instead.
+  var sheet = on_easy_terms([Item { ..television, receipts: [late, cheap] }])
+  sheet.policy.replace_by = day("2027-02-01")
+  expect lapses(sheet) == ["$800 since 2027-02-01"]
+}
+
 expect ranked(Sheet()) == ["deductible $0", "overall_limit $0", "list_due $0", "replace_by $0"]
 
 test "a missing age's stake is what the estimate gains if the thing was new" (drawn: List<Drawn>) {

@@ -126,3 +126,38 @@ pub proof fn less_wear_is_owed_more(
 
   less_wear_releases_enough(older.receipts, older, newer, policy)
 }
+
+pub proof fn more_time_pays_no_less(from: Date, to: Date, items: [Item], policy: Policy) {
+  require every item in items {
+    if meets_deadline(from, item.extended_to, policy) {
+      meets_deadline(to, item.extended_to, policy)
+    }
+  }
+
+  claim paid(:recoverable, items, policy, from) <= paid(:recoverable, items, policy, to)
+
+  spec places = range_list(0, policy.categories.size)
+  prove every at in places {
+    due_in(at, :recoverable, items, policy, from) <= due_in(at, :recoverable, items, policy, to)
+  } by {
+    sum_le(
+      items,
+      item => if policy.find_category(item.category) == at {
+        due(:recoverable, item, policy, from)
+      } else {
+        0
+      },
+      item => if policy.find_category(item.category) == at {
+        due(:recoverable, item, policy, to)
+      } else {
+        0
+      },
+    )
+  }
+
+  sum_le(
+    places,
+    at => capped(due_in(at, :recoverable, items, policy, from), policy.categories[at].limit),
+    at => capped(due_in(at, :recoverable, items, policy, to), policy.categories[at].limit),
+  )
+}
