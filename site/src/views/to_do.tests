@@ -1,7 +1,9 @@
 import json
 import test_tabs { BrowserTab, css, open_blank_tab, role, wait }
-import ../rules/helpers as rule_helpers { furniture, on_easy_terms, overdue_with, ring }
-import ../rules/item { Item }
+import ../rules/helpers as rule_helpers {
+  day, furniture, on_easy_terms, overdue_with, ring, television,
+}
+import ../rules/item { Item, Receipt }
 import ../rules/sheet { Sheet }
 import ./helpers { enter, figures, in_days, open_sheet, small_house }
 
@@ -162,4 +164,21 @@ test "lapsed money isn't dated from a deadline that cost nothing" {
   tab.store(:unsent, "sheet", json.encode(overdue_with(sofa)))
   expect tab.texts(css(".risk strong")) == ["Time to replace things ended 90 days ago"]
   expect tab.texts(css(".stake")) == ["$900.00 has lapsed"]
+}
+
+test "a blank day of the fire is asked for, since it lets an old receipt count" {
+  original = Receipt { date: day("2024-05-01"), amount: 1000 }
+  var sheet = on_easy_terms([Item { ..television, price: 1000, receipts: [original] }])
+  sheet.policy.fire_date = none
+  tab = open_sheet(sheet)
+  expect tab.texts(css(".reminder > span")) == ["Enter the day of the fire: $400.00 depends on it"]
+  tab.click("See what to do")
+  expect tab.texts(css(".stake")) == ["$400.00 depends on it"]
+  expect tab.texts(css(".risk div small")) == ["Until you do, a receipt of any age counts."]
+  tab.click("Enter it: Enter the day of the fire")
+  expect tab.is_focused("Day of the fire")
+  enter(tab, "Day of the fire", "2026-06-01")
+  expect figures(tab)[1..3] == ["$0.00", "$400.00"]
+  tab.click(role(:tab, "To do"))
+  expect tab.texts(css(".risk strong")) == ["Time to replace things ends in 184 days"]
 }
