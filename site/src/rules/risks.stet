@@ -14,7 +14,7 @@ part proofs/risks
 // A deadline counts as approaching once it's this near.
 pub const approaching_days = 60
 
-pub type Term = deductible | overall_limit | list_due | replace_by
+pub type Term = deductible | overall_limit | list_due | replace_by | fire_date
 
 pub type Concern =
   | send_list(by: Date)
@@ -45,6 +45,10 @@ pub spec fn Risk.is_true_of(self, sheet: Sheet, waiting: [Row], today: Date) -> 
       dates_the_lapse(since, sheet, today) and @stake > 0 and @stake == lapsed_sum(sheet, today)
     :missing_term(:replace_by) => lacks(policy, :replace_by)
       and @stake == all_payments - wording.paid(:claimable, sheet.items, policy, today)
+    :missing_term(:fire_date) => lacks(policy, :fire_date)
+      and @stake
+        == wording.paid(:claimable, sheet.items, policy, today)
+          - wording.paid(:first, sheet.items, policy, today)
     :missing_term(term) => lacks(policy, term) and @stake == all_payments
     :incomplete(item, gaps) => sheet.items.has(item)
       and gaps == gaps_of(item, policy)
@@ -91,6 +95,7 @@ spec fn lacks(policy: Policy, term: Term) -> Bool {
     :overall_limit => policy.overall_limit is none
     :list_due => policy.list_due is none and not policy.is_list_sent
     :replace_by => policy.replace_by is none and policy.pays_replacement
+    :fire_date => policy.fire_date is none
   }
 }
 
@@ -142,6 +147,7 @@ pub fn risks_of(sheet: Sheet, found: Estimate, today: Date) -> List<Risk> {
   }
 
   proof if is_current {
+    totals_follow_the_wording(found, :first, sheet.items, sheet.policy, today)
     totals_follow_the_wording(found, :claimable, sheet.items, sheet.policy, today)
     totals_follow_the_wording(found, :recoverable, sheet.items, sheet.policy, today)
   }
@@ -291,12 +297,11 @@ fn missing_terms(policy: Policy, found: Estimate) -> List<Risk> {
   claim every risk in result {
     risk.concern is :missing_term(term)
       and lacks(policy, term)
-      and risk.stake
-        == if term == :replace_by {
-          found.paid.recoverable
-        } else {
-          found.paid.through(:recoverable)
-        }
+      and risk.stake == match term {
+        :replace_by => found.paid.recoverable
+        :fire_date => found.paid.claimable
+        else => found.paid.through(:recoverable)
+      }
   }
 
   claim every term: Term {

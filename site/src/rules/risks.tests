@@ -179,6 +179,8 @@ fn plain_list(sheet: Sheet) -> List<(Text, Int)> {
     list.push(("replace_by", paid.recoverable))
   }
 
+  if policy.fire_date is none { list.push(("fire_date", paid.claimable)) }
+
   overdue = sheet.items.map(item => {
     if (last_day(item, policy) else today) < today {
       Item { ..item, extended_to: today }

@@ -70,6 +70,7 @@ table term_words(term: Term) -> Str {
   :overall_limit => "your overall limit"
   :list_due      => "the deadline for your list"
   :replace_by    => "the deadline for replacing things"
+  :fire_date     => "the day of the fire"
 }
 
 fn when(day: Date, today: Date) -> Text {
