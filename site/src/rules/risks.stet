@@ -316,6 +316,7 @@ fn missing_terms(policy: Policy, found: Estimate) -> List<Risk> {
     (Term.overall_limit, policy.overall_limit is none, paid.total()),
     (Term.list_due, policy.list_due is none and not policy.is_list_sent, paid.total()),
     (Term.replace_by, policy.replace_by is none and policy.pays_replacement, paid.recoverable),
+    (Term.fire_date, policy.fire_date is none, paid.claimable),
   ]
   terms
     .filter(((_, is_missing, _)) => is_missing)

@@ -114,7 +114,8 @@ test "money that an extension would bring back is listed even if no deadline cos
   expect lapses(sheet) == ["$800 since 2027-02-01"]
 }
 
-expect ranked(Sheet()) == ["deductible $0", "overall_limit $0", "list_due $0", "replace_by $0"]
+expect ranked(Sheet())
+  == ["deductible $0", "overall_limit $0", "list_due $0", "replace_by $0", "fire_date $0"]
 
 test "a missing age's stake is what the estimate gains if the thing was new" (drawn: List<Drawn>) {
   sheet = insured([Item { ..television, age: none }] + items_from(drawn))
@@ -130,6 +131,15 @@ test "a missing term's stake is the money that depends on it" {
   var sheet = insured([chairs, television])
   (sheet.policy.deductible, sheet.policy.replace_by) = (none, none)
   expect ranked(sheet) == ["send $2100", "deductible $2100", "replace_by $540"]
+}
+
+test "a blank day of the fire is listed on either kind of policy, with what's claimable" {
+  original = Receipt { date: day("2024-05-01"), amount: 1000 }
+  var sheet = on_easy_terms([chairs, Item { ..television, price: 1000, receipts: [original] }])
+  sheet.policy.fire_date = none
+  expect ranked(sheet) == ["fire_date $400", "replace 1 $240"]
+  sheet.policy.pays_replacement = false
+  expect ranked(sheet) == ["fire_date $0"]
 }
 
 test "a second category of the same name, which only a backup can bring, adds to no stake" {

@@ -38,7 +38,11 @@ pub fn advice_for(risk: Risk, today: Date) -> Advice {
     }
     :missing_term(term) => Advice {
       title: "Enter {term_words(term)}",
-      detail: "Until you do, the estimate supposes that there's none.",
+      detail: if term == :fire_date {
+        "Until you do, a receipt of any age counts."
+      } else {
+        "Until you do, the estimate supposes that there's none."
+      },
       measure: "depends on it",
       button: "Enter it",
     }

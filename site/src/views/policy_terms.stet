@@ -87,7 +87,11 @@ view Dates() {
     </p>
     <label>
       "Day of the fire"
-      <DateField date={@policy.fire_date} on.enter={change(it => it.fire_date = value)}/>
+      <DateField
+        id="fire_date"
+        date={@policy.fire_date}
+        on.enter={change(it => it.fire_date = value)}
+      />
     </label>
     <div class="pair">
       <Deadline
