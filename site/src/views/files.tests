@@ -4,7 +4,7 @@ import ../rules/helpers as rule_helpers { day }
 import ../rules/item { Item, Receipt }
 import ../rules/receipts { add_receipt }
 import ../rules/sheet { Sheet }
-import ./helpers { figures, in_days, open_sheet, small_house }
+import ./helpers { column_texts, enter, figures, in_days, open_sheet, small_house }
 
 with test_tabs
 
@@ -57,6 +57,27 @@ test "the example leaves the sheet alone, and starting over clears it" {
   tab.click("Clear it all")
   tab.reload()
   expect figures(tab)[0] == "$0.00"
+}
+
+test "a sheet that can't be read can be downloaded, before and after a new one is started" {
+  damaged = `{"policy": 3`
+  tab = open_tab("/")
+  tab.click("Files")
+  expect tab.is_visible("Open a backup") and not tab.is_visible("Download the unreadable sheet")
+  tab.store(:unsent, "sheet", damaged)
+  tab.reload()
+  expect tab.has_text(css(".notice"), "download it from Files")
+  tab.click("Files")
+  tab.click("Download the unreadable sheet")
+  tab.click("Close")
+  tab.click("Start my sheet")
+  enter(tab, "What did you lose?", "Pew")
+  tab.reload()
+  tab.click("Files")
+  tab.click("Download the unreadable sheet")
+  expect tab.downloads().map(file => file.text()) == [damaged, damaged]
+  tab.click("Close")
+  expect column_texts(tab, "name") == ["Pew"]
 }
 
 test "the spreadsheet has every row, room by room" {
