@@ -1,5 +1,5 @@
 import json
-import test_tabs { BrowserTab, css, open_tab }
+import test_tabs { BrowserTab, css, open_tab, wait }
 import ../rules/helpers as rule_helpers { day }
 import ../rules/item { Item, Receipt }
 import ../rules/receipts { add_receipt }
@@ -78,6 +78,80 @@ test "a sheet that can't be read can be downloaded, before and after a new one i
   expect tab.downloads().map(file => file.text()) == [damaged, damaged]
   tab.click("Close")
   expect column_texts(tab, "name") == ["Pew"]
+}
+
+fn all_stored(tab: BrowserTab) -> List<(Text, Text?)> {
+  tab.stored_keys(:unsent).map(key => (copy key, tab.stored(:unsent, key)))
+}
+
+// Takes each unreadable sheet that the open Files dialog offers, which must change nothing.
+fn download_unreadable(tab: BrowserTab) -> List<Text> {
+  (stored, earlier) = (all_stored(tab), tab.downloads().size)
+  for label in tab.texts(css("dialog button")) {
+    if not label.contains("unreadable sheet") { continue }
+    tab.click(label)
+    wait(1s)  // Chromium drops downloads after the tenth in a second.
+  }
+
+  expect all_stored(tab) == stored
+  tab.downloads()[earlier..].map(file => file.text())
+}
+
+type Sequel = start | add_row | fail_to_save | restore | see_example | start_over
+
+test "whatever the family does next, the unreadable sheet is still to be had" {
+  set_time_limit(5m)
+  damaged = "\u{FEFF} \{\"rooms\": [\"Zoë’s 🔥\"],\r\n\t"
+  tab = open_tab("/")
+  tab.store(:unsent, "sheet", damaged)
+  tab.click("Start my sheet")
+  match each(Sequel.all) {
+    :start => {}
+    :add_row => enter(tab, "What did you lose?", "Pew")
+    :fail_to_save => {
+      tab.set_storage_full(true)
+      enter(tab, "What did you lose?", "Pew")
+    }
+    :restore => {
+      open_file(tab, json.encode(small_house()))
+      tab.click("Replace")
+    }
+    :see_example => {
+      tab.click("Files")
+      tab.click("Look at the example")
+    }
+    :start_over => {
+      enter(tab, "What did you lose?", "Pew")
+      tab.click("Files")
+      tab.click("Start over")
+      tab.click("Clear it all")
+    }
+  }
+
+  tab.click("Files")
+  expect download_unreadable(tab) == [damaged]
+}
+
+test "every sheet that couldn't be read is offered once, the latest first, as other tabs save" {
+  set_time_limit(5m)
+  saved = json.encode(small_house())
+  tab = open_sheet(small_house())
+  tab.click("Files")
+  expect download_unreadable(tab) == []
+  other = open_tab("/")
+  var offered = List<Text>()
+  for damaged in ["", saved.replace(`"id":2`, `"id":1`), saved.first_bytes(200), "null"] {
+    offered.insert(0, damaged)
+    tab.store(:unsent, "sheet", damaged)
+    expect download_unreadable(tab) == offered
+    other.reload()
+    other.click("Start my sheet")
+    enter(other, "What did you lose?", "Pew")
+    expect download_unreadable(tab) == offered
+  }
+
+  tab.store(:unsent, "sheet", "null")
+  expect download_unreadable(tab) == offered
 }
 
 test "the spreadsheet has every row, room by room" {
