@@ -53,7 +53,7 @@ view Notices() {
     </p>
   } else if state.is_unreadable {
     <p class="notice" role="alert">
-      "The sheet that was saved in this browser can't be read. Open a backup if you have one."
+      "The sheet that was saved in this browser can't be read. You can download it from Files, in case someone can repair it. Open a backup if you have one."
     </p>
   }
 

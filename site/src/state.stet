@@ -1,4 +1,5 @@
 // The sheet that's showing, and the one way to change it.
+import json
 import locale
 import storage
 import time { Date }
@@ -73,6 +74,18 @@ pub fn open_own_sheet() {
 pub fn replace_own_sheet(replacement: Sheet) {
   open_own_sheet()
   change(own => own = copy replacement)
+}
+
+// The saved texts that can't be read, the latest first. The slot leaves one where it is until the
+// next save, and then keeps it as "sheet.unread", or else "sheet.unread.2" and so on.
+pub fn unreadable_sheets() -> List<Text> {
+  keys = Storage.keys(:unsent).filter(key => key.starts_with("sheet.unread"))
+  var texts = keys.sorted_by(key => key.size).filter_map(key => Storage.get(:unsent, key))
+  if Storage.get(:unsent, "sheet") is some(text) and json.try_decode<Sheet>(text) is none {
+    texts.push_unique(text)
+  }
+
+  texts.reversed()
 }
 
 fn local_today() -> Date { locale.local_date(Clock.now()) else time.date(Clock.now()) }

@@ -2,6 +2,7 @@
 import browser
 import icons { Icon }
 import json
+import storage
 import uploads
 import widgets/dialog
 import widgets/toasts
@@ -102,6 +103,7 @@ view Choices() {
           <Icon name={icons.upload}/>"Open a backup"
         </uploads.FileButton>
       </div>
+      <UnreadableSheets/>
       <hr/>
       <div class="row">
         if state.has_begun and not state.is_example {
@@ -120,4 +122,27 @@ view Choices() {
       </div>
     </div>
   </dialog.Dialog>
+}
+
+view UnreadableSheets() {
+  var texts = state.unreadable_sheets()
+  live other_tabs = storage.watch("sheet", on.outside_change: @texts = state.unreadable_sheets())
+
+  if not @texts.is_empty() {
+    <p class="muted">
+      "A sheet that was saved in this browser can't be read. If someone can repair it, you can open it as a backup."
+    </p>
+    <div class="row">
+      for at, text in @texts key at {
+        <button on.click={Files.download(File([text], "unreadable-sheet-{state.today}.json"))}>
+          <Icon name={icons.download}/>
+          if at == 0 {
+            "Download the unreadable sheet"
+          } else {
+            "Download older unreadable sheet {at}"
+          }
+        </button>
+      }
+    </div>
+  }
 }
