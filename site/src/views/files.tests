@@ -1,7 +1,8 @@
 import json
-import test_tabs { BrowserTab, css, open_tab, wait }
-import ../rules/helpers as rule_helpers { day }
+import test_tabs { BrowserTab, css, open_tab, role, wait }
+import ../rules/helpers as rule_helpers { day, on_easy_terms, ring }
 import ../rules/item { Item, Receipt }
+import ../rules/policy { Category }
 import ../rules/receipts { add_receipt }
 import ../rules/sheet { Sheet }
 import ./helpers { column_texts, enter, figures, in_days, open_sheet, small_house }
@@ -43,6 +44,34 @@ test "a sheet is replaced only by a real backup, after a yes, and Undo brings it
   expect figures(tab)[0] == "$0.00"
   tab.click("Undo")
   expect figures(tab)[0] == "$2,060.00"
+}
+
+// The ring is under the first Jewelry, which has no limit.
+fn with_second_category(name: Str) -> Sheet {
+  var sheet = on_easy_terms([Item { ..ring, price: 500 }])
+  sheet.policy.categories.push(Category { name, limit: 100 })
+  sheet
+}
+
+test "a backup with two categories of one name is refused, and the message names it" {
+  tab = open_sheet(small_house())
+  open_file(tab, json.encode(with_second_category("Jewelry")))
+  expect not tab.is_visible("Replace your sheet?")
+  expect tab.screen().contains("more than one category named “Jewelry”")
+  expect tab.stored(:unsent, "sheet") == json.encode(small_house())
+  tab.click("Close")
+  open_file(tab, json.encode(with_second_category("Watches")))
+  expect tab.is_visible("Replace your sheet?")
+  tab.click("Replace")
+  expect figures(tab)[0] == "$500.00"
+}
+
+test "a sheet that's already saved with two categories of one name still opens" {
+  tab = open_sheet(with_second_category("Jewelry"))
+  tab.reload()
+  expect figures(tab)[0] == "$500.00" and tab.count(css(".notice")) == 0
+  tab.click(role(:tab, "Policy"))
+  expect tab.texts(css(".categories .link")) == ["Furniture", "Electronics", "Jewelry", "Jewelry"]
 }
 
 test "the example leaves the sheet alone, and starting over clears it" {
