@@ -67,6 +67,12 @@ pub fn Policy.find_category(self, name: Str) -> Size? {
   @categories.find_where(category => category.name == name)
 }
 
+// True if a row that names a category comes under that one's limit and rate of wear, and not
+// another's. It isn't a claim on the type, since a sheet that was saved without it has to open.
+pub spec fn Policy.applies_every_category(self) -> Bool {
+  every at, category in @categories { @find_category(category.name) == at }
+}
+
 pub fn Policy.category(self, name: Str) -> Category? { @categories[try @find_category(name)] }
 
 pub fn Policy.category_names(self) -> List<Text> { @categories.map(category => category.name) }

@@ -142,6 +142,8 @@ pub fn Sheet.remove_room(edit self, name: Str) {
 }
 
 pub fn Sheet.add_category(edit self, name: Str) {
+  claim if old @policy.applies_every_category() { @policy.applies_every_category() }
+
   if is_free_name(name, @policy.category_names()) { @policy.categories.push(Category { name }) }
 }
 
@@ -154,6 +156,7 @@ pub fn Sheet.rename_category(edit self, from: Str, to: Str) {
   }
 
   claim @policy == Policy { ..old @policy, categories: @policy.categories }
+  claim if old @policy.applies_every_category() { @policy.applies_every_category() }
 
   // A row that had a category is still under that one's limit and rate of wear.
   claim every at, item in old @items {
@@ -177,6 +180,7 @@ pub fn Sheet.remove_category(edit self, name: Str) {
 
   claim @policy.categories == (old @policy.categories).filter(category => category.name != name)
   claim @policy == Policy { ..old @policy, categories: @policy.categories }
+  claim if old @policy.applies_every_category() { @policy.applies_every_category() }
 
   @policy.categories.retain(category => category.name != name)
   @items = @items.map(item => Item { ..item, category: renamed(item.category, name, "") })

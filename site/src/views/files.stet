@@ -6,6 +6,7 @@ import storage
 import uploads
 import widgets/dialog
 import widgets/toasts
+import ../rules/backup { read_backup }
 import ../rules/sheet { Sheet }
 import ../rules/spreadsheet { to_csv }
 import ../state
@@ -24,7 +25,7 @@ action open_backup(file: File) {
   queue if running
 
   text = await Files.read_text(file) else ""
-  backup = json.try_decode<Sheet>(text) else {
+  backup = read_backup(text) catch :not_a_backup {
     toasts.show("That file isn't a backup from this page, so nothing was changed.", kind: :error)
     return
   }
