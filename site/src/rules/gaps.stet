@@ -109,7 +109,7 @@ pub fn best_gain(
 
     if not is_placed { filled.category = group.category.name }
 
-    // If a backup has two categories of one name, rows go in the first.
+    // If a saved sheet has two categories of one name, rows go in the first.
     if policy.find_category(filled.category) != at { continue }
     paid = paid_after(now, owed_for(filled, policy, today), group, found, policy)
     best = max(best, max(paid.first - found.paid.first, paid.total() - found.paid.total()))

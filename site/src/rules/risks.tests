@@ -142,7 +142,7 @@ test "a blank day of the fire is listed on either kind of policy, with what's cl
   expect ranked(sheet) == ["fire_date $0"]
 }
 
-test "a second category of the same name, which only a backup can bring, adds to no stake" {
+test "a second category of the same name, which a saved sheet may have, adds to no stake" {
   var sheet = insured([chairs, Item { ..television, age: none }])
   sheet.policy.categories.push(Category { name: "Electronics" })
   expect ranked(sheet).has("TV $1100")

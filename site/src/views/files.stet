@@ -25,8 +25,13 @@ action open_backup(file: File) {
   queue if running
 
   text = await Files.read_text(file) else ""
-  backup = read_backup(text) catch :not_a_backup {
-    toasts.show("That file isn't a backup from this page, so nothing was changed.", kind: :error)
+  backup = read_backup(text) catch refusal {
+    problem = match refusal {
+      :not_a_backup => "That file isn't a backup from this page"
+      :repeated_category(name) => "That backup has more than one category named “{name}”"
+    }
+
+    toasts.show("{problem}, so nothing was changed.", kind: :error)
     return
   }
 
