@@ -207,7 +207,8 @@ fn stake_of(deadline: Date, sheet: Sheet) -> Cents {
   claim result == lost_after(deadline, sheet)
 
   next = deadline.plus_days(1) else return 0
-  paid_on(deadline, sheet) - paid_on(next, sheet)
+  estimate(sheet.items, sheet.policy, deadline).paid.total()
+    - estimate(sheet.items, sheet.policy, next).paid.total()
 }
 
 // Money that has lapsed stays on the list, since an extension would bring it back.
