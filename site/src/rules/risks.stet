@@ -273,6 +273,8 @@ fn lapse_date(passed: [Date], sheet: Sheet, today: Date) -> Date {
   var low = 0, high: Int = passed.size
   while low < high {
     invariant 0 <= low <= high <= passed.size
+
+    // The claim is still whole after the deadlines before `low`, and has fallen after `high`'s.
     invariant low == 0 or all_paid(day_after(passed[low - 1]), sheet) >= whole
     invariant high == passed.size or all_paid(day_after(passed[high]), sheet) < whole
 

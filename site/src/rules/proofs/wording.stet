@@ -154,10 +154,4 @@ pub proof fn more_time_pays_no_less(from: Date, to: Date, items: [Item], policy:
       },
     )
   }
-
-  sum_le(
-    places,
-    at => capped(due_in(at, :recoverable, items, policy, from), policy.categories[at].limit),
-    at => capped(due_in(at, :recoverable, items, policy, to), policy.categories[at].limit),
-  )
 }
