@@ -88,7 +88,8 @@ view ReceiptLine(item: Item, receipt: Receipt) {
 view NewReceipt(item: Item, on.close) {
   live left = item.count_to_replace(state.sheet.policy)
   var amount: TypedSum? = none
-  var quantity = Quantity.of(@left)
+  // A guess here could spread one thing's price over several, and make the receipt worth nothing.
+  var quantity: Quantity? = if @left == 1 { 1 } else { none }
   var date: Date? = state.today
   var store = ""
   live outcome = typed_receipt().map(receipt => outcome_of(receipt, item, state.sheet, state.today))
@@ -132,6 +133,8 @@ view NewReceipt(item: Item, on.close) {
       if @outcome is some(outcome) {
         <strong>"You could claim {money(outcome.gain)} more."</strong>
         {explain(outcome.reason)}
+      } else if @quantity is none {
+        "Enter what you've spent and how many it's for, up to {@left}, to see what you could claim."
       } else {
         "Enter what you've spent, on up to {@left} of these, to see what you could claim."
       }

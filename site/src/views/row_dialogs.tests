@@ -18,10 +18,25 @@ test "a receipt's worth shows as it's typed, and is what the estimate then gains
   expect tab.texts(css(".receipts")) == ["2 of 6", "Receipt"]
   tab.click("Receipts for Chair")
   expect tab.texts(css(".row-figures dd")) == ["$600.00", "$360.00", "$289.68", "$50.00", "$160.00"]
-  expect tab.value("How many it's for") == "4"
+  expect tab.value("How many it's for") == "" and tab.attribute("How many it's for", "max") == "4"
   tab.click("Remove the receipt for $170.00")
   tab.click("Close")
   expect figures(tab) == ["$2,060.00", "$0.00", "$540.00", "$3,000.00"]
+}
+
+test "how many a receipt is for has to be typed, unless just one thing is left" {
+  tab = open_sheet(small_house())
+  tab.click("Receipts for Chair")
+  enter(tab, "Total spent", "100")
+  expect tab.value("How many it's for") == "" and tab.has_text(css(".outcome"), "how many it's for")
+  expect figures(tab)[1..3] == ["$0.00", "$540.00"]
+  enter(tab, "How many it's for", "1")
+  expect figures(tab)[1] == "$40.00"
+  tab.click("Receipts for Chair")
+  tab.type("Total spent", "400")
+  enter(tab, "How many it's for", "4")
+  tab.click("Receipts for Chair")
+  expect tab.value("How many it's for") == "1"
 }
 
 test "a receipt stops at its category's limit, and isn't copied with its row" {
