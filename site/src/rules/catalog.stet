@@ -35,6 +35,13 @@ const things: List<Thing> = [
   shelf("garage", "Household", "Holiday decorations, Storage bins"),
 ].flat_map(row => row)
 
+// These only help to guess a category. Suggested, they'd invite listing one thing under two names.
+const other_names: List<Thing> = [
+  shelf("", "Furniture", "Couch, Couches, Chair, Table, Bed"),
+  shelf("", "Electronics", "TV, Computer"),
+  shelf("", "Appliances", "Fridge"),
+].flat_map(row => row)
+
 pub fn suggestions(typed: Str) -> List<Thing> {
   if typed.is_blank() { return [] }
   things.filter(thing => text_search.contains(" {thing.name}", " {typed.trim()}"))
@@ -44,7 +51,7 @@ pub fn suggestions(typed: Str) -> List<Thing> {
 // Anything after a comma describes the thing, as in "Television, 65 inch".
 pub fn guess_category(name: Str) -> Text? {
   subject = singular(name.cut(',').0)
-  matches = things.filter(thing => subject.ends_with(singular(thing.name)))
+  matches = (things + other_names).filter(thing => subject.ends_with(singular(thing.name)))
   matches.max_by(thing => thing.name.size)?.category
 }
 
@@ -67,6 +74,11 @@ pub fn not_yet_listed(room: Str, listed: [Text]) -> List<Thing> {
 expect guess_category("Brass desk lamps") == "Household"
 expect guess_category("Television, 65 inch") == "Electronics"
 expect guess_category(each("", "Ring light", "Box spring")) is none
+expect guess_category(each("Couch", "couches", "Chairs", "Table", "Twin bed")) == "Furniture"
+expect guess_category(each("TV", "tv, 55 inch", "Computer", "Tablet")) == "Electronics"
+expect guess_category(each("Fridge", "Mini fridge")) == "Appliances"
+expect guess_category("TV stand") == "Furniture" and guess_category("Table lamp") == "Household"
+expect guess_category(each("Turntable", "Computer mouse", "Bed linen")) is none
 expect suggestions("tab").map(thing => thing.name) == ["Coffee table", "Dining table", "Tablet"]
 
 expect not_yet_listed("Dining room", ["Oak dining chairs"]).map(thing => thing.name)
