@@ -32,6 +32,7 @@ pub data Policy {
   fire_date: Date? = none,
   list_due: Date? = none,
   is_list_sent: Bool = false,
+  list_sent_on: Date? = none,  // A list that's sent but has no day counts as sent long ago.
   replace_by: Date? = none,
 }
 
@@ -76,3 +77,19 @@ pub spec fn Policy.applies_every_category(self) -> Bool {
 pub fn Policy.category(self, name: Str) -> Category? { @categories[try @find_category(name)] }
 
 pub fn Policy.category_names(self) -> List<Text> { @categories.map(category => category.name) }
+
+pub fn Policy.mark_list(edit self, is_sent: Bool, today: Date) {
+  if is_sent == @is_list_sent { return }
+  @is_list_sent = is_sent
+  @list_sent_on = if is_sent { today } else { none }
+}
+
+pub fn Policy.date_list(edit self, day: Date?, today: Date) {
+  claim if old @is_list_sent and (day else today) <= today {
+    self == Policy { ..old self, list_sent_on: day }
+  } else {
+    self == old self
+  }
+
+  if @is_list_sent and (day else today) <= today { @list_sent_on = day }
+}

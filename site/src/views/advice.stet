@@ -4,7 +4,7 @@ import time { Date }
 import ../rules/gaps { Gap }
 import ../rules/item { Item }
 import ../rules/risks { Concern, Risk, Term }
-import ../state
+import ./policy_terms { mark_list }
 import ./row_dialogs { open_details }
 import ./screens
 import ./words { name_of }
@@ -89,7 +89,7 @@ fn when(day: Date, today: Date) -> Text {
 
 pub fn act_on(concern: Concern) {
   match concern {
-    :send_list(_) => state.change(sheet => sheet.policy.is_list_sent = true)
+    :send_list(_) => mark_list(true)
     :replace(_, _) => Window.focus("to-replace")
     :lapsed(_) => go_to_term(:replace_by)
     :missing_term(term) => go_to_term(term)

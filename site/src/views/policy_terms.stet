@@ -109,15 +109,46 @@ view Dates() {
         on.enter={change(it => it.replace_by = value)}
       />
     </div>
-    <label>
-      <input
-        type="checkbox"
-        checked={@policy.is_list_sent}
-        on.change={change(it => it.is_list_sent = checked)}
-      />
-      "The list has been sent"
-    </label>
+    <ListSent/>
   </section>
+}
+
+pub fn mark_list(is_sent: Bool) {
+  today = state.today
+  change(it => it.mark_list(is_sent, today))
+}
+
+pub view ListSent() {
+  <label>
+    <input type="checkbox" checked={@policy.is_list_sent} on.change={mark_list(checked)}/>
+    "The list has been sent"
+  </label>
+  if @policy.is_list_sent { <ListDay/> }
+}
+
+view ListDay() {
+  var is_refused = false
+
+  fn correct(day: Date?) {
+    today = state.today
+    @is_refused = (day else today) > today
+    change(it => it.date_list(day, today))
+  }
+
+  <label>
+    "List sent on"
+    <DateField
+      aria-label="List sent on"
+      max="{state.today}"
+      date={@policy.list_sent_on}
+      on.enter={correct(value)}
+    />
+    if @is_refused {
+      <small class="danger" role="alert">"The day can't be after today."</small>
+    } else if @policy.list_sent_on is none {
+      <small>"With no day, it counts as sent long ago."</small>
+    }
+  </label>
 }
 
 // `usual` has the numbers of days after the fire that policies most often give.

@@ -88,6 +88,7 @@ view ReceiptLine(item: Item, receipt: Receipt) {
 view NewReceipt(item: Item, on.close) {
   live left = item.count_to_replace(state.sheet.policy)
   var amount: TypedSum? = none
+
   // A guess here could spread one thing's price over several, and make the receipt worth nothing.
   var quantity: Quantity? = if @left == 1 { 1 } else { none }
   var date: Date? = state.today
