@@ -2,6 +2,7 @@
 import json { Json }
 import text_search
 import ./item { Item }
+import ./ledger { Ledger }
 import ./policy { Category, Policy }
 import ./wording { with_row }
 
@@ -9,6 +10,7 @@ pub type Sheet {
   pub policy: Policy,
   pub readonly rooms: List<Text>,
   pub readonly items: List<Item>,
+  pub ledger: Ledger = Ledger(),
   next_id: Int,
 }
   // No row is hidden in a room that the page doesn't show.
