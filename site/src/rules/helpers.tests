@@ -1,6 +1,9 @@
 import time { Date }
 import ./item { Item, Receipt, Tenths }
+import ./ledger { PaidSum, Payment }
 import ./policy { Category, Policy, Usd }
+import ./receipts { add_receipt }
+import ./requests { send_request }
 import ./sheet { Sheet }
 
 pub fn day(text: Str) -> Date { Date.parse(text) else panic("a test has a bad date") }
@@ -94,5 +97,42 @@ pub fn overdue_with(other: Item) -> Sheet {
   var sheet =
     on_easy_terms([other, Item { ..television, price: 1000, extended_to: day("2027-02-28") }])
   sheet.policy.replace_by = day("2026-12-01")
+  sheet
+}
+
+pub const tv_row = 1
+pub const sofa_row = 2
+pub const chair_row = 3
+
+// The first payment is $1,400. The television has $400 withheld, the sofa $1,000, and a chair $50.
+pub fn sent_claim() -> Sheet {
+  var sheet = on_easy_terms([
+    Item { name: "Television", category: "Electronics", age: 2, price: 1000 },
+    Item { name: "Sofa", category: "Furniture", age: 5, price: 2000 },
+    Item { ..chairs, age: 5 },
+  ])
+
+  (sheet.policy.deductible, sheet.policy.list_sent_on) = (500, day("2027-01-10"))
+  sheet
+}
+
+pub fn receive(edit sheet: Sheet, amount: PaidSum) {
+  sheet.ledger.add_payment(Payment { date: day("2027-02-01"), amount }, today)
+}
+
+// Adds a receipt for one of the row's things, at its listed price.
+pub fn buy(edit sheet: Sheet, id: Int, on: Str = "2027-01-20") {
+  amount = sheet.item(id)?.price else panic("the row has a price")
+  add_receipt(edit sheet, id, Receipt { date: day(on), amount })
+}
+
+pub fn send(edit sheet: Sheet, on: Str = "2027-03-01") { send_request(edit sheet, day(on), today) }
+
+// It has $450 not yet asked for, if at most $1,400 has been received.
+pub fn with_two_receipts(received: PaidSum) -> Sheet {
+  var sheet = sent_claim()
+  receive(edit sheet, received)
+  buy(edit sheet, tv_row)
+  buy(edit sheet, chair_row)
   sheet
 }

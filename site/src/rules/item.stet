@@ -10,7 +10,14 @@ pub type Years = Tenths where 0 <= it <= 999, "must be a number of years, from 0
 pub type Quantity = Int where 1 <= it <= 9999, "must be from 1 to 9,999"
 
 // `amount` is what was spent in all, on `quantity` of the row's things.
-pub data Receipt { date: Date, amount: Dollars, quantity: Quantity = 1, store: Text = "" }
+pub data Receipt {
+  date: Date,
+  amount: Dollars,
+  quantity: Quantity = 1,
+  store: Text = "",
+  request: Int? = none,  // It counts as sent for as long as the request with this id is kept.
+}
+
 pub Receipt is Json
 
 pub data Item {

@@ -1,9 +1,11 @@
 // Everything that the family has entered, and the ways to change it. This is what's saved.
 import json { Json }
 import text_search
-import ./item { Item }
-import ./ledger { Ledger }
+import time { Date }
+import ./item { Item, Receipt }
+import ./ledger { Ledger, Request }
 import ./policy { Category, Policy }
+import ./valuation { timing_of }
 import ./wording { with_row }
 
 pub type Sheet {
@@ -108,6 +110,23 @@ pub fn Sheet.remove(edit self, ids: [Int]) {
   claim @items == (old @items).filter(item => not ids.has(item.id)) and @policy == old @policy
 
   @items.retain(item => not ids.has(item.id))
+}
+
+// True if the next request would have this receipt of `item`'s.
+pub fn Sheet.is_to_send(self, receipt: Receipt, item: Item) -> Bool {
+  @ledger.sent_on(receipt) is none and timing_of(receipt, item, @policy) == :in_time
+}
+
+// Keeps the request, and marks each receipt that was to be sent as being in it.
+pub fn Sheet.keep_request(edit self, request: Request, sent_on: Date) {
+  before = copy self
+  id = @ledger.keep(request, sent_on)
+  @items = before.items.map(item => Item {
+    ..item,
+    receipts: item.receipts.map(receipt => {
+      if before.is_to_send(receipt, item) { Receipt { ..receipt, request: id } } else { receipt }
+    }),
+  })
 }
 
 // A room or a category needs a name that can be told from the others.
