@@ -77,6 +77,10 @@ h2 { margin: 0; font-family: var(--font-heading); font-size: 1.25rem; }
   .top > [role="tablist"] { order: 1; width: 100%; justify-content: space-between; gap: 0; min-height: 2.75rem; }
 }
 
+@media screen and (max-width: 24rem) {
+  .top [role="tab"] { font-size: 0.78rem; }
+}
+
 .row-dialog { width: 36rem; }
 .row-dialog h2 { overflow-wrap: anywhere; }
 .row-dialog .pair { grid-template-columns: repeat(2, minmax(0, 1fr)); }

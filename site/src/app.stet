@@ -5,6 +5,7 @@ import widgets/tabs
 import widgets/toasts
 import widgets/tooltips
 import ./state
+import ./views/payments { Payments }
 import ./views/policy_terms { PolicyTerms }
 import ./views/rooms { Rooms }
 import ./views/row_dialogs { RowDialogs }
@@ -75,6 +76,7 @@ view Workspace() {
           <Rooms/>
         }
         :estimate => <Working/>
+        :payments => <Payments/>
         :to_do => <ToDo/>
         :policy => <PolicyTerms/>
       }

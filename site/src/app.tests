@@ -33,7 +33,7 @@ test "every screen fits a phone, where rows are cards that open a dialog" {
   tab = open_tab("/")
   tab.resize(360, 740)
   tab.click("Look at an example")
-  for at in reverse 1..=4 {
+  for at in reverse 1..=5 {
     tab.click(css(".top [role=tab]:nth-child({at})"))
     expect not tab.overflows_horizontally(css("html"))
     if at == 2 { expect not tab.overflows_horizontally(css(".categories")) }

@@ -9,6 +9,7 @@ import ./rules/example { example_sheet }
 import ./rules/lines { by_room, lines_of }
 import ./rules/risks { risks_of }
 import ./rules/sheet { Sheet }
+import ./rules/standing { standing_of }
 
 // This area outlasts a browser that's killed, and nobody should have to type such a list twice.
 live saved = storage.slot("sheet", Sheet(), area: :unsent, on.outside_change: @history.clear())
@@ -23,6 +24,7 @@ pub live estimate = estimates.estimate(@sheet.items, @sheet.policy, @today)
 pub live rows = @estimate.rows()
 pub live lines = lines_of(@sheet, @rows)
 pub live lines_by_room = by_room(@lines, @sheet.rooms)
+pub live standing = standing_of(@sheet, @estimate, @today)
 pub live risks = risks_of(@sheet, @estimate, @today)
 pub live is_example = @example is not none
 pub live can_undo = @history.can_undo()

@@ -34,6 +34,19 @@ pub view DateField(date: Date?, on.enter: Date?, ...input) {
   />
 }
 
+// The day that something happened, in a form.
+pub view PastDayField(label: Str, edit date: Date?) {
+  <label>
+    {label}
+    <input type="date" aria-label={label} required max="{state.today}" value={edit @date}/>
+    if @date is some(day) and day > state.today { <AfterToday/> }
+  </label>
+}
+
+pub view AfterToday() {
+  <small class="danger" role="alert">"The day can't be after today."</small>
+}
+
 pub view CategoryOptions() {
   <option value="">"Not sure yet"</option>
   for name in state.sheet.policy.category_names() { <option value={name}>{name}</option> }

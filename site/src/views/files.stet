@@ -55,7 +55,7 @@ action start_over() {
   skip if running
 
   @showing = :nothing
-  detail = "This clears your rows, receipts and policy from this browser."
+  detail = "This clears your rows, receipts, payments, requests and policy from this browser."
   if await dialog.confirm(
     "Start over?",
     detail: detail,

@@ -1,5 +1,5 @@
 import json
-import test_tabs { BrowserTab, css, open_tab }
+import test_tabs { BrowserTab, css, open_tab, role }
 import time
 import ../rules/helpers { chairs, ring, television, terms }
 import ../rules/item { Item }
@@ -45,3 +45,12 @@ pub fn enter(tab: BrowserTab, field: Str, typed: Str) {
   tab.type(field, typed)
   tab.press("enter")
 }
+
+pub fn open_payments(sheet: Sheet) -> BrowserTab {
+  tab = open_sheet(sheet)
+  tab.click(role(:tab, "Payments"))
+  tab
+}
+
+// These are what's received, waiting, not yet asked for and paid ahead.
+pub fn standing(tab: BrowserTab) -> List<Text> { tab.texts(css(".standing .sum")) }

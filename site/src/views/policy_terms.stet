@@ -3,7 +3,7 @@ import time { Date }
 import ../rules/policy { Policy }
 import ../state
 import ./categories { Categories }
-import ./entry_fields { DateField, SumField }
+import ./entry_fields { AfterToday, DateField, SumField }
 
 live policy = state.sheet.policy
 
@@ -144,7 +144,7 @@ view ListDay() {
       on.enter={correct(value)}
     />
     if @is_refused {
-      <small class="danger" role="alert">"The day can't be after today."</small>
+      <AfterToday/>
     } else if @policy.list_sent_on is none {
       <small>"With no day, it counts as sent long ago."</small>
     }

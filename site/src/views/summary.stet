@@ -29,6 +29,12 @@ pub view Summary() {
       </Figure>
     </dl>
     <PaidBar paid={@paid} cost={@cost}/>
+    if not state.sheet.ledger.payments.is_empty() {
+      <p class="so-far">
+        <span>"Received so far: " <b>{money(state.standing.received)}</b></span>
+        <span>"Still owed: " <b>{money(state.standing.owed())}</b></span>
+      </p>
+    }
   </section>
 }
 
