@@ -65,6 +65,7 @@ h2 { margin: 0; font-family: var(--font-heading); font-size: 1.25rem; }
 @media print {
   html, body { background: none; }
   .page:has(.printed-list) > :not(.top) { display: none; }
+  .page:has(.printed-request) :is(.top, .notice, .summary, .paper) { display: none; }
 }
 
 @media screen and (max-width: 48rem) {

@@ -1,12 +1,15 @@
 // A made-up family's sheet, part of the way through their claim. Its dates follow today's.
 import time { Date }
 import ./item { Item, Quantity, Receipt, Years }
+import ./ledger { Payment }
 import ./policy { Dollars, Policy }
 import ./sheet { Sheet }
 
 pub fn example_sheet(today: Date) -> Sheet {
   var sheet = Sheet()
   sheet.policy = example_policy(today)
+  advance = Payment { date: today.plus_days(-44) else today, amount: 5000, note: "Advance" }
+  sheet.ledger.add_payment(advance, today)
   for item in belongings {
     sheet.add(Item { ..item, receipts: receipts_for(item.name, today) })
   }

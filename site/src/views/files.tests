@@ -5,15 +5,9 @@ import ../rules/item { Item, Receipt }
 import ../rules/policy { Category }
 import ../rules/receipts { add_receipt }
 import ../rules/sheet { Sheet }
-import ./helpers { column_texts, enter, figures, in_days, open_sheet, small_house }
+import ./helpers { column_texts, enter, figures, in_days, open_file, open_sheet, small_house }
 
 with test_tabs
-
-fn open_file(tab: BrowserTab, text: Str) {
-  tab.click("Files")
-  tab.add_file("backup.json", "application/json", text.bytes)
-  tab.type(css("input[type=file]"), "backup.json")
-}
 
 fn house_with_blanks() -> Sheet {
   var sheet = small_house()

@@ -54,3 +54,9 @@ pub fn open_payments(sheet: Sheet) -> BrowserTab {
 
 // These are what's received, waiting, not yet asked for and paid ahead.
 pub fn standing(tab: BrowserTab) -> List<Text> { tab.texts(css(".standing .sum")) }
+
+pub fn open_file(tab: BrowserTab, text: Str) {
+  tab.click("Files")
+  tab.add_file("backup.json", "application/json", text.bytes)
+  tab.type(css("input[type=file]"), "backup.json")
+}

@@ -4,7 +4,7 @@ import locale
 import ../rules/ledger { Payment }
 import ../state
 import ./payment_dialog { PaymentDialog }
-import ./policy_terms { ListSent }
+import ./sending { Sending }
 import ./words { money }
 
 pub view Payments() {
@@ -12,10 +12,7 @@ pub view Payments() {
     <WhereYouStand/>
     <div class="halves">
       <PaymentList/>
-      <section class="paper">
-        <h2>"What you've sent"</h2>
-        <ListSent/>
-      </section>
+      <Sending/>
     </div>
   </div>
 }

@@ -172,7 +172,7 @@ view Deadline(id: Literal, label: Str, date: Date?, usual: [Int], on.enter: Date
 
 view Names() {
   <section class="paper">
-    <h2>"For the printed list"</h2>
+    <h2>"For the printed list and requests"</h2>
     <div class="pair">
       <label>
         "Your name" <input value={@policy.family} on.change={change(it => it.family = copy value)}/>

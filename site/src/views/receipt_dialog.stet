@@ -69,6 +69,9 @@ view ReceiptLine(item: Item, receipt: Receipt) {
       <small>
         {locale.date(receipt.date)} if not receipt.store.is_empty() { " · {receipt.store}" }
       </small>
+      if state.sheet.ledger.sent_on(receipt) is some(day) {
+        <small class="sent">"Sent {locale.date(day)}"</small>
+      }
     </div>
     match timing_of(receipt, item, state.sheet.policy) {
       :in_time => {}

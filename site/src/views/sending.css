@@ -1,0 +1,2 @@
+li small { white-space: normal; }
+.day { max-width: 12rem; }
