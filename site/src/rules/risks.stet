@@ -6,6 +6,7 @@ import ./gaps { Gap, best_gain, gaps_of, is_most_gained, typical_price }
 import ./item { Item }
 import ./policy { Policy }
 import ./sheet { Sheet }
+import ./standing { standing_of, waiting_for }
 import ./valuation { deadline_of }
 import ./wording
 
@@ -14,12 +15,17 @@ part proofs/risks
 // A deadline counts as approaching once it's this near.
 pub const approaching_days = 60
 
+// The insurer is worth chasing once they've had this long.
+pub const days_to_pay = 30
+
 pub type Term = deductible | overall_limit | list_due | replace_by | fire_date
 
 pub type Concern =
   | send_list(by: Date)
   | replace(by: Date, rows: Int)
   | lapsed(since: Date)
+  | send_receipts
+  | chase
   | missing_term(Term)
   | incomplete(item: Item, gaps: List<Gap>)
 
@@ -43,6 +49,8 @@ pub spec fn Risk.is_true_of(self, sheet: Sheet, waiting: [Row], today: Date) -> 
       rows > 0 and rows == due_on(by, waiting, policy).size and @stake == lost_after(by, sheet)
     :lapsed(since) =>
       dates_the_lapse(since, sheet, today) and @stake > 0 and @stake == lapsed_sum(sheet, today)
+    :send_receipts => policy.is_list_sent and @stake > 0 and @stake == wording.unasked(sheet, today)
+    :chase => @stake > 0 and @stake == wording.waiting(30, sheet, today)
     :missing_term(:replace_by) => lacks(policy, :replace_by)
       and @stake == all_payments - wording.paid(:claimable, sheet.items, policy, today)
     :missing_term(:fire_date) => lacks(policy, :fire_date)
@@ -133,6 +141,14 @@ pub fn risks_of(sheet: Sheet, found: Estimate, today: Date) -> List<Risk> {
     any risk in result { risk.concern == :send_list(by) }
   }
 
+  claim if is_current and sheet.policy.is_list_sent and wording.unasked(sheet, today) > 0 {
+    any risk in result { risk.concern == :send_receipts }
+  }
+
+  claim if is_current and wording.waiting(30, sheet, today) > 0 {
+    any risk in result { risk.concern == :chase }
+  }
+
   claim every row in found.waiting() {
     if deadline_of(row.item, sheet.policy) is some(by) {
       any risk in result { risk.concern is :replace(day, _) and day == by }
@@ -156,7 +172,8 @@ pub fn risks_of(sheet: Sheet, found: Estimate, today: Date) -> List<Risk> {
   spec lapse = passed.first()
   deadlines = sending(sheet.policy, found) + replacing(sheet, found.waiting()) + passed
   details = missing_terms(sheet.policy, found) + incomplete_rows(sheet, found, today)
-  ranked = (deadlines + details).sorted_by(risk => (risk.is_distant(today), -risk.stake))
+  owed = following_up(sheet, found, today)
+  ranked = (deadlines + details + owed).sorted_by(risk => (risk.is_distant(today), -risk.stake))
   prove if lapse is some(first) { ranked.has(first) and first.concern is :lapsed(_) }
   ranked
 }
@@ -168,6 +185,15 @@ fn sending(policy: Policy, found: Estimate) -> List<Risk> {
   } else {
     [Risk { concern: :send_list(by), stake: found.paid.total() }]
   }
+}
+
+fn following_up(sheet: Sheet, found: Estimate, today: Date) -> List<Risk> {
+  if not sheet.policy.is_list_sent { return [] }
+  risks = [
+    Risk { concern: :send_receipts, stake: standing_of(sheet, found, today).unasked },
+    Risk { concern: :chase, stake: waiting_for(days_to_pay, sheet, found, today) },
+  ]
+  risks.filter(risk => risk.stake > 0)
 }
 
 // Rows may have extensions, so there's a risk for each different last day.

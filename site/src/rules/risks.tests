@@ -1,6 +1,6 @@
 import ./helpers {
   Drawn, chairs, day, furniture, items_from, on_easy_terms, overdue_with, ring, sheet_of,
-  television, today,
+  television, today, buy, chair_row, receive, send, sent_claim, sofa_row, with_two_receipts,
 }
 import ./item { Receipt, Years }
 import ./model { Draw, last_day, plain_paid }
@@ -12,6 +12,8 @@ fn ranked(sheet: Sheet, on: Date = today) -> List<Text> {
       :send_list(_) => "send"
       :replace(_, rows) => "replace {rows}"
       :lapsed(_) => "lapsed"
+      :send_receipts => "receipts"
+      :chase => "chase"
       :missing_term(term) => "{term.name}"
       :incomplete(item, _) => item.name
     }
@@ -55,15 +57,15 @@ test "a row with no price is guessed at the middle price, and one with no catego
 
 test "a blank's stake is what it adds to the first payment or to all of them, whichever is more" {
   var sheet = on_easy_terms(furniture)
-  expect ranked(sheet)[..2] == ["Dresser $1000", "Desk $320"]
+  expect ranked(sheet)[..3] == ["chase $1240", "Dresser $1000", "Desk $320"]
 
   // The other rows cost $2,600.
   sheet.policy.categories[0].limit = 3000
-  expect ranked(sheet)[..2] == ["Dresser $400", "Desk $320"]
+  expect ranked(sheet)[..3] == ["chase $1240", "Dresser $400", "Desk $320"]
   sheet.policy.categories[0].limit = 2700
-  expect ranked(sheet)[..2] == ["Desk $320", "Dresser $200"]
+  expect ranked(sheet)[..3] == ["chase $1240", "Desk $320", "Dresser $200"]
   (sheet.policy.categories[0].limit, sheet.policy.pays_replacement) = (none, false)
-  expect ranked(sheet) == ["Desk $320", "Dresser $200"]
+  expect ranked(sheet) == ["chase $1240", "Desk $320", "Dresser $200"]
 }
 
 test "a lapsed deadline stays, with its late receipts, beside the rows that have extensions" {
@@ -73,7 +75,7 @@ test "a lapsed deadline stays, with its late receipts, beside the rows that have
     Item { ..television, extended_to: day("2027-08-01") },
   ])
   sheet.policy.is_list_sent = true
-  expect ranked(sheet, on: day("2027-07-01")) == ["replace 1 $300", "lapsed $240"]
+  expect ranked(sheet, on: day("2027-07-01")) == ["chase $1060", "replace 1 $300", "lapsed $240"]
 }
 
 fn lapses(sheet: Sheet) -> List<Text> {
@@ -137,9 +139,9 @@ test "a blank day of the fire is listed on either kind of policy, with what's cl
   original = Receipt { date: day("2024-05-01"), amount: 1000 }
   var sheet = on_easy_terms([chairs, Item { ..television, price: 1000, receipts: [original] }])
   sheet.policy.fire_date = none
-  expect ranked(sheet) == ["fire_date $400", "replace 1 $240"]
+  expect ranked(sheet) == ["chase $960", "fire_date $400", "receipts $400", "replace 1 $240"]
   sheet.policy.pays_replacement = false
-  expect ranked(sheet) == ["fire_date $0"]
+  expect ranked(sheet) == ["chase $960", "fire_date $0"]
 }
 
 test "a second category of the same name, which a saved sheet may have, adds to no stake" {
@@ -151,7 +153,7 @@ test "a second category of the same name, which a saved sheet may have, adds to 
 test "a deadline has its own stake, and counts only the rows that have money waiting" {
   var sheet = insured([chairs, chairs, ring, Item { ..television, extended_to: day("2027-08-01") }])
   sheet.policy.is_list_sent = true
-  expect ranked(sheet, on: day("2027-06-30")) == ["replace 2 $480", "replace 1 $300"]
+  expect ranked(sheet, on: day("2027-06-30")) == ["chase $2420", "replace 2 $480", "replace 1 $300"]
 }
 
 // Tries each way of filling the row's blanks in, and works the whole claim out again for each.
@@ -191,6 +193,10 @@ fn plain_list(sheet: Sheet) -> List<(Text, Int)> {
 
   if policy.fire_date is none { list.push(("fire_date", paid.claimable)) }
 
+  // A drawn sheet has had no payment or request, and its list has no day.
+  if policy.is_list_sent and paid.claimable > 0 { list.push(("receipts", paid.claimable)) }
+  if policy.is_list_sent and paid.first > 0 { list.push(("chase", paid.first)) }
+
   overdue = sheet.items.map(item => {
     if (last_day(item, policy) else today) < today {
       Item { ..item, extended_to: today }
@@ -220,6 +226,8 @@ test "the list has just what a plain model finds, once each" (seed: Int) {
     match risk.concern {
       :send_list(_) => listed.push(("send", risk.stake))
       :lapsed(_) => listed.push(("lapsed", risk.stake))
+      :send_receipts => listed.push(("receipts", risk.stake))
+      :chase => listed.push(("chase", risk.stake))
       :missing_term(term) => listed.push(("{term.name}", risk.stake))
       :incomplete(item, _) => listed.push(("row {item.id}", risk.stake))
       :replace(by, _) => {
@@ -242,7 +250,7 @@ test "a deadline puts nothing at stake if a row that has longer would fill their
   sheet.policy.is_list_sent = true
 
   // The rows are worth $800, so the limit leaves $700, and the last alone has $1,600 withheld.
-  expect ranked(sheet, on: day("2027-06-30")) == ["replace 1 $700", "replace 2 $0"]
+  expect ranked(sheet, on: day("2027-06-30")) == ["replace 1 $700", "chase $300", "replace 2 $0"]
 }
 
 test "a deadline's stake is what a plain model loses when it passes" (seed: Int) {
@@ -275,4 +283,34 @@ test "lapsed money is dated from the first day that a plain model is paid less a
   for risk in risks_of(sheet, estimate(sheet.items, sheet.policy, later), later) {
     if risk.concern is :lapsed(since) { expect since == days[first_less - 1] }
   }
+}
+
+fn follow_ups(sheet: Sheet) -> List<Text> {
+  ranked(sheet).filter(risk => not risk.starts_with("replace"))
+}
+
+test "the insurer is chased for just what was sent 30 or more days ago" {
+  var (early, late) = (with_two_receipts(1300), with_two_receipts(1300))
+  expect follow_ups(early) == ["receipts $450", "chase $100"]
+  send(edit early, on: "2027-01-30")
+  send(edit late, on: "2027-01-31")
+  expect follow_ups(early) == ["chase $550"] and follow_ups(late) == ["chase $100"]
+  (early.policy.list_sent_on, late.policy.list_sent_on) = (day("2027-01-31"), day("2027-01-31"))
+  expect follow_ups(early) == [] and follow_ups(late) == []
+  late.policy.list_sent_on = each(some(day("2027-01-30")), none)
+  expect follow_ups(late) == ["chase $100"]
+}
+
+test "there's no entry for receipts that would ask for nothing, or before the list is sent" {
+  var sheet = sent_claim()
+  sheet.policy.categories[0].limit = 1500
+  receive(edit sheet, 1400)
+  buy(edit sheet, sofa_row)
+  expect follow_ups(sheet) == ["receipts $200"]
+  send(edit sheet)
+  buy(edit sheet, chair_row)
+  expect follow_ups(sheet) == []
+  sheet = with_two_receipts(1000)
+  sheet.policy.mark_list(false, today)
+  expect follow_ups(sheet) == ["list_due $3100"]
 }

@@ -11,7 +11,7 @@ pub fn Standing.owed(self) -> Cents { @waiting + @unasked }
 
 // `found` is the sheet's estimate.
 pub fn standing_of(sheet: Sheet, found: Estimate, today: Date) -> Standing {
-  due = found.paid.first + found.paid.claimable
+  due = due_so_far(found)
   received = sheet.ledger.received()
   waiting = waiting_for(none, sheet, found, today)
   Standing {
@@ -35,9 +35,11 @@ pub fn waiting_for(days: Int?, sheet: Sheet, found: Estimate, today: Date) -> Ce
   })
 
   // If a row has more receipts than things, the sent ones alone can be worth more than all of them.
-  claimable = min(estimate(sent, policy, today).paid.claimable, found.paid.claimable)
-  max(found.paid.first + claimable - sheet.ledger.received(), 0)
+  asked = min(due_so_far(estimate(sent, policy, today)), due_so_far(found))
+  max(asked - sheet.ledger.received(), 0)
 }
+
+fn due_so_far(found: Estimate) -> Cents { found.paid.first + found.paid.claimable }
 
 fn is_old_enough(day: Date, days: Int?, today: Date) -> Bool {
   time.days_between(day, today) >= (days else return true)

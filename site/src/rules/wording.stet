@@ -3,7 +3,9 @@
 import time { Date }
 import ./amounts { Amounts, Stage }
 import ./item { Item, Receipt }
+import ./ledger { Ledger }
 import ./policy { Dollars, Policy }
+import ./sheet { Sheet }
 
 part proofs/wording
 
@@ -144,4 +146,39 @@ pub spec fn with_row(items: [Item], item: Item) -> [Item] {
 // How much more the whole claim is paid by the end of `stage`, once a row has become `changed`.
 pub spec fn gain(stage: Stage, changed: Item, items: [Item], policy: Policy, today: Date) -> Int {
   paid(stage, with_row(items, changed), policy, today) - paid(stage, items, policy, today)
+}
+
+pub spec fn received(ledger: Ledger) -> Int { ledger.payments.sum(payment => payment.amount.units) }
+
+// The first payment and what's claimable, together.
+pub spec fn due_so_far(sheet: Sheet, today: Date) -> Int {
+  paid(:claimable, sheet.items, sheet.policy, today)
+}
+
+// True if `day` was at least `days` ago. With no `days`, any day will do.
+pub spec fn is_long_ago(day: Date, days: Int?, today: Date) -> Bool {
+  if days is some(least) { time.days_between(day, today) >= least }
+}
+
+// The rows, with just the receipts that are in a kept request that was sent at least `days` ago.
+pub spec fn as_sent(days: Int?, items: [Item], ledger: Ledger, today: Date) -> [Item] {
+  items.map(item => Item {
+    ..item,
+    receipts: item.receipts.filter(receipt => {
+      ledger.sent_on(receipt) is some(day) and is_long_ago(day, days, today)
+    }),
+  })
+}
+
+// What's waiting on the insurer, if nothing has been sent but what was at least `days` ago.
+pub spec fn waiting(days: Int?, sheet: Sheet, today: Date) -> Int {
+  policy = sheet.policy
+  if not policy.is_list_sent { return 0 }
+  if policy.list_sent_on is some(day) and not is_long_ago(day, days, today) { return 0 }
+  asked = paid(:claimable, as_sent(days, sheet.items, sheet.ledger, today), policy, today)
+  max(min(asked, due_so_far(sheet, today)) - received(sheet.ledger), 0)
+}
+
+pub spec fn unasked(sheet: Sheet, today: Date) -> Int {
+  max(due_so_far(sheet, today) - received(sheet.ledger) - waiting(none, sheet, today), 0)
 }

@@ -3,7 +3,7 @@ import locale
 import time { Date }
 import ../rules/gaps { Gap }
 import ../rules/item { Item }
-import ../rules/risks { Concern, Risk, Term }
+import ../rules/risks { Concern, Risk, Term, days_to_pay }
 import ./policy_terms { mark_list }
 import ./row_dialogs { open_details }
 import ./screens
@@ -35,6 +35,18 @@ pub fn advice_for(risk: Risk, today: Date) -> Advice {
       detail: "Ask your insurer for an extension, and enter the new date if they agree.",
       measure: "has lapsed",
       button: "Change the date",
+    }
+    :send_receipts => Advice {
+      title: "Send your receipts",
+      detail: "Your insurer won't pay for what you've replaced until you ask.",
+      measure: "not yet asked for",
+      button: "Ask for it",
+    }
+    :chase => Advice {
+      title: "Chase your insurer",
+      detail: "You asked for this {days_to_pay} or more days ago. If it has come, record the payment.",
+      measure: "still waiting",
+      button: "See payments",
     }
     :missing_term(term) => Advice {
       title: "Enter {term_words(term)}",
@@ -92,6 +104,11 @@ pub fn act_on(concern: Concern) {
     :send_list(_) => mark_list(true)
     :replace(_, _) => Window.focus("to-replace")
     :lapsed(_) => go_to_term(:replace_by)
+    :send_receipts => {
+      screens.show(:payments)
+      Window.focus("prepare")
+    }
+    :chase => screens.show(:payments)
     :missing_term(term) => go_to_term(term)
     :incomplete(item, gaps) => {
       open_details(item.id)

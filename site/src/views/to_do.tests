@@ -1,11 +1,11 @@
 import json
-import test_tabs { BrowserTab, css, open_blank_tab, role, wait }
+import test_tabs { BrowserTab, css, open_blank_tab, open_tab, role, wait }
 import ../rules/helpers as rule_helpers {
-  day, furniture, on_easy_terms, overdue_with, ring, television,
+  day, furniture, on_easy_terms, overdue_with, receive, ring, television, with_two_receipts,
 }
 import ../rules/item { Item, Receipt }
 import ../rules/sheet { Sheet }
-import ./helpers { enter, figures, in_days, open_sheet, small_house }
+import ./helpers { enter, figures, in_days, open_file, open_sheet, small_house, standing }
 
 with test_tabs
 
@@ -150,35 +150,94 @@ test "a deadline's stake is what lapses when it passes, though the deductible is
 
 test "a blank that leaves a row out ranks above one that only brings money forward" {
   tab = open_to_do(on_easy_terms(furniture))
-  expect tab.texts(css(".risk strong"))[..2] == ["Dresser has no price", "Desk has no age"]
-  expect tab.texts(css(".stake b"))[..2] == ["$1,000.00", "$320.00"]
+  expect tab.texts(css(".risk strong"))[..3]
+    == ["Chase your insurer", "Dresser has no price", "Desk has no age"]
+  expect tab.texts(css(".stake b"))[..3] == ["$1,240.00", "$1,000.00", "$320.00"]
   expect figures(tab)[..3] == ["$1,240.00", "$0.00", "$1,360.00"]
   expect tab.has_text(css(".to-do"), "the first payment, or to all the payments together")
 }
 
 test "lapsed money isn't dated from a deadline that cost nothing" {
   tab = open_to_do(overdue_with(Item { ..ring, age: 5, price: 500 }))
-  expect tab.texts(css(".risk strong")) == ["Time to replace things ended yesterday"]
-  expect tab.texts(css(".stake")) == ["$400.00 has lapsed"]
+  expect tab.texts(css(".risk strong"))
+    == ["Chase your insurer", "Time to replace things ended yesterday"]
+  expect tab.texts(css(".stake")) == ["$1,100.00 still waiting", "$400.00 has lapsed"]
   sofa = Item { name: "Sofa", category: "Furniture", age: 5, price: 1000 }
   tab.store(:unsent, "sheet", json.encode(overdue_with(sofa)))
-  expect tab.texts(css(".risk strong")) == ["Time to replace things ended 90 days ago"]
-  expect tab.texts(css(".stake")) == ["$900.00 has lapsed"]
+  expect tab.texts(css(".risk strong"))
+    == ["Chase your insurer", "Time to replace things ended 90 days ago"]
+  expect tab.texts(css(".stake")) == ["$1,100.00 still waiting", "$900.00 has lapsed"]
 }
 
 test "a blank day of the fire is asked for, since it lets an old receipt count" {
   original = Receipt { date: day("2024-05-01"), amount: 1000 }
   var sheet = on_easy_terms([Item { ..television, price: 1000, receipts: [original] }])
   sheet.policy.fire_date = none
+  receive(edit sheet, 600)
   tab = open_sheet(sheet)
   expect tab.texts(css(".reminder > span")) == ["Enter the day of the fire: $400.00 depends on it"]
   tab.click("See what to do")
-  expect tab.texts(css(".stake")) == ["$400.00 depends on it"]
-  expect tab.texts(css(".risk div small")) == ["Until you do, a receipt of any age counts."]
+  expect tab.texts(css(".stake")) == ["$400.00 depends on it", "$400.00 not yet asked for"]
+  expect tab.texts(css(".risk div small")) == [
+    "Until you do, a receipt of any age counts.",
+    "Your insurer won't pay for what you've replaced until you ask.",
+  ]
   tab.click("Enter it: Enter the day of the fire")
   expect tab.is_focused("Day of the fire")
   enter(tab, "Day of the fire", "2026-06-01")
   expect figures(tab)[1..3] == ["$0.00", "$400.00"]
   tab.click(role(:tab, "To do"))
   expect tab.texts(css(".risk strong")) == ["Time to replace things ends in 184 days"]
+}
+
+// Each pressing entry's title and stake.
+fn entries(tab: BrowserTab) -> List<Text> {
+  tab.click(css(".top [role=tab]:last-child"))
+  tab.texts(css(".to-do ol:first-of-type .risk :is(.stake b, strong)"))
+}
+
+test "receipts to send and money to chase lead to Payments, and go once they're dealt with" {
+  tab = open_sheet(with_two_receipts(1300))
+  expect entries(tab) == ["$450.00", "Send your receipts", "$100.00", "Chase your insurer"]
+  tab.click("Ask for it: Send your receipts")
+  expect tab.is_focused("Prepare a request")
+  tab.click("Prepare a request")
+  tab.click("Mark as sent")
+  expect entries(tab) == ["$100.00", "Chase your insurer"]
+  tab.click("See payments: Chase your insurer")
+  tab.click("Record a payment")
+  enter(tab, "Sum", "100")
+  expect standing(tab)[1] == "$450.00" and entries(tab) == []
+}
+
+test "a backup from before payments were recorded has nothing received and no receipt sent" {
+  backup = """
+    \{"policy":\{"family":"","claim_number":"","deductible":500.00,"overall_limit":50000.00,
+    "pays_replacement":true,"max_wear":80,"categories":[\{"name":"Furniture","yearly_wear":10},
+    \{"name":"Electronics","yearly_wear":20}],"fire_date":"2026-06-01","is_list_sent":true,
+    "replace_by":"2027-09-01"},"rooms":["Den"],"items":[
+    \{"id":1,"room":"Den","name":"Television","category":"Electronics","quantity":1,"age":2.0,
+    "price":1000.00,"receipts":[\{"date":"2027-01-20","amount":1000.00,"quantity":1,"store":""}]},
+    \{"id":2,"room":"Den","name":"Sofa","category":"Furniture","quantity":1,"age":5.0,
+    "price":2000.00,"receipts":[]},
+    \{"id":3,"room":"Den","name":"Chair","category":"Furniture","quantity":6,"age":5.0,
+    "price":100.00,"receipts":[\{"date":"2027-01-20","amount":100.00,"quantity":1,"store":""}]}
+    ],"next_id":4}
+    """
+
+  tab = open_tab("/")
+  if each(false, true) { open_file(tab, backup) } else { tab.store(:unsent, "sheet", backup) }
+  expect entries(tab) == ["$1,400.00", "Chase your insurer", "$450.00", "Send your receipts"]
+  tab.click(role(:tab, "Payments"))
+  expect standing(tab) == ["$0.00", "$1,400.00", "$450.00", "$0.00"]
+}
+
+test "the example family has receipts to send once their list is, and nothing to chase yet" {
+  tab = open_tab("/")
+  tab.click("Look at an example")
+  expect not entries(tab).has("Send your receipts")
+  tab.click("Mark as sent: Your list is due in 12 days")
+  listed = entries(tab)
+  expect listed.find("Send your receipts") is some(at) and listed[at - 1] == "$923.12"
+  expect not listed.has("Chase your insurer")
 }
