@@ -1,4 +1,5 @@
-// How much of the first payment and what's claimable has come, has been asked for, or has yet to be.
+// How much of the first payment and what's claimable has come, has been asked for, or has yet to
+// be.
 import time { Date }
 import ./amounts { Cents }
 import ./estimate { Estimate, estimate }
