@@ -56,7 +56,9 @@ pub view PaymentDialog(payment: Payment?, on.close) {
         </label>
         <PastDayField label="Paid on" date={edit @date}/>
       </div>
-      <label>"Note" <input placeholder="Optional, such as a check number" value={edit @note}/></label>
+      <label>
+        "Note" <input placeholder="Optional, such as a check number" value={edit @note}/>
+      </label>
       <footer>
         <button type="button" on.click={on.close()}>"Cancel"</button>
         <button class="primary">"Save payment"</button>

@@ -8,7 +8,16 @@ import ../rules/ledger { Request }
 import ./words { money, name_of }
 
 // Two receipts can be exactly alike, so the table tells them apart by their place.
-data PrintedLine { at: Int, name: Text, room: Text, quantity: Int, date: Text, store: Text, amount: Text }
+data PrintedLine {
+  at: Int,
+  name: Text,
+  room: Text,
+  quantity: Int,
+  date: Text,
+  store: Text,
+  amount: Text,
+}
+
 PrintedLine is fields.Fields
 
 fn printed_lines(request: Request) -> List<PrintedLine> {

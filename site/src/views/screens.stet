@@ -4,7 +4,7 @@ pub table Screen | label: Str {
   belongings     | "Belongings"
   policy         | "Policy"
   estimate       | "Estimate"
-  payments | "Payments"
+  payments       | "Payments"
   to_do          | "To do"
 }
 
