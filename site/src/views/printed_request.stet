@@ -46,7 +46,8 @@ fn columns() -> List<Column> {
   ]
 }
 
-// `children` are any further controls, which aren't printed.
+// `children` are any further controls, which aren't printed. They go above the table, since what's
+// below a long one moves as its rows are drawn.
 pub view PrintedRequest(request: Request, sent_on: Date?, on.close, children: view()) {
   live lines = printed_lines(request)
   live table = data_table.table(@lines, line => "{line.at}", columns(), is_paged: false)
@@ -57,6 +58,7 @@ pub view PrintedRequest(request: Request, sent_on: Date?, on.close, children: vi
       <button class="primary end" on.click={Window.print()}>"Print or save as PDF"</button>
       <button on.click={on.close()}>"Close"</button>
     </div>
+    <div class="controls">children()</div>
     <p class="row facts">
       if not request.family.is_blank() { <span>{request.family}</span> }
       if not request.claim_number.is_blank() { <span>"Claim {request.claim_number}"</span> }
@@ -68,6 +70,5 @@ pub view PrintedRequest(request: Request, sent_on: Date?, on.close, children: vi
       ", by our estimate."
     </p>
     <data_table.Table table={@table} label="Receipts enclosed"/>
-    <div class="controls">children()</div>
   </dialog.Dialog>
 }

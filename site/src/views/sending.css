@@ -1,2 +1,2 @@
 li small { white-space: normal; }
-.day { max-width: 12rem; }
+.marking { align-items: end; }

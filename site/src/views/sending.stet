@@ -94,10 +94,9 @@ view MarkAsSent() {
   }
 
   <form on.submit={mark()}>
-    <div class="day"><PastDayField label="Sent on" date={edit @date}/></div>
-    <div class="row">
+    <div class="row marking">
+      <PastDayField label="Sent on" date={edit @date}/>
       <button>"Mark as sent"</button>
-      <small class="muted">"Nothing changes until you do."</small>
     </div>
   </form>
 }

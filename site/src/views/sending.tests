@@ -138,7 +138,7 @@ test "two tabs that have one request open can't both send it" {
   expect tab.count(role(:dialog)) == 0 and not has_nothing_to_send(tab)
 }
 
-test "a long request prints in full" {
+test "a long request prints in full, and can be marked as sent" {
   var sheet = sent_claim()
   for _ in 0..150 {
     buy(edit sheet, sheet.add(Item { room: "Kitchen", name: "Box", price: 5 }))
@@ -148,6 +148,9 @@ test "a long request prints in full" {
   tab.click("Prepare a request")
   tab.set_printing(true)
   expect enclosed(tab).size == 150
+  tab.set_printing(false)
+  tab.click("Mark as sent")
+  expect tab.texts(css(".sending li small")) == ["Sent Mar 1, 2027 · 150 receipts"]
 }
 
 test "the example family has had an advance, and can ask for more once their list is sent" {
