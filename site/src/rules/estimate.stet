@@ -101,6 +101,35 @@ pub proof fn order_makes_no_difference(items: [Item], sorted: [Item], policy: Po
   permutation_sorted(in_id_order(sorted), in_id_order(items), (a, b) => a.id < b.id)
 }
 
+// True if the totals are the same, and so is each row's share.
+pub spec fn Estimate.pays_as(self, other: Estimate) -> Bool {
+  @paid == other.paid
+    and @groups.size == other.groups.size
+    and every at, group in @groups { group.pays_as(other.groups[at]) }
+}
+
+pub spec fn Group.pays_as(self, other: Group) -> Bool {
+  @rows.map(row => row.item.id) == other.rows.map(row => row.item.id)
+    and @rows.map(row => row.owed) == other.rows.map(row => row.owed)
+    and @rows.map(row => row.paid) == other.rows.map(row => row.paid)
+}
+
+// Which requests the receipts are in never changes the estimate by a cent, in any total or row.
+pub proof fn marks_make_no_difference(items: [Item], marked: [Item], policy: Policy, today: Date) {
+  require has_distinct_ids(items),
+    identical(marked.map(wording.unmarked), items.map(wording.unmarked))
+  claim if estimate(items, policy, today) returns before
+      and estimate(marked, policy, today) returns after {
+    after.pays_as(before)
+  }
+
+  marks_keep_the_order(items, marked)
+  if settle(in_id_order(items), policy, today) returns before
+      and settle(in_id_order(marked), policy, today) returns after {
+    marks_settle_alike(in_id_order(items), in_id_order(marked), before, after, policy, today)
+  }
+}
+
 // The whole claim is never paid more than its rows with a category would cost new.
 pub proof fn never_pays_more_than_cost(
   found: Estimate,
@@ -149,6 +178,7 @@ fn settle(items: [Item], policy: Policy, today: Date) -> Estimate {
       and result.groups[at].rows.map(row => row.item) == items_in(at, items, policy)
   }
 
+  claim result.is_shared_out()
   claim result.uncategorized == items_in(none, items, policy)
   claim every group in result.groups {
     every row in group.rows { row.owed == owed_for(row.item, policy, today) }
@@ -200,6 +230,7 @@ fn Group.paying(self, paid: Amounts) -> Group {
   claim result.paid == paid and result.covered == @covered and result.category == @category
   claim result.rows.map(row => row.item) == @rows.map(row => row.item)
   claim result.rows.map(row => row.owed) == @rows.map(row => row.owed)
+  claim result.is_shared_out()
 
   shares = share_out(paid, @rows.map(row => row.owed))
   rows = List.filled_by(@rows.size, at => Row { ..@rows[at], paid: shares[at] })

@@ -106,7 +106,7 @@ pub fn Ledger.sent_on(self, receipt: Receipt) -> Date? {
 // Returns the id for the request's receipts to name.
 pub fn Ledger.keep(edit self, request: Request, sent_on: Date) -> Int {
   claim @requests == old @requests + [KeptRequest { id: result, sent_on, request }]
-  claim @payments == old @payments
+  claim @payments == old @payments and every kept in old @requests { kept.id != result }
 
   @requests.push(KeptRequest { id: @next_id, sent_on, request })
   @next_id += 1

@@ -165,6 +165,7 @@ fn only_if(is_known: Bool, cents: Int) -> Usd? {
 pub fn store_line(edit sheet: Sheet, line: Line, edited: [Text]) {
   // An edit in the grid can't touch another row, or this one's receipts and agreements.
   claim sheet.items.size == old sheet.items.size and sheet.policy == old sheet.policy
+  claim sheet.ledger == old sheet.ledger
   claim every at, item in old sheet.items {
     sheet.items[at]
       == if item.id != line.id {

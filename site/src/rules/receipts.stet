@@ -9,7 +9,7 @@ import ./wording { with_row }
 
 // Each of a row's things can be replaced only once.
 pub fn add_receipt(edit sheet: Sheet, id: Int, receipt: Receipt) {
-  claim sheet.policy == old sheet.policy
+  claim sheet.policy == old sheet.policy and sheet.ledger == old sheet.ledger
   claim if old sheet.item(id) is some(item)
       and receipt.quantity + wording.bought_since_fire(item, sheet.policy) <= item.quantity {
     sheet.items == with_row(old sheet.items, with_receipt(item, receipt))
@@ -33,6 +33,8 @@ pub proof fn has_room_for_what_is_withheld(item: Item, policy: Policy, today: Da
 }
 
 pub fn remove_receipt(edit sheet: Sheet, id: Int, receipt: Receipt) {
+  claim sheet.ledger == old sheet.ledger
+
   var item = sheet.item(id) else return
   at = item.receipts.find(receipt) else return
   _ = item.receipts.remove(at)

@@ -171,9 +171,15 @@ pub fn risks_of(sheet: Sheet, found: Estimate, today: Date) -> List<Risk> {
   passed = lapsed(sheet, found, today)
   spec lapse = passed.first()
   deadlines = sending(sheet.policy, found) + replacing(sheet, found.waiting()) + passed
+  prove if sheet.policy.list_due is some(by) and not sheet.policy.is_list_sent {
+    any risk in deadlines { risk.concern == :send_list(by) }
+  }
+
+  spec dated = deadlines
   details = missing_terms(sheet.policy, found) + incomplete_rows(sheet, found, today)
   owed = following_up(sheet, found, today)
   ranked = (deadlines + details + owed).sorted_by(risk => (risk.is_distant(today), -risk.stake))
+  prove every risk in dated { ranked.has(risk) }
   prove if lapse is some(first) { ranked.has(first) and first.concern is :lapsed(_) }
   ranked
 }
@@ -188,6 +194,21 @@ fn sending(policy: Policy, found: Estimate) -> List<Risk> {
 }
 
 fn following_up(sheet: Sheet, found: Estimate, today: Date) -> List<Risk> {
+  spec is_current = found.is_for(sheet.items, sheet.policy, today)
+  claim if is_current {
+    every risk in result {
+      risk.concern is :send_receipts | :chase and risk.is_true_of(sheet, [], today)
+    }
+  }
+
+  claim if is_current and sheet.policy.is_list_sent and wording.unasked(sheet, today) > 0 {
+    any risk in result { risk.concern == :send_receipts }
+  }
+
+  claim if is_current and wording.waiting(30, sheet, today) > 0 {
+    any risk in result { risk.concern == :chase }
+  }
+
   if not sheet.policy.is_list_sent { return [] }
   risks = [
     Risk { concern: :send_receipts, stake: standing_of(sheet, found, today).unasked },

@@ -3,7 +3,7 @@ import json { Json }
 import text_search
 import time { Date }
 import ./item { Item, Receipt }
-import ./ledger { Ledger, Request }
+import ./ledger { KeptRequest, Ledger, Request }
 import ./policy { Category, Policy }
 import ./valuation { timing_of }
 import ./wording { with_row }
@@ -47,6 +47,7 @@ pub fn Sheet.item(self, id: Int) -> Item? {
 
 // Gives the row an id, which is returned, and adds its room if that's new.
 pub fn Sheet.add(edit self, item: Item) -> ignorable Int {
+  claim @ledger == old @ledger
   claim @items == old @items + [Item { ..item, id: result }] and @policy == old @policy
 
   @insert(@items.size, item)
@@ -54,6 +55,7 @@ pub fn Sheet.add(edit self, item: Item) -> ignorable Int {
 
 fn Sheet.insert(edit self, at: Size, item: Item) -> Int {
   require at <= @items.size
+  claim @ledger == old @ledger
   claim @items == (old @items)[..at] + [Item { ..item, id: result }] + (old @items)[at..]
   claim @policy == old @policy
 
@@ -65,6 +67,7 @@ fn Sheet.insert(edit self, at: Size, item: Item) -> Int {
 
 // Replaces the row that has this one's id, unless it has gone.
 pub fn Sheet.update(edit self, item: Item) {
+  claim @ledger == old @ledger
   claim @items.size == old @items.size
   claim @items == with_row(old @items, item) and @policy == old @policy
 
@@ -76,6 +79,7 @@ pub fn Sheet.update(edit self, item: Item) {
 // A copy goes under its original, or at the end of another room. It gets no receipts, since one
 // purchase mustn't be claimed twice, nor anything that the insurer agreed for the original alone.
 pub fn Sheet.duplicate(edit self, id: Int, room: Str? = none) -> ignorable Int? {
+  claim @ledger == old @ledger
   claim every item in @items { item.receipts.is_empty() or (old @items).has(item) }
   claim @policy == old @policy
 
@@ -107,6 +111,7 @@ pub fn Sheet.duplicate(edit self, id: Int, room: Str? = none) -> ignorable Int? 
 }
 
 pub fn Sheet.remove(edit self, ids: [Int]) {
+  claim @ledger == old @ledger
   claim @items == (old @items).filter(item => not ids.has(item.id)) and @policy == old @policy
 
   @items.retain(item => not ids.has(item.id))
@@ -114,11 +119,18 @@ pub fn Sheet.remove(edit self, ids: [Int]) {
 
 // True if the next request would have this receipt of `item`'s.
 pub fn Sheet.is_to_send(self, receipt: Receipt, item: Item) -> Bool {
+  claim result == wording.is_to_send(receipt, item, self)
+
   @ledger.sent_on(receipt) is none and timing_of(receipt, item, @policy) == :in_time
 }
 
 // Keeps the request, and marks each receipt that was to be sent as being in it.
 pub fn Sheet.keep_request(edit self, request: Request, sent_on: Date) {
+  claim @policy == old @policy and @ledger.payments == old @ledger.payments
+  claim @ledger.requests.last() is some(kept)
+    and @ledger.requests == old @ledger.requests + [KeptRequest { id: kept.id, sent_on, request }]
+    and @items == wording.marked(kept.id, old self)
+
   before = copy self
   id = @ledger.keep(request, sent_on)
   @items = before.items.map(item => Item {
@@ -142,6 +154,8 @@ pub fn Sheet.add_room(edit self, name: Str) {
 }
 
 pub fn Sheet.rename_room(edit self, from: Str, to: Str) {
+  claim @ledger == old @ledger
+
   // Every row stays, and only its room can change.
   claim @policy == old @policy and @items.size == old @items.size
   claim every at, item in old @items { Item { ..@items[at], room: item.room } == item }
@@ -157,18 +171,22 @@ fn renamed(name: Str, from: Str, to: Str) -> Text {
 
 // A room that still has rows stays.
 pub fn Sheet.remove_room(edit self, name: Str) {
+  claim @ledger == old @ledger
   claim @items == old @items and @policy == old @policy
 
   if @items.all(item => item.room != name) { @rooms.retain(room => room != name) }
 }
 
 pub fn Sheet.add_category(edit self, name: Str) {
+  claim @ledger == old @ledger
   claim if old @policy.applies_every_category() { @policy.applies_every_category() }
 
   if is_free_name(name, @policy.category_names()) { @policy.categories.push(Category { name }) }
 }
 
 pub fn Sheet.rename_category(edit self, from: Str, to: Str) {
+  claim @ledger == old @ledger
+
   // Every row stays, and every limit and rate of wear.
   claim @items.size == old @items.size and @policy.categories.size == old @policy.categories.size
   claim every at, item in old @items { Item { ..@items[at], category: item.category } == item }
@@ -194,6 +212,7 @@ pub fn Sheet.rename_category(edit self, from: Str, to: Str) {
 
 // Its rows stay, and need a category again.
 pub fn Sheet.remove_category(edit self, name: Str) {
+  claim @ledger == old @ledger
   claim @items.size == old @items.size
   claim every at, item in old @items {
     @items[at] == if item.category == name { Item { ..item, category: "" } } else { item }

@@ -3,7 +3,7 @@
 import time { Date }
 import ./amounts { Amounts, Stage }
 import ./item { Item, Receipt }
-import ./ledger { Ledger }
+import ./ledger { Ledger, RequestLine }
 import ./policy { Dollars, Policy }
 import ./sheet { Sheet }
 
@@ -181,4 +181,41 @@ pub spec fn waiting(days: Int?, sheet: Sheet, today: Date) -> Int {
 
 pub spec fn unasked(sheet: Sheet, today: Date) -> Int {
   max(due_so_far(sheet, today) - received(sheet.ledger) - waiting(none, sheet, today), 0)
+}
+
+// True if the receipt is in no kept request, and is dated in time to count.
+pub spec fn is_to_send(receipt: Receipt, item: Item, sheet: Sheet) -> Bool {
+  sheet.ledger.sent_on(receipt) is none and counts(receipt, item.extended_to, sheet.policy)
+}
+
+pub spec fn lines_to_send(sheet: Sheet) -> [RequestLine] {
+  sheet.items.flat_map(item => {
+    item.receipts.filter(it => is_to_send(it, item, sheet)).map(it => RequestLine {
+      name: item.name,
+      room: item.room,
+      quantity: it.quantity,
+      date: it.date,
+      store: it.store,
+      amount: it.amount,
+    })
+  })
+}
+
+// The sheet's rows, once each receipt that was to be sent is in request number `id`.
+pub spec fn marked(id: Int, sheet: Sheet) -> [Item] {
+  sheet.items.map(item => marked_row(id, item, sheet))
+}
+
+pub spec fn marked_row(id: Int, item: Item, sheet: Sheet) -> Item {
+  Item {
+    ..item,
+    receipts: item.receipts.map(it => {
+      if is_to_send(it, item, sheet) { Receipt { ..it, request: id } } else { it }
+    }),
+  }
+}
+
+// The row, as it would be if none of its receipts had ever been in a request.
+pub spec fn unmarked(item: Item) -> Item {
+  Item { ..item, receipts: item.receipts.map(it => Receipt { ..it, request: none }) }
 }

@@ -223,3 +223,99 @@ proof fn waiting_adds_up(groups: [Group]) {
       == last.paid.recoverable
   }
 }
+
+spec fn Group.is_shared_out(self) -> Bool {
+  @rows.map(row => row.paid) == share_out(@paid, @rows.map(row => row.owed))
+}
+
+spec fn Estimate.is_shared_out(self) -> Bool {
+  @groups.map(group => group.paid) == share_out(@paid, @groups.map(group => group.covered))
+    and every group in @groups { group.is_shared_out() }
+}
+
+proof fn marks_keep_the_order(items: [Item], marked: [Item]) {
+  require has_distinct_ids(items),
+    identical(marked.map(wording.unmarked), items.map(wording.unmarked))
+  claim identical(
+    in_id_order(marked).map(wording.unmarked),
+    in_id_order(items).map(wording.unmarked),
+  )
+
+  permutation_map(in_id_order(marked), marked, wording.unmarked)
+  permutation_map(in_id_order(items), items, wording.unmarked)
+  permutation_distinct(in_id_order(items), items, item => item.id)
+  permutation_sorted(
+    in_id_order(marked).map(wording.unmarked),
+    in_id_order(items).map(wording.unmarked),
+    (a, b) => a.id < b.id,
+  )
+}
+
+proof fn marks_leave_a_group_alike(a: Group, b: Group, policy: Policy, today: Date) {
+  require identical(
+    a.rows.map(row => row.item).map(wording.unmarked),
+    b.rows.map(row => row.item).map(wording.unmarked),
+  )
+  require every row in a.rows { is_due(row.owed, row.item, policy, today) }
+  require every row in b.rows { is_due(row.owed, row.item, policy, today) }
+  claim a.rows.map(row => row.item.id) == b.rows.map(row => row.item.id)
+  claim a.rows.map(row => row.owed) == b.rows.map(row => row.owed)
+  claim a.owed == b.owed
+
+  prove a.rows.size == b.rows.size
+  prove every at in 0..a.rows.size {
+    a.rows[at].owed == b.rows[at].owed and a.rows[at].item.id == b.rows[at].item.id
+  } by {
+    prove identical(wording.unmarked(a.rows[at].item), wording.unmarked(b.rows[at].item))
+    wording.marks_are_owed_nothing(a.rows[at].item, policy, today)
+    wording.marks_are_owed_nothing(b.rows[at].item, policy, today)
+  }
+}
+
+proof fn marks_keep_the_places(at: Size, items: [Item], policy: Policy) {
+  claim identical(
+    placed(at, items, policy).map(wording.unmarked),
+    placed(at, items.map(wording.unmarked), policy),
+  )
+}
+
+proof fn marks_settle_alike(
+  items: [Item],
+  marked: [Item],
+  before: Estimate,
+  after: Estimate,
+  policy: Policy,
+  today: Date,
+) {
+  require identical(marked.map(wording.unmarked), items.map(wording.unmarked))
+  require before.is_for(items, policy, today), after.is_for(marked, policy, today)
+  require before.is_shared_out(), after.is_shared_out()
+  require every at, group in before.groups {
+    group.rows.map(row => row.item) == placed(at, items, policy)
+  }
+
+  require every at, group in after.groups {
+    group.rows.map(row => row.item) == placed(at, marked, policy)
+  }
+
+  claim after.pays_as(before)
+
+  prove every at in 0..after.groups.size {
+    after.groups[at].rows.map(row => row.item.id) == before.groups[at].rows.map(row => row.item.id)
+      and after.groups[at].rows.map(row => row.owed) == before.groups[at].rows.map(row => row.owed)
+      and after.groups[at].covered == before.groups[at].covered
+  } by {
+    marks_keep_the_places(at, items, policy)
+    marks_keep_the_places(at, marked, policy)
+    marks_leave_a_group_alike(after.groups[at], before.groups[at], policy, today)
+  }
+
+  prove after.groups.map(group => group.covered) == before.groups.map(group => group.covered)
+  prove after.covered == before.covered
+  prove after.paid.through(:first) == before.paid.through(:first)
+  prove after.paid.through(:claimable) == before.paid.through(:claimable)
+  prove after.paid.through(:recoverable) == before.paid.through(:recoverable)
+  prove after.paid == before.paid
+  prove after.groups.map(group => group.paid) == before.groups.map(group => group.paid)
+  prove every at in 0..after.groups.size { after.groups[at].paid == before.groups[at].paid }
+}

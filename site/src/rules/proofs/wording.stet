@@ -155,3 +155,23 @@ pub proof fn more_time_pays_no_less(from: Date, to: Date, items: [Item], policy:
     )
   }
 }
+
+proof fn marks_release_nothing(receipts: [Receipt], item: Item, policy: Policy) {
+  spec bare = receipts.map(it => Receipt { ..it, request: none })
+  claim unreplaced(bare, unmarked(item), policy) == unreplaced(receipts, item, policy)
+  claim released(bare, unmarked(item), policy) == released(receipts, item, policy)
+
+  if receipts.size > 0 {
+    spec earlier = receipts[..receipts.size - 1]
+    marks_release_nothing(earlier, item, policy)
+    prove identical(bare[..bare.size - 1], earlier.map(it => Receipt { ..it, request: none }))
+  }
+}
+
+pub proof fn marks_are_owed_nothing(item: Item, policy: Policy, today: Date) {
+  claim first_due(unmarked(item), policy) == first_due(item, policy)
+  claim claimable_due(unmarked(item), policy) == claimable_due(item, policy)
+  claim recoverable_due(unmarked(item), policy, today) == recoverable_due(item, policy, today)
+
+  marks_release_nothing(item.receipts, item, policy)
+}
