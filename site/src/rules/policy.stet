@@ -79,6 +79,9 @@ pub fn Policy.category(self, name: Str) -> Category? { @categories[try @find_cat
 pub fn Policy.category_names(self) -> List<Text> { @categories.map(category => category.name) }
 
 pub fn Policy.mark_list(edit self, is_sent: Bool, today: Date) {
+  claim self == Policy { ..old self, is_list_sent: is_sent, list_sent_on: @list_sent_on }
+  claim if is_sent and not old @is_list_sent { @list_sent_on == today }
+
   if is_sent == @is_list_sent { return }
   @is_list_sent = is_sent
   @list_sent_on = if is_sent { today } else { none }

@@ -1,6 +1,6 @@
 // Asking the insurer for the money that new receipts have released.
 import time { Date }
-import ./estimate { Estimate, estimate }
+import ./estimate { Estimate, estimate, marks_make_no_difference }
 import ./item { Item, Receipt }
 import ./ledger { Request, RequestLine }
 import ./sheet { Sheet }
@@ -74,7 +74,20 @@ pub fn send_request(edit sheet: Sheet, sent_on: Date, today: Date) {
   // What has been sent can't go in a second request.
   claim sheet.ledger.requests == before.ledger.requests or wording.lines_to_send(sheet).is_empty()
 
+  // Once it's sent, nothing is left to ask for, and no figure of the estimate has moved.
+  claim sheet.ledger.requests == before.ledger.requests or wording.unasked(sheet, today) == 0
+  claim if estimate(before.items, before.policy, today) returns was
+      and estimate(sheet.items, sheet.policy, today) returns now {
+    now.pays_as(was)
+  }
+
   if sent_on > today { return }
   request = next_request(sheet, estimate(sheet.items, sheet.policy, today), today) else return
   sheet.keep_request(request, sent_on)
+  proof if sheet.ledger.requests.last() is some(kept) {
+    wording.marking_leaves_nothing_to_send(kept, before, sheet)
+    wording.sending_everything_asks_for_it_all(sheet, today)
+    wording.marking_changes_just_the_marks(kept.id, before)
+    marks_make_no_difference(before.items, sheet.items, sheet.policy, today)
+  }
 }

@@ -3,7 +3,7 @@
 import time { Date }
 import ./amounts { Amounts, Stage }
 import ./item { Item, Receipt }
-import ./ledger { Ledger, RequestLine }
+import ./ledger { KeptRequest, Ledger, RequestLine }
 import ./policy { Dollars, Policy }
 import ./sheet { Sheet }
 

@@ -175,3 +175,109 @@ pub proof fn marks_are_owed_nothing(item: Item, policy: Policy, today: Date) {
 
   marks_release_nothing(item.receipts, item, policy)
 }
+
+proof fn only_what_counts_is_released(
+  receipts: [Receipt],
+  is_kept: fn(Receipt) -> Bool,
+  item: Item,
+  policy: Policy,
+) {
+  require every it in receipts { is_kept(it) or not counts(it, item.extended_to, policy) }
+  claim unreplaced(receipts.filter(is_kept), item, policy) == unreplaced(receipts, item, policy)
+  claim released(receipts.filter(is_kept), item, policy) == released(receipts, item, policy)
+
+  if receipts.last() is some(last) {
+    spec earlier = receipts[..receipts.size - 1]
+    only_what_counts_is_released(earlier, is_kept, item, policy)
+    if is_kept(last) {
+      prove identical(receipts.filter(is_kept), earlier.filter(is_kept) + [last])
+    } else {
+      prove identical(receipts.filter(is_kept), earlier.filter(is_kept))
+    }
+  }
+}
+
+proof fn a_sent_row_is_due_it_all(item: Item, sent: Item, sheet: Sheet, today: Date) {
+  require every it in item.receipts { not is_to_send(it, item, sheet) }
+  require sent == Item { ..item, receipts: sent.receipts }
+  require identical(sent.receipts, item.receipts.filter(it => sheet.ledger.sent_on(it) is not none))
+  claim due(:claimable, sent, sheet.policy, today) == due(:claimable, item, sheet.policy, today)
+
+  only_what_counts_is_released(
+    item.receipts,
+    it => sheet.ledger.sent_on(it) is not none,
+    item,
+    sheet.policy,
+  )
+  released_ignores_the_rows_receipts(sent.receipts, item, sent, sheet.policy)
+}
+
+proof fn rows_due_alike_are_paid_alike(
+  stage: Stage,
+  a: [Item],
+  b: [Item],
+  policy: Policy,
+  today: Date,
+) {
+  require a.size == b.size
+  require every i in 0..a.size {
+    a[i].category == b[i].category
+      and due(stage, a[i], policy, today) == due(stage, b[i], policy, today)
+  }
+
+  claim paid(stage, a, policy, today) == paid(stage, b, policy, today)
+
+  prove every at in range_list(0, policy.categories.size) {
+    due_in(at, stage, a, policy, today) == due_in(at, stage, b, policy, today)
+  }
+}
+
+// Once the list is sent, no money is left unasked for unless there's a receipt to send.
+pub proof fn sending_everything_asks_for_it_all(sheet: Sheet, today: Date) {
+  require sheet.policy.is_list_sent, lines_to_send(sheet).is_empty()
+  claim unasked(sheet, today) == 0
+
+  spec sent = as_sent(none, sheet.items, sheet.ledger, today)
+  prove every item in sheet.items {
+    every it in item.receipts { not is_to_send(it, item, sheet) }
+  }
+
+  prove every i in 0..sent.size {
+    due(:claimable, sent[i], sheet.policy, today)
+      == due(:claimable, sheet.items[i], sheet.policy, today)
+  } by {
+    a_sent_row_is_due_it_all(sheet.items[i], sent[i], sheet, today)
+  }
+
+  rows_due_alike_are_paid_alike(:claimable, sent, sheet.items, sheet.policy, today)
+}
+
+pub proof fn marking_changes_just_the_marks(id: Int, sheet: Sheet) {
+  claim identical(marked(id, sheet).map(unmarked), sheet.items.map(unmarked))
+
+  prove every item in sheet.items {
+    identical(unmarked(marked_row(id, item, sheet)), unmarked(item))
+  }
+}
+
+pub proof fn marking_leaves_nothing_to_send(kept: KeptRequest, before: Sheet, after: Sheet) {
+  require after.ledger.requests == before.ledger.requests + [kept], after.policy == before.policy
+  require after.items == marked(kept.id, before)
+  claim lines_to_send(after).is_empty()
+
+  prove every it: Receipt {
+    if it.request == kept.id or before.ledger.sent_on(it) is not none {
+      after.ledger.sent_on(it) is not none
+    }
+  }
+
+  prove every item in before.items {
+    every it in marked_row(kept.id, item, before).receipts {
+      not is_to_send(it, marked_row(kept.id, item, before), after)
+    }
+  }
+
+  prove every item in after.items {
+    every it in item.receipts { not is_to_send(it, item, after) }
+  }
+}
