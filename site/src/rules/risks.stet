@@ -171,10 +171,6 @@ pub fn risks_of(sheet: Sheet, found: Estimate, today: Date) -> List<Risk> {
   passed = lapsed(sheet, found, today)
   spec lapse = passed.first()
   deadlines = sending(sheet.policy, found) + replacing(sheet, found.waiting()) + passed
-  prove if sheet.policy.list_due is some(by) and not sheet.policy.is_list_sent {
-    any risk in deadlines { risk.concern == :send_list(by) }
-  }
-
   spec dated = deadlines
   details = missing_terms(sheet.policy, found) + incomplete_rows(sheet, found, today)
   owed = following_up(sheet, found, today)

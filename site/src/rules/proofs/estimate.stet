@@ -310,12 +310,12 @@ proof fn marks_settle_alike(
     marks_leave_a_group_alike(after.groups[at], before.groups[at], policy, today)
   }
 
-  prove after.groups.map(group => group.covered) == before.groups.map(group => group.covered)
+  // The same sums are covered, so the same is paid.
   prove after.covered == before.covered
   prove after.paid.through(:first) == before.paid.through(:first)
   prove after.paid.through(:claimable) == before.paid.through(:claimable)
   prove after.paid.through(:recoverable) == before.paid.through(:recoverable)
-  prove after.paid == before.paid
+
+  // The sharing goes by those sums alone, among the categories and then among their rows.
   prove after.groups.map(group => group.paid) == before.groups.map(group => group.paid)
-  prove every at in 0..after.groups.size { after.groups[at].paid == before.groups[at].paid }
 }

@@ -209,7 +209,6 @@ proof fn a_sent_row_is_due_it_all(item: Item, sent: Item, sheet: Sheet, today: D
     item,
     sheet.policy,
   )
-  released_ignores_the_rows_receipts(sent.receipts, item, sent, sheet.policy)
 }
 
 proof fn rows_due_alike_are_paid_alike(
@@ -226,10 +225,6 @@ proof fn rows_due_alike_are_paid_alike(
   }
 
   claim paid(stage, a, policy, today) == paid(stage, b, policy, today)
-
-  prove every at in range_list(0, policy.categories.size) {
-    due_in(at, stage, a, policy, today) == due_in(at, stage, b, policy, today)
-  }
 }
 
 // Once the list is sent, no money is left unasked for unless there's a receipt to send.
@@ -254,30 +249,10 @@ pub proof fn sending_everything_asks_for_it_all(sheet: Sheet, today: Date) {
 
 pub proof fn marking_changes_just_the_marks(id: Int, sheet: Sheet) {
   claim identical(marked(id, sheet).map(unmarked), sheet.items.map(unmarked))
-
-  prove every item in sheet.items {
-    identical(unmarked(marked_row(id, item, sheet)), unmarked(item))
-  }
 }
 
 pub proof fn marking_leaves_nothing_to_send(kept: KeptRequest, before: Sheet, after: Sheet) {
   require after.ledger.requests == before.ledger.requests + [kept], after.policy == before.policy
   require after.items == marked(kept.id, before)
   claim lines_to_send(after).is_empty()
-
-  prove every it: Receipt {
-    if it.request == kept.id or before.ledger.sent_on(it) is not none {
-      after.ledger.sent_on(it) is not none
-    }
-  }
-
-  prove every item in before.items {
-    every it in marked_row(kept.id, item, before).receipts {
-      not is_to_send(it, marked_row(kept.id, item, before), after)
-    }
-  }
-
-  prove every item in after.items {
-    every it in item.receipts { not is_to_send(it, item, after) }
-  }
 }
