@@ -82,7 +82,7 @@ test "every payment matches a plain model, under any terms" (seed: Int) {
 
 // Otherwise the model could agree only because the term never came into play.
 test "each term changes the estimate of many of the drawn sheets" {
-  var changed = List.filled(9, 0)
+  var changed = List.filled(10, 0)
   for seed in 0..200 {
     var draw = Draw(seed, today)
     sheet = draw.sheet()
@@ -97,6 +97,7 @@ test "each term changes the estimate of many of the drawn sheets" {
       plain_paid(items, Policy { ..policy, replace_by: none }, today),
       plain_paid(items.map(item => Item { ..item, extended_to: none }), policy, today),
       plain_paid(items.map(item => Item { ..item, agreed_wear: none }), policy, today),
+      plain_paid(items.map(item => Item { ..item, agreed_value: none }), policy, today),
       plain_paid(items.map(item => Item { ..item, receipts: [] }), policy, today),
     ]
     for at, paid in without {

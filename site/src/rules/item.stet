@@ -27,11 +27,12 @@ pub data Item {
   category: Text = "",
   quantity: Quantity = 1,
   age: Years? = none,
-  price: Dollars? = none,        // This is what a new one costs today.
-  agreed_wear: Percent? = none,  // An adjuster's figure takes the place of the one from its age.
-  extended_to: Date? = none,     // The insurer may allow longer to replace this one.
+  price: Dollars? = none,         // This is what a new one costs today.
+  agreed_wear: Percent? = none,   // An adjuster's figure takes the place of the one from its age.
+  agreed_value: Dollars? = none,  // Or they may give the worn value of the whole row.
+  extended_to: Date? = none,      // The insurer may allow longer to replace this one.
   receipts: List<Receipt> = [],
-}
+} where agreed_wear is none or agreed_value is none
 
 pub Item is Json
 

@@ -21,6 +21,7 @@ pub data Line {
   name: Text,
   room: Text,
   category: Text,
+  has_category: Bool,
   quantity: Quantity?,
   age: Years?,
   price: TypedSum?,
@@ -41,6 +42,7 @@ pub spec fn Line.shows(self, item: Item, paid: Amounts, policy: Policy) -> Bool 
     and @name == item.name
     and @room == item.room
     and @category == item.category
+    and @has_category == (policy.find_category(item.category) is not none)
     and @quantity == item.quantity
     and @age == item.age
     and @price?.dollars == item.price
@@ -138,17 +140,18 @@ pub fn by_room(lines: [Line], rooms: [Text]) -> List<Line> {
 fn line_of(item: Item, paid: Amounts, policy: Policy) -> Line {
   claim result.shows(item, paid, policy)
 
-  wear = wear_of(item, policy)
-  is_counted = wear is not none and item.price is not none
+  has_category = policy.find_category(item.category) is not none
+  is_counted = has_category and item.price is not none
   Line {
     id: item.id,
     name: item.name,
     room: item.room,
     category: item.category,
+    has_category,
     quantity: item.quantity,
     age: item.age,
     price: as_typed(item.price),
-    wear: wear.map(tenths => Tenths.units(tenths)),
+    wear: wear_of(item, policy).map(tenths => Tenths.units(tenths)),
     cost: only_if(item.price is not none, item.cost()),
     first: only_if(is_counted, paid.first),
     claimable: only_if(is_counted, paid.claimable),

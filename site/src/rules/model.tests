@@ -14,6 +14,7 @@ pub fn last_day(item: Item, policy: Policy) -> Date? {
 // These are the first payment, and what's claimable and recoverable, before any limit.
 pub fn plain_owed(item: Item, policy: Policy, today: Date) -> List<Int> {
   category = policy.categories.first_where(it => it.name == item.category) else return [0, 0, 0]
+  if item.agreed_value is some(value) { return owed_by_value(value.units, item, policy, today) }
   price = item.price?.units else 0
   by_age = min((item.age?.units else 1_000_000) * category.yearly_wear, policy.max_wear * 10)
   wear = item.agreed_wear.map(percent => percent * 10) else by_age
@@ -36,6 +37,33 @@ pub fn plain_owed(item: Item, policy: Policy, today: Date) -> List<Int> {
 
   if today > (last_day(item, policy) else today) { waiting.clear() }
   [worth * item.quantity, claimable, waiting.sum()]
+}
+
+// A drawn row has at most six things, so sixtieths of a cent share any value out exactly.
+fn owed_by_value(value: Int, item: Item, policy: Policy, today: Date) -> List<Int> {
+  if 60 % item.quantity != 0 { panic("the model can't share a value among so many things") }
+  price = item.price?.units else 0
+  first = if value > price * item.quantity { price * item.quantity } else { value }
+  if not policy.pays_replacement { return [first, 0, 0] }
+
+  worth = first * 60 / item.quantity
+  var waiting = List.filled(item.quantity, price * 60 - worth), released = 0
+  for receipt in item.receipts {
+    if receipt.date < (policy.fire_date else receipt.date) { continue }
+    if receipt.date > (last_day(item, policy) else receipt.date) { continue }
+    var things = 0, withheld = 0
+    for _ in 0..receipt.quantity {
+      withheld += waiting.pop() else break
+      things += 1
+    }
+
+    spent = receipt.amount.units * things / receipt.quantity * 60
+    if spent > worth * things { released += min(spent - worth * things, withheld) }
+  }
+
+  if today > (last_day(item, policy) else today) { waiting.clear() }
+  claimable = (released + 30) / 60
+  [first, claimable, (released + waiting.sum() + 30) / 60 - claimable]
 }
 
 // The insurer takes one row at a time, and keeps count of what's left of each limit.
@@ -75,6 +103,15 @@ fn Draw.day(edit self, from: Int, to: Int) -> Date {
   @today.plus_days(from + @rng.below(to - from + 1)) else panic("today is in range")
 }
 
+// Some values are more than the row costs.
+pub fn Draw.value(edit self, item: Item) -> Dollars {
+  if @one_in(8) {
+    0
+  } else {
+    @sum((item.price?.units else 200_00) * item.quantity / 80 + 1)
+  }
+}
+
 pub fn Draw.receipt(edit self, item: Item) -> Receipt {
   quantity = @rng.below(3) + 1
   listed = (item.price else 50) * quantity
@@ -92,8 +129,13 @@ fn Draw.item(edit self, number: Int) -> Item {
 
   if not @one_in(5) { item.age = Tenths.units(@rng.below(90)) }
   if not @one_in(6) { item.price = @sum(400) }
-  if @one_in(5) { item.agreed_wear = @rng.below(101) }
-  if @one_in(3) { item.extended_to = @day(-3, 3) }
+  if @one_in(5) {
+    item.agreed_wear = @rng.below(101)
+  } else if @one_in(4) {
+    item.agreed_value = @value(item)
+  }
+
+  if @one_in(2) { item.extended_to = @day(-3, 3) }
   for _ in 0..@rng.below(3) { item.receipts.push(@receipt(item)) }
 
   item
@@ -110,7 +152,7 @@ fn Draw.policy(edit self) -> Policy {
   policy.is_list_sent = @one_in(3)
   if not @one_in(4) { policy.deductible = @sum(900) }
   if not @one_in(3) { policy.overall_limit = @sum(3000) }
-  if not @one_in(4) { policy.fire_date = @day(-4, -3) }
+  if not @one_in(4) { policy.fire_date = @day(-4, -2) }
   if not @one_in(4) {
     policy.list_due = if @one_in(2) { @day(-1, 1) } else { @day(59, 62) }
   }

@@ -4,7 +4,7 @@ import ./estimate { estimate, totals_follow_the_wording }
 import ./item { Item, Receipt }
 import ./policy { Policy, cents }
 import ./sheet { Sheet }
-import ./valuation { owed_for, timing_of, wear_of }
+import ./valuation { owed_for, timing_of, wear_of, worth_of }
 import ./wording { with_row }
 
 // Each of a row's things can be replaced only once.
@@ -78,7 +78,7 @@ pub fn outcome_of(receipt: Receipt, item: Item, sheet: Sheet, today: Date) -> Ou
   // The deductible or a limit is blamed just when something's held back, and only if there is one.
   claim if sheet.items.has(item) {
     (result.reason is :limited | :under_deductible)
-      == (result.gain < wording.release(receipt, item.receipts, item, sheet.policy))
+      == (result.gain < wording.claimable_by(receipt, item, sheet.policy))
   }
 
   claim if sheet.items.has(item) and result.reason == :under_deductible {
@@ -131,7 +131,8 @@ fn reason_in_row(receipt: Receipt, item: Item, policy: Policy) -> Reason {
     :late => :late
     :before_fire => :before_fire
     :in_time if receipt.amount.units > listed => :spent_more
-    :in_time if wear == 0 => :not_worn
+    // An adjuster's value may leave a little withheld, though its wear rounds to nothing.
+    :in_time if wear == 0 and worth_of(item, policy) == item.cost() => :not_worn
     :in_time if receipt.amount.units < listed => :spent_less
     :in_time => :in_full
   }

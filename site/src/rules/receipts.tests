@@ -20,6 +20,13 @@ test "a receipt's worth is measured over the whole claim, and explained" {
   expect outcome([Item { ..chairs, price: none }], 100) == Outcome { gain: 0, reason: :not_counted }
 }
 
+test "a receipt is explained by what a value leaves withheld, even if its wear shows as 0%" {
+  expect outcome([Item { ..chairs, agreed_value: 599.76 }], 100)
+    == Outcome { gain: 4, reason: :in_full }
+  expect outcome([Item { ..chairs, agreed_value: each(600, 700) }], 100)
+    == Outcome { gain: 0, reason: :not_worn }
+}
+
 test "a row takes receipts for no more things than it has" {
   var sheet = sheet_of([chairs])
   receipt = Receipt { date: today, amount: 300, quantity: 3 }

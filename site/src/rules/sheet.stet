@@ -101,7 +101,14 @@ pub fn Sheet.duplicate(edit self, id: Int, room: Str? = none) -> ignorable Int? 
   }
 
   at = try @find(id)
-  var twin = Item { ..@items[at], receipts: [], agreed_wear: none, extended_to: none }
+  var twin = Item {
+    ..@items[at],
+    receipts: [],
+    agreed_wear: none,
+    agreed_value: none,
+    extended_to: none,
+  }
+
   if room is some(other) and other != twin.room {
     twin.room = other
     return @add(twin)

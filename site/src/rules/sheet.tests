@@ -48,6 +48,13 @@ test "a sheet reads back, unless it breaks its own rules" {
   expect json.try_decode<Sheet>("\{}") is none
 }
 
+test "a saved row can't have both the adjuster's wear and their value" {
+  saved = json.encode(furnished())
+  expect json.try_decode<Sheet>(saved.replace(`"id":2`, `"id":2,"agreed_value":9`)) is not none
+  both = saved.replace(`"id":2`, `"id":2,"agreed_wear":5,"agreed_value":9`)
+  expect json.try_decode<Sheet>(both) is none
+}
+
 test "whatever could be entered reads back" (items: List<Item>, policy: Policy) {
   var sheet = Sheet()
   sheet.policy = policy

@@ -1,7 +1,7 @@
 // What the policy owes for one row taken alone, before any limit or the deductible.
 import time { Date }
 import ./amounts { Amounts, Cents }
-import ./item { Item, Receipt, Years }
+import ./item { Item, Quantity, Receipt, Years }
 import ./policy { Policy }
 import ./wording
 
@@ -9,17 +9,32 @@ import ./wording
 pub type Wear = Int where 0 <= it <= 1000
 
 // A row with no age is taken to be as worn as the policy allows, so that a blank never raises the
-// estimate. This is none if the row has no category.
+// estimate. This is none if the row has no category, or has the adjuster's value and no price.
 pub fn wear_of(item: Item, policy: Policy) -> Wear? {
   claim if policy.find_category(item.category) is some(at) {
-    result == wording.wear_by_rule(item, policy.categories[at].yearly_wear, policy)
+    if item.agreed_value is none {
+      result == wording.wear_by_rule(item, policy.categories[at].yearly_wear, policy)
+    } else if result is some(wear) {
+      item.price is not none
+        and wording.comes_to(wear, wording.first_due(item, policy), wording.cost(item))
+    } else {
+      item.price is none
+    }
   } else {
     result is none
   }
 
-  claim if item.agreed_wear is none and result is some(wear) { wear <= policy.max_wear * 10 }
+  claim if item.agreed_wear is none and item.agreed_value is none and result is some(wear) {
+    wear <= policy.max_wear * 10
+  }
 
   category = try policy.category(item.category)
+  if item.agreed_value is some(value) {
+    if item.price is none { return none }
+    cost = item.cost()
+    return if value.units >= cost { 0 } else { rounded((cost - value.units) * 1000, cost) }
+  }
+
   if item.agreed_wear is some(percent) { return percent * 10 }
   if category.yearly_wear == 0 { return 0 }
   most = policy.max_wear * 10
@@ -39,6 +54,25 @@ fn after_wear(price: Cents, wear: Wear) -> Cents {
   claim result * 1000 - 500 <= price * (1000 - wear) < result * 1000 + 500
 
   (price * (1000 - wear) + 500) / 1000
+}
+
+// The worn value of the whole row. The adjuster's counts only up to the row's cost, since nothing
+// is paid more than it would cost to replace. This is none just when `wear_of` is.
+pub fn worth_of(item: Item, policy: Policy) -> Cents? {
+  claim (result else 0) == wording.first_due(item, policy) <= wording.cost(item)
+  claim (result is none) == (wear_of(item, policy) is none)
+
+  wear = try wear_of(item, policy)
+  if item.agreed_value is some(value) { return min(value.units, item.cost()) }
+  after_wear(item.price_each(), wear) * item.quantity
+}
+
+// Divides to the nearest whole number, and a half goes up.
+fn rounded(amount: Int, divisor: Int) -> Int {
+  require amount >= 0, divisor > 0
+  claim result == (2 * amount + divisor) / (2 * divisor)
+
+  (2 * amount + divisor) / (2 * divisor)
 }
 
 // The last day for replacing this row. An extension never shortens the time that the policy gives.
@@ -91,36 +125,46 @@ pub fn owed_for(item: Item, policy: Policy, today: Date) -> Amounts {
     result.first + result.claimable + result.recoverable == item.price_each() * item.quantity
   }
 
-  wear = wear_of(item, policy) else return Amounts {}
-  worth = after_wear(item.price_each(), wear)
-  withheld = if policy.pays_replacement { item.price_each() - worth } else { 0 }
+  worth = worth_of(item, policy) else return Amounts {}
+  withheld = if policy.pays_replacement { item.cost() - worth } else { 0 }
 
-  var claimable = 0, left: Int = item.quantity
+  // A thing's share of the adjuster's value may not be whole cents. So `parts` counts a cent as one
+  // part for each of the row's things, which makes a thing worth just `worth` parts.
+  var parts = 0, left: Int = item.quantity
   for at, receipt in item.receipts {
-    invariant 0 <= left <= item.quantity and 0 <= claimable <= withheld * (item.quantity - left)
-    invariant claimable <= item.receipts[..at].sum(counted => counted.amount.units)
+    invariant 0 <= left <= item.quantity and 0 <= parts <= withheld * (item.quantity - left)
+    invariant parts <= item.receipts[..at].sum(counted => counted.amount.units) * item.quantity
     invariant left == wording.unreplaced(item.receipts[..at], item, policy)
-    invariant claimable == wording.released(item.receipts[..at], item, policy)
+    invariant parts == wording.released(item.receipts[..at], item, policy)
     invariant if every it in item.receipts { it.amount.units >= item.price_each() * it.quantity } {
-      claimable == withheld * (item.quantity - left)
+      parts == withheld * (item.quantity - left)
     }
 
     if timing_of(receipt, item, policy) != :in_time { continue }
     count = min(receipt.quantity, left)
-    claimable += released_by(receipt, count, worth, withheld)
+    parts += released_by(receipt, count, item.quantity, worth, withheld)
     left -= count
   }
 
-  recoverable = if is_in_time(today, item, policy) { withheld * left } else { 0 }
-  Amounts { first: worth * item.quantity, claimable, recoverable }
+  to_come = if is_in_time(today, item, policy) { withheld * left } else { 0 }
+  claimable = rounded(parts, item.quantity)
+  recoverable = rounded(parts + to_come, item.quantity) - claimable
+  Amounts { first: worth, claimable, recoverable }
 }
 
 // A receipt releases what was spent beyond the first payment, up to what was withheld. Only `count`
 // of its things are on the row, which is fewer than it has if the quantity has since been lowered.
-fn released_by(receipt: Receipt, count: Size, worth: Cents, withheld: Cents) -> Cents {
+// `worth` and `withheld` are for all the row's `quantity` things. The result is in parts of a cent.
+fn released_by(
+  receipt: Receipt,
+  count: Size,
+  quantity: Quantity,
+  worth: Cents,
+  withheld: Cents,
+) -> Int {
   require count <= receipt.quantity
-  claim result <= withheld * count and result <= receipt.amount.units
+  claim 0 <= result <= withheld * count and result <= receipt.amount.units * quantity
 
   spent = receipt.amount.units * count / receipt.quantity
-  (spent - worth * count).clamp(0, withheld * count)
+  (spent * quantity - worth * count).clamp(0, withheld * count)
 }

@@ -21,17 +21,32 @@ pub spec fn wear_by_rule(item: Item, yearly_wear: Int, policy: Policy) -> Int {
   min((item.age?.units else 9990) * yearly_wear, policy.max_wear * 10)
 }
 
-// What one of the row's things was worth, to the nearest cent.
-pub spec fn worth_each(item: Item, policy: Policy) -> Int {
+// What the whole row was worth. The adjuster's value counts up to the row's cost. Without one, each
+// thing is worn to the nearest cent.
+pub spec fn first_due(item: Item, policy: Policy) -> Int {
   at = policy.find_category(item.category) else return 0
+  if item.agreed_value is some(value) { return min(value.units, cost(item)) }
   wear = wear_by_rule(item, policy.categories[at].yearly_wear, policy)
-  ((item.price?.units else 0) * (1000 - wear) + 500) / 1000
+  ((item.price?.units else 0) * (1000 - wear) + 500) / 1000 * item.quantity
 }
 
-// The wear on one of the row's things, if replacing it would get that back.
-pub spec fn withheld_each(item: Item, policy: Policy) -> Int {
+// The wear on the whole row, if replacing it would get that back.
+pub spec fn withheld(item: Item, policy: Policy) -> Int {
   if not policy.pays_replacement or policy.find_category(item.category) is none { return 0 }
-  (item.price?.units else 0) - worth_each(item, policy)
+  cost(item) - first_due(item, policy)
+}
+
+// True if `wear` is the share of `whole` that `worth` leaves out, to the nearest tenth of a
+// percent.
+pub spec fn comes_to(wear: Int, worth: Int, whole: Int) -> Bool {
+  if whole == 0 { return wear == 0 }
+  (2 * wear - 1) * whole <= 2000 * (whole - worth) < (2 * wear + 1) * whole
+}
+
+// A cent has as many parts as the row has things, so one thing's equal share of a sum is that many
+// parts. Half a cent goes to the family.
+pub spec fn nearest_cent(parts: Int, item: Item) -> Int {
+  (2 * parts + item.quantity) / (2 * item.quantity)
 }
 
 // A day is in time if it meets the policy's deadline or the row's extension, or if there's neither.
@@ -58,34 +73,39 @@ pub spec fn unreplaced(receipts: [Receipt], item: Item, policy: Policy) -> Int {
 }
 
 // What was spent beyond the worn value, up to what was withheld, on the things that the `earlier`
-// receipts left to be replaced.
+// receipts left to be replaced. It's in parts of a cent, and so is `released`.
 pub spec fn release(receipt: Receipt, earlier: [Receipt], item: Item, policy: Policy) -> Int {
   if not counts(receipt, item.extended_to, policy) { return 0 }
   things = min(receipt.quantity, unreplaced(earlier, item, policy))
-  beyond = receipt.amount.units * things / receipt.quantity - worth_each(item, policy) * things
-  min(max(beyond, 0), withheld_each(item, policy) * things)
+  spent = receipt.amount.units * things / receipt.quantity
+  beyond = spent * item.quantity - first_due(item, policy) * things
+  min(max(beyond, 0), withheld(item, policy) * things)
 }
 
 pub spec fn released(receipts: [Receipt], item: Item, policy: Policy) -> Int {
   claim result >= 0
-  claim if withheld_each(item, policy) == 0 { result == 0 }
+  claim if withheld(item, policy) == 0 { result == 0 }
 
   last = receipts.last() else return 0
   earlier = receipts[..receipts.size - 1]
   released(earlier, item, policy) + release(last, earlier, item, policy)
 }
 
-pub spec fn first_due(item: Item, policy: Policy) -> Int {
-  worth_each(item, policy) * item.quantity
-}
-
 pub spec fn claimable_due(item: Item, policy: Policy) -> Int {
-  released(item.receipts, item, policy)
+  nearest_cent(released(item.receipts, item, policy), item)
 }
 
+// How many more cents the row could claim, taken alone, if it had `receipt` too.
+pub spec fn claimable_by(receipt: Receipt, item: Item, policy: Policy) -> Int {
+  parts = released(item.receipts, item, policy) + release(receipt, item.receipts, item, policy)
+  nearest_cent(parts, item) - claimable_due(item, policy)
+}
+
+// How much more would be claimable once the rest of the row's things were replaced in full.
 pub spec fn recoverable_due(item: Item, policy: Policy, today: Date) -> Int {
   if not meets_deadline(today, item.extended_to, policy) { return 0 }
-  withheld_each(item, policy) * unreplaced(item.receipts, item, policy)
+  rest = withheld(item, policy) * unreplaced(item.receipts, item, policy)
+  nearest_cent(released(item.receipts, item, policy) + rest, item) - claimable_due(item, policy)
 }
 
 // What the row is owed by the end of `stage`, taken alone.

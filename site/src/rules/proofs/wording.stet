@@ -82,8 +82,8 @@ pub proof fn one_more_receipt(receipt: Receipt, item: Item, replaced: Item, poli
     replaced.receipts == item.receipts + [receipt]
   claim first_due(replaced, policy) == first_due(item, policy)
   claim claimable_due(replaced, policy)
-    == claimable_due(item, policy) + release(receipt, item.receipts, item, policy)
-  claim 0 <= release(receipt, item.receipts, item, policy) <= receipt.amount.units
+    == claimable_due(item, policy) + claimable_by(receipt, item, policy)
+  claim 0 <= claimable_by(receipt, item, policy) <= receipt.amount.units
 
   released_ignores_the_rows_receipts(replaced.receipts, item, replaced, policy)
 }
@@ -91,11 +91,11 @@ pub proof fn one_more_receipt(receipt: Receipt, item: Item, replaced: Item, poli
 // What the things that `receipts` replace are owed in all never falls as their worn value rises.
 proof fn less_wear_releases_enough(receipts: [Receipt], older: Item, newer: Item, policy: Policy) {
   require newer == Item { ..older, age: newer.age },
-    worth_each(older, policy) <= worth_each(newer, policy)
+    first_due(older, policy) <= first_due(newer, policy)
 
   spec replaced = older.quantity - unreplaced(receipts, older, policy)
-  claim worth_each(older, policy) * replaced + released(receipts, older, policy)
-    <= worth_each(newer, policy) * replaced + released(receipts, newer, policy)
+  claim first_due(older, policy) * replaced + released(receipts, older, policy)
+    <= first_due(newer, policy) * replaced + released(receipts, newer, policy)
 
   if receipts.last() is some(last) {
     spec earlier = receipts[..receipts.size - 1]
@@ -108,8 +108,8 @@ proof fn less_wear_releases_enough(receipts: [Receipt], older: Item, newer: Item
         0
       }
 
-    prove worth_each(older, policy) * things + release(last, earlier, older, policy)
-      <= worth_each(newer, policy) * things + release(last, earlier, newer, policy)
+    prove first_due(older, policy) * things + release(last, earlier, older, policy)
+      <= first_due(newer, policy) * things + release(last, earlier, newer, policy)
   }
 }
 
@@ -121,7 +121,7 @@ pub proof fn less_wear_is_owed_more(
   today: Date,
 ) {
   require newer == Item { ..older, age: newer.age },
-    worth_each(older, policy) <= worth_each(newer, policy)
+    first_due(older, policy) <= first_due(newer, policy)
   claim due(stage, older, policy, today) <= due(stage, newer, policy, today)
 
   less_wear_releases_enough(older.receipts, older, newer, policy)
