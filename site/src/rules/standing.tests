@@ -2,6 +2,7 @@
 // a store name of its own, and never looks at the marks that the code puts on them.
 import json
 import random
+import ./adjuster { enter_value }
 import ./helpers { today }
 import ./item { Receipt }
 import ./ledger { Payment, Request }
@@ -119,12 +120,14 @@ fn Model.correspond(edit self, edit sheet: Sheet, edit rng: random.Rng) {
 
 fn edit_a_row(edit sheet: Sheet, edit rng: random.Rng, edit draw: Draw, store: Text) {
   item = copy sheet.items[rng.below(sheet.items.size)]
-  match rng.below(8) {
+  match rng.below(11) {
     0 if item.receipts.first() is some(receipt) => remove_receipt(edit sheet, item.id, receipt)
     1 => sheet.update(Item { ..item, quantity: rng.below(6) + 1 })
     2 => sheet.update(Item { ..item, extended_to: days_ago(rng.below(5)) })
     3 => sheet.duplicate(item.id)
     4 if sheet.items.size > 1 => sheet.remove([item.id])
+    5 => enter_value(edit sheet, item.id, draw.value(item))
+    6 => enter_value(edit sheet, item.id, none)
     else => add_receipt(edit sheet, item.id, Receipt { ..draw.receipt(item), store })
   }
 }

@@ -1,5 +1,6 @@
 // All of one row's details. Each counts as soon as it's entered, as it does in the grid.
 import widgets/dialog
+import ../rules/adjuster { enter_value, enter_wear }
 import ../rules/estimate { Row }
 import ../rules/item { Item }
 import ../rules/valuation { wear_of }
@@ -109,22 +110,35 @@ view Agreements(item: Item) {
       "Adjuster's wear, in %"
       <input
         inputmode="numeric"
-        placeholder="Go by its age"
+        placeholder={if item.agreed_value is none { "Go by its age" } else { "Go by its value" }}
         value={item.agreed_wear}
-        on.change={change(item.id, it => it.agreed_wear = value)}
+        on.change={state.change(sheet => enter_wear(edit sheet, item.id, value))}
       />
     </label>
     <label>
-      "Deadline extended to"
-      <DateField date={item.extended_to} on.enter={change(item.id, it => it.extended_to = value)}/>
+      "Adjuster's value, in $"
+      <SumField
+        aria-label="Adjuster's value, in $"
+        placeholder="Whole row"
+        amount={item.agreed_value}
+        on.enter={state.change(sheet => enter_value(edit sheet, item.id, value))}
+      />
     </label>
   </div>
+  <label>
+    "Deadline extended to"
+    <DateField date={item.extended_to} on.enter={change(item.id, it => it.extended_to = value)}/>
+  </label>
 }
 
 view Working(row: Row) {
   <p class="outcome">
     if row.item.price is not none and wear_of(row.item, state.sheet.policy) is some(wear) {
-      "After {tenths(wear)}% wear, this row was worth {money(row.owed.first)}. "
+      if row.item.agreed_value is some(value) and value.units > row.item.cost() {
+        "A value counts only up to the cost, {money(row.owed.first)}. "
+      } else {
+        "After {tenths(wear)}% wear, this row was worth {money(row.owed.first)}. "
+      }
       "Its share of the limits and the deductible takes off {money(row.owed.first - row.paid.first)}."
     } else {
       "This row will count once it has a price and a category."

@@ -1,0 +1,131 @@
+// The adjuster's value. The claim begins with a first payment of $1,400, and $1,700 recoverable.
+import test_tabs { BrowserTab, css, open_tab, role }
+import ../rules/adjuster { enter_value }
+import ../rules/helpers as rule_helpers { chair_row, receive, sent_claim, sofa_row }
+import ../rules/policy { Dollars }
+import ../rules/sheet { Sheet }
+import ./helpers { column_texts, enter, figures, open_sheet, standing }
+
+with test_tabs
+
+const wear_field = "Adjuster's wear, in %"
+const value_field = "Adjuster's value, in $"
+
+fn valued(id: Int, value: Dollars) -> Sheet {
+  var sheet = sent_claim()
+  enter_value(edit sheet, id, value)
+  sheet
+}
+
+// The claim's rows are all in the bedroom.
+fn open_rows(sheet: Sheet) -> BrowserTab {
+  tab = open_sheet(sheet)
+  tab.click(css(".room b", text: "Bedroom"))
+  tab
+}
+
+fn set_detail(tab: BrowserTab, row: Str, field: Str, typed: Str) {
+  tab.click("Details of {row}")
+  tab.type(field, typed)
+  tab.click("Done")
+}
+
+// These are what's in the row's fields for the adjuster's wear and value.
+fn agreed(tab: BrowserTab, row: Str) -> List<Text> {
+  tab.click("Details of {row}")
+  shown: List<Text> = [tab.value(wear_field), tab.value(value_field)]
+  tab.click("Done")
+  shown
+}
+
+test "a family that has been paid the adjuster's value has nothing to chase" {
+  var sheet = sent_claim()
+  receive(edit sheet, 1533.33)
+  tab = open_rows(sheet)
+  tab.click("Details of Sofa")
+  enter(tab, value_field, "$1,133.33")
+  expect tab.has_text(css(".outcome"), "After 43.3% wear, this row was worth $1,133.33.")
+  tab.click("Done")
+  expect figures(tab)[..3] == ["$1,533.33", "$0.00", "$1,566.67"]
+  expect column_texts(tab, "wear") == ["40%", "43.3%", "50%"]
+  tab.click(role(:tab, "Payments"))
+  expect standing(tab) == ["$1,533.33", "$0.00", "$0.00", "$0.00"]
+  tab.click(css("[role=tab]:last-child"))
+  expect tab.texts(css(".risk strong")) == ["Time to replace things ends in 184 days"]
+
+  tab.click(role(:tab, "Belongings"))
+  set_detail(tab, "Sofa", value_field, "")
+  tab.click(role(:tab, "Payments"))
+  expect figures(tab)[0] == "$1,400.00"
+  expect standing(tab) == ["$1,533.33", "$0.00", "$0.00", "$133.33"]
+}
+
+test "a row's things share its value, and receipts release the rest" {
+  tab = open_rows(sent_claim())
+  set_detail(tab, "Chair", value_field, "420")
+  expect column_texts(tab, "wear")[2] == "30%"
+  expect figures(tab)[..3] == ["$1,520.00", "$0.00", "$1,580.00"]
+  for (spent, count, gain) in [(100, 1, "$30.00"), (170, 2, "$30.00"), (60, 1, "$0.00")] {
+    tab.click("Receipts for Chair")
+    tab.type("Total spent", "{spent}")
+    tab.type("How many it's for", "{count}")
+    tab.type("Bought on", "2027-01-20")
+    expect tab.texts(css(".outcome strong")) == ["You could claim {gain} more."]
+    tab.click("Add receipt")
+  }
+
+  expect figures(tab)[..3] == ["$1,520.00", "$60.00", "$1,460.00"]
+  tab.click(role(:tab, "Payments"))
+  tab.click("Prepare a request")
+  expect tab.texts(css(".asking strong")) == ["$60.00"]
+}
+
+test "a value may be $0, and one that isn't a sum is refused" {
+  tab = open_rows(sent_claim())
+  set_detail(tab, "Television", value_field, "$0")
+  for typed in ["-5", "abc"] {
+    tab.click("Details of Television")
+    enter(tab, value_field, typed)
+    tab.press("tab")
+    expect tab.screen().contains("{value_field}: This isn't valid.")
+    tab.click("Dismiss")
+    tab.click("Done")
+    expect agreed(tab, "Television") == ["", "0"]
+  }
+
+  expect column_texts(tab, "wear")[0] == "100%"
+  expect figures(tab)[..3] == ["$800.00", "$0.00", "$2,300.00"]
+  tab.click("Receipts for Television")
+  tab.type("Total spent", "1,000")
+  expect tab.texts(css(".outcome strong")) == ["You could claim $1,000.00 more."]
+}
+
+test "a value and a percent each clear the other, in one step for Undo" {
+  tab = open_rows(sent_claim())
+  set_detail(tab, "Sofa", wear_field, "43")
+  set_detail(tab, "Sofa", value_field, "abc")
+  expect figures(tab)[0] == "$1,540.00"
+  tab.click("Details of Sofa")
+  enter(tab, value_field, "$1,200")
+  expect tab.value(wear_field) == "" and figures(tab)[0] == "$1,600.00"
+  tab.click("Done")
+  tab.click("Undo")
+  expect agreed(tab, "Sofa") == ["43", ""] and figures(tab)[0] == "$1,540.00"
+  tab.click("Redo")
+  tab.click("Details of Sofa")
+  enter(tab, wear_field, "25")
+  expect tab.value(value_field) == "" and figures(tab)[0] == "$1,900.00"
+  tab.click("Done")
+  tab.click("Undo")
+  expect agreed(tab, "Sofa") == ["", "1200"]
+}
+
+test "the details say when a value is more than the row's cost, and keep it for a higher price" {
+  tab = open_rows(valued(sofa_row, 2200))
+  expect figures(tab)[..3] == ["$2,400.00", "$0.00", "$700.00"]
+  expect column_texts(tab, "wear")[1] == "0%"
+  tab.click("Details of Sofa")
+  expect tab.has_text(css(".outcome"), "A value counts only up to the cost, $2,000.00.")
+  enter(tab, "Price of one", "2500")
+  expect tab.has_text(css(".outcome"), "After 12% wear, this row was worth $2,200.00.")
+}
