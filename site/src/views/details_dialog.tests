@@ -1,10 +1,10 @@
 // The adjuster's value. The claim begins with a first payment of $1,400, and $1,700 recoverable.
 import test_tabs { BrowserTab, css, open_tab, role }
 import ../rules/adjuster { enter_value }
-import ../rules/helpers as rule_helpers { chair_row, receive, sent_claim, sofa_row }
+import ../rules/helpers as rule_helpers { receive, sent_claim, sofa_row }
 import ../rules/policy { Dollars }
 import ../rules/sheet { Sheet }
-import ./helpers { column_texts, enter, figures, open_sheet, standing }
+import ./helpers { column_texts, edit_cell, enter, figures, open_file, open_sheet, standing }
 
 with test_tabs
 
@@ -128,4 +128,102 @@ test "the details say when a value is more than the row's cost, and keep it for 
   expect tab.has_text(css(".outcome"), "A value counts only up to the cost, $2,000.00.")
   enter(tab, "Price of one", "2500")
   expect tab.has_text(css(".outcome"), "After 12% wear, this row was worth $2,200.00.")
+}
+
+test "a value stays as its row is corrected, and a copy doesn't have it" {
+  tab = open_rows(valued(sofa_row, 1200))
+  for age in ["9", "", "5"] {
+    set_detail(tab, "Sofa", "Age in years", age)
+    expect figures(tab)[0] == "$1,600.00"
+  }
+
+  edit_cell(tab, "$2,000.00", "2500")
+  expect figures(tab)[..3] == ["$1,600.00", "$0.00", "$2,000.00"]
+  expect column_texts(tab, "wear")[1] == "52%"
+  set_detail(tab, "Sofa", "Quantity", "2")
+  expect figures(tab)[0] == "$1,600.00" and agreed(tab, "Sofa") == ["", "1200"]
+  tab.click("Undo")
+  tab.click("Copy Sofa")
+  expect figures(tab)[0] == "$2,850.00"
+  expect column_texts(tab, "wear") == ["40%", "52%", "50%", "50%"]
+}
+
+test "a value comes under its category's limit, and is all that a cash value policy pays" {
+  var (limited, cash_value) = (valued(sofa_row, 1400), valued(sofa_row, 1400))
+  limited.policy.categories[0].limit = 1500
+  cash_value.policy.pays_replacement = false
+  expect figures(open_sheet(limited))[..3] == ["$1,600.00", "$0.00", "$400.00"]
+  expect figures(open_sheet(cash_value))[..3] == ["$1,800.00", "$0.00", "$0.00"]
+}
+
+test "a row with a value and no price asks for just its price, and shows no wear" {
+  tab = open_rows(valued(sofa_row, 1200))
+  set_detail(tab, "Sofa", "Price of one", "")
+  expect tab.texts(css("td .missing")) == ["Add price"]
+  expect column_texts(tab, "wear") == ["40%", "", "50%"] and figures(tab)[0] == "$400.00"
+  expect agreed(tab, "Sofa") == ["", "1200"]
+}
+
+test "a value outlasts a reload, and comes back from a backup" {
+  tab = open_rows(sent_claim())
+  set_detail(tab, "Sofa", value_field, "1133.33")
+  tab.reload()
+  expect figures(tab)[0] == "$1,533.33"
+  tab.click("Files")
+  tab.click("Download a backup")
+  tab.click("Start over")
+  tab.click("Clear it all")
+  expect figures(tab)[0] == "$0.00"
+  open_file(tab, tab.downloads()[0].text())
+  tab.click("Replace")
+  tab.click(css(".room b", text: "Bedroom"))
+  expect figures(tab)[0] == "$1,533.33" and agreed(tab, "Sofa") == ["", "1133.33"]
+}
+
+test "a backup from before there were values, and the example, have the figures that they had" {
+  backup = """
+    \{"policy":\{"family":"","claim_number":"","deductible":500.00,"overall_limit":50000.00,
+    "pays_replacement":true,"max_wear":80,"categories":[\{"name":"Furniture","yearly_wear":10},
+    \{"name":"Electronics","yearly_wear":20}],"fire_date":"2026-06-01","is_list_sent":true,
+    "list_sent_on":"2027-01-10","replace_by":"2027-09-01"},"rooms":["Den"],"items":[
+    \{"id":1,"room":"Den","name":"Television","category":"Electronics","quantity":1,"age":2.0,
+    "price":1000.00,"receipts":[]},
+    \{"id":2,"room":"Den","name":"Sofa","category":"Furniture","quantity":1,"age":5.0,
+    "price":2000.00,"agreed_wear":43,"receipts":[]},
+    \{"id":3,"room":"Den","name":"Chair","category":"Furniture","quantity":6,"age":5.0,
+    "price":100.00,"receipts":[]}],"ledger":\{"payments":[],"requests":[],"next_id":1},"next_id":4}
+    """
+  tab = open_tab("/")
+  open_file(tab, backup)
+  expect figures(tab)[0] == "$1,540.00" and agreed(tab, "Sofa") == ["43", ""]
+  tab.click("Files")
+  tab.click("Look at the example")
+  expect figures(tab)[0] == "$14,598.39"
+}
+
+test "the spreadsheet has the wear that a value comes to, and the printed list has neither" {
+  tab = open_sheet(valued(sofa_row, 1133.33))
+  tab.click("Files")
+  tab.click("Download a spreadsheet")
+  rows = tab.downloads()[0].text().replace(`"`, "").lines()
+  expect rows[2].starts_with("Bedroom,Sofa,Furniture,1,5.0,2000.00,2000.00,43.3,")
+  tab.click("List for your insurer")
+  expect tab.texts(css("dialog td")).filter(cell => cell != "").join("|")
+    == [
+      "Bedroom|Television|Electronics|1|2|$1,000.00|$1,000.00",
+      "Bedroom|Sofa|Furniture|1|5|$2,000.00|$2,000.00",
+      "Bedroom|Chair|Furniture|6|5|$100.00|$600.00",
+    ].join("|")
+}
+
+test "a percent and a value from two tabs leave the row with just the later one" {
+  (tab, other) = (open_rows(sent_claim()), open_tab("/"))
+  other.click(css(".room b", text: "Bedroom"))
+  tab.click("Details of Sofa")
+  other.click("Details of Sofa")
+  tab.type(value_field, "1200")
+  enter(other, wear_field, "25")
+  tab.press("enter")
+  expect other.value(wear_field) == "" and other.value(value_field) == "1200"
+  expect figures(tab)[0] == "$1,600.00" and figures(other)[0] == "$1,600.00"
 }
