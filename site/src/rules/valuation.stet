@@ -1,7 +1,7 @@
 // What the policy owes for one row taken alone, before any limit or the deductible.
 import time { Date }
 import ./amounts { Amounts, Cents }
-import ./item { Item, Quantity, Receipt, Years }
+import ./item { Item, Receipt, Years }
 import ./policy { Policy }
 import ./wording
 
@@ -142,29 +142,32 @@ pub fn owed_for(item: Item, policy: Policy, today: Date) -> Amounts {
 
     if timing_of(receipt, item, policy) != :in_time { continue }
     count = min(receipt.quantity, left)
-    parts += released_by(receipt, count, item.quantity, worth, withheld)
+    parts += released_by(receipt, count, item, worth, withheld)
     left -= count
   }
 
   to_come = if is_in_time(today, item, policy) { withheld * left } else { 0 }
   claimable = rounded(parts, item.quantity)
+  proof wording.rounding_keeps_the_gap(parts, 0, item.receipts.sum(it => it.amount.units), item)
   recoverable = rounded(parts + to_come, item.quantity) - claimable
   Amounts { first: worth, claimable, recoverable }
 }
 
 // A receipt releases what was spent beyond the first payment, up to what was withheld. Only `count`
 // of its things are on the row, which is fewer than it has if the quantity has since been lowered.
-// `worth` and `withheld` are for all the row's `quantity` things. The result is in parts of a cent.
-fn released_by(
-  receipt: Receipt,
-  count: Size,
-  quantity: Quantity,
-  worth: Cents,
-  withheld: Cents,
-) -> Int {
+// `worth` and `withheld` are for the whole row, and the result is in parts of a cent.
+fn released_by(receipt: Receipt, count: Size, item: Item, worth: Cents, withheld: Cents) -> Int {
   require count <= receipt.quantity
-  claim 0 <= result <= withheld * count and result <= receipt.amount.units * quantity
+  claim 0 <= result <= withheld * count and result <= receipt.amount.units * item.quantity
+  claim if worth + withheld == item.price_each() * item.quantity
+      and receipt.amount.units >= item.price_each() * receipt.quantity {
+    result == withheld * count
+  }
 
   spent = receipt.amount.units * count / receipt.quantity
-  (spent * quantity - worth * count).clamp(0, withheld * count)
+  prove if receipt.amount.units >= item.price_each() * receipt.quantity {
+    spent >= item.price_each() * count
+  }
+
+  (spent * item.quantity - worth * count).clamp(0, withheld * count)
 }

@@ -77,6 +77,12 @@ proof fn released_ignores_the_rows_receipts(
   }
 }
 
+// If `parts` is at most so many `cents` above `other`, it still is once they're rounded.
+pub proof fn rounding_keeps_the_gap(parts: Int, other: Int, cents: Int, item: Item) {
+  require parts >= 0, other >= 0, parts <= other + cents * item.quantity
+  claim nearest_cent(parts, item) <= nearest_cent(other, item) + cents
+}
+
 pub proof fn one_more_receipt(receipt: Receipt, item: Item, replaced: Item, policy: Policy) {
   require replaced == Item { ..item, receipts: replaced.receipts },
     replaced.receipts == item.receipts + [receipt]
@@ -85,7 +91,12 @@ pub proof fn one_more_receipt(receipt: Receipt, item: Item, replaced: Item, poli
     == claimable_due(item, policy) + claimable_by(receipt, item, policy)
   claim 0 <= claimable_by(receipt, item, policy) <= receipt.amount.units
 
+  spec before = released(item.receipts, item, policy)
+  spec after = before + release(receipt, item.receipts, item, policy)
   released_ignores_the_rows_receipts(replaced.receipts, item, replaced, policy)
+  prove 0 <= release(receipt, item.receipts, item, policy) <= receipt.amount.units * item.quantity
+  rounding_keeps_the_gap(before, after, 0, item)
+  rounding_keeps_the_gap(after, before, receipt.amount.units, item)
 }
 
 // What the things that `receipts` replace are owed in all never falls as their worn value rises.
@@ -124,7 +135,22 @@ pub proof fn less_wear_is_owed_more(
     first_due(older, policy) <= first_due(newer, policy)
   claim due(stage, older, policy, today) <= due(stage, newer, policy, today)
 
+  spec left = unreplaced(older.receipts, older, policy)
+  spec gained = first_due(newer, policy) - first_due(older, policy)
+  spec was = released(older.receipts, older, policy)
+  spec now = released(older.receipts, newer, policy)
   less_wear_releases_enough(older.receipts, older, newer, policy)
+  prove 0 <= left <= older.quantity
+  prove was <= now + gained * (older.quantity - left)
+  rounding_keeps_the_gap(was, now, gained, older)
+  prove withheld(older, policy) <= withheld(newer, policy) + gained
+  prove withheld(older, policy) * left <= withheld(newer, policy) * left + gained * left
+  rounding_keeps_the_gap(
+    was + withheld(older, policy) * left,
+    now + withheld(newer, policy) * left,
+    gained,
+    older,
+  )
 }
 
 pub proof fn more_time_pays_no_less(from: Date, to: Date, items: [Item], policy: Policy) {
