@@ -125,6 +125,13 @@ pub fn owed_for(item: Item, policy: Policy, today: Date) -> Amounts {
     result.first + result.claimable + result.recoverable == item.price_each() * item.quantity
   }
 
+  // The adjuster's value is kept to the cent, however many things share it.
+  claim if item.agreed_value is some(value)
+      and value.units <= wording.cost(item)
+      and policy.find_category(item.category) is not none {
+    result.first == value.units
+  }
+
   worth = worth_of(item, policy) else return Amounts {}
   withheld = if policy.pays_replacement { item.cost() - worth } else { 0 }
 
