@@ -140,6 +140,8 @@ pub fn owed_for(item: Item, policy: Policy, today: Date) -> Amounts {
   var parts = 0, left: Int = item.quantity
   for at, receipt in item.receipts {
     invariant 0 <= left <= item.quantity and 0 <= parts <= withheld * (item.quantity - left)
+
+    // No more has been released than was spent.
     invariant parts <= item.receipts[..at].sum(counted => counted.amount.units) * item.quantity
     invariant left == wording.unreplaced(item.receipts[..at], item, policy)
     invariant parts == wording.released(item.receipts[..at], item, policy)

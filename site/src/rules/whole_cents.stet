@@ -70,9 +70,6 @@ proof fn nothing_is_rounded(owed: Amounts, item: Item, policy: Policy, today: Da
   spec claimed = released(item.receipts, item, policy)
   spec rest = withheld_each(item, policy) * unreplaced(item.receipts, item, policy)
   parts_make_whole_cents(item.receipts, item, policy)
-  prove wording.withheld(item, policy) == withheld_each(item, policy) * item.quantity
-  prove wording.withheld(item, policy) * unreplaced(item.receipts, item, policy)
-    == rest * item.quantity
   prove wording.nearest_cent(claimed * item.quantity, item) == claimed
   prove wording.nearest_cent((claimed + rest) * item.quantity, item) == claimed + rest
 }
@@ -86,6 +83,8 @@ proof fn parts_make_whole_cents(receipts: [Receipt], item: Item, policy: Policy)
     parts_make_whole_cents(earlier, item, policy)
     prove wording.first_due(item, policy) == worth_each(item, policy) * item.quantity
     prove wording.withheld(item, policy) == withheld_each(item, policy) * item.quantity
+
+    // So the last receipt releases what it did before, counted in parts.
     prove wording.release(last, earlier, item, policy)
       == release(last, earlier, item, policy) * item.quantity
   }

@@ -95,7 +95,6 @@ pub proof fn one_more_receipt(receipt: Receipt, item: Item, replaced: Item, poli
   spec after = before + release(receipt, item.receipts, item, policy)
   released_ignores_the_rows_receipts(replaced.receipts, item, replaced, policy)
   prove 0 <= release(receipt, item.receipts, item, policy) <= receipt.amount.units * item.quantity
-  rounding_keeps_the_gap(before, after, 0, item)
   rounding_keeps_the_gap(after, before, receipt.amount.units, item)
 }
 
@@ -141,7 +140,6 @@ pub proof fn less_wear_is_owed_more(
   spec now = released(older.receipts, newer, policy)
   less_wear_releases_enough(older.receipts, older, newer, policy)
   prove 0 <= left <= older.quantity
-  prove was <= now + gained * (older.quantity - left)
   rounding_keeps_the_gap(was, now, gained, older)
   prove withheld(older, policy) <= withheld(newer, policy) + gained
   prove withheld(older, policy) * left <= withheld(newer, policy) * left + gained * left
