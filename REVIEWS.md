@@ -1,5 +1,62 @@
 # Reviews
 
+## 2027-01-08, a second look, of 750e5b8
+
+Four bugs were found, all in the Belongings grid. No sum was worked out wrongly from what the sheet held. The program hasn't changed since the review below, so its bug and its questions still stand.
+
+### What was tried
+
+All of it was on the built page, in Chromium, with keys and clicks sent one at a time.
+
+- To do and "You could claim" on 200 random sheets, against a model written for this review. All 865 stakes matched, as did their order, what's "Further off", and 162 receipts' worth.
+- Typing into the grid's cells, with and without a sort or a search. Its category filter, pasting names with quotes, and rooms and categories with odd or nearly equal names.
+- Typing, correcting and clearing dates, renaming and removing a category, and Undo and Redo past 100 steps.
+- Leaving the example in the middle of an edit, a frozen tab, Back after another tab's edit, and killing the browser just after a change.
+- On a phone's screen, double taps and scrolling through 300 rows. Printing long names and web addresses, from there and in dark mode too.
+
+Bugs 3 and 4 and the questions use TICKET.md's television, sofa and chairs.
+
+### Bug 1: typing "Jewelry" in a category cell saves Electronics
+
+**Input.** Start a sheet, and give Jewelry a $1,500 limit. Add a $6,000 "Bracelet", 10 years old, which gets no category. Click its "Add category" cell once, type `Jewelry`, and press Enter.
+
+**Right answer.** The row is Jewelry, so First payment is $1,500.00, with nothing recoverable. The page says "Click a cell and type to change it", and that's the category's exact name.
+
+**What it did.** It saved Electronics, with no message. First payment was $1,200.00, with $4,800.00 recoverable, so the bracelet was promised $6,000 in spite of the limit.
+
+Four of the 13 usual categories go wrong, at 40 ms a key and at 200. "Bedding and towels" also saves Electronics, "Books and toys" saves Bedding and towels, and "Art and collections" saves Appliances. Typing just `J` works, as does typing `Jewelry` in the form for a new row.
+
+### Bug 2: the "No category" filter finds no rows
+
+**Input.** Start a sheet. Add a $6,000 "Piano", which gets no category, and a "Sofa". Open the Category filter, and tick "No category".
+
+**Right answer.** The filter counts 1, and shows the piano. SPEC.md says that incomplete rows stay visible, and this is the filter for finding those that the estimate leaves out.
+
+**What it did.** It counted 0, and showed "No results", while the top of the page said "Includes $6,000.00 with no category yet". A family that checks this way is told that no row lacks one. It's the same in Whole house and on a phone. The named categories filter rightly.
+
+### Bug 3: in a sorted grid, clicking out of an edit can change the wrong row
+
+**Input.** Sort by Price each, which gives chairs, television, sofa. Click the chairs' price, and type `5000`. Without pressing Enter, click the television's price, type `900`, and press Enter.
+
+**Right answer.** The television is $900 and the sofa is still $2,000, since the television's cell was the one that was clicked. That's what happens if Enter is pressed before the click.
+
+**What it did.** The rows moved under the click, which selected both prices and left the cursor on the sofa's. The sofa became $900, and the television stayed at $1,000. Pressing Delete in place of typing blanked both prices. It happened with the mouse held still, for 20, 100 or 200 ms.
+
+### Bug 4: ticks and an unfinished edit cross from the example to the family's own rows
+
+**Input.** With your own sheet saved, look at the example. Tick all the rows of its living room, and choose "Go to my own sheet". Or type `12,50` as its sectional sofa's price, which is refused, and then go to your own sheet.
+
+**Right answer.** Nothing of yours is ticked or being edited. README.md says that the example "leaves your own alone".
+
+**What it did.** All three of the family's rows were ticked, with Delete offered. In the second case, the television's price was open for editing, with `12,50` in it and a message asking for a proper amount. Correcting it to `12.50` saved that over the television's $1,000. Nothing is saved without that further step.
+
+### For the owner to decide
+
+1. **Money that a sent receipt releases later never gets into a request.** Send the sofa's $2,400 receipt, which asks for $1,000, and record full payment. Then raise the sofa's price to $2,400, as the receipt's dialog advises. The extra $400 is "Waiting on the insurer", who was never asked for it, and Payments says "There's nothing to send". It follows README.md's "The figures always follow today's sheet".
+2. **After an edit that takes a row out of a search, Tab goes on in another row.** Search for "furn". In the sofa's category, type `E`, Tab, `2` and Enter. The sofa becomes Electronics, and it's the chairs whose quantity becomes 2.
+3. **Ctrl+D leaves the cursor on the original.** Copy the sofa that way and type "Loveseat", and it's the original that's renamed. The two rows look alike, but the original is the one with any receipts and adjuster's value.
+4. **A refused cell is dropped on leaving the room.** Type `12,50` as a price, and click another room. The old price stays, and no message is left to say so.
+
 ## 2027-01-08, of bc10229
 
 One bug was found, in Undo. No figure was found to be wrong.
