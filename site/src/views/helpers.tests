@@ -1,5 +1,5 @@
 import json
-import test_tabs { BrowserTab, css, open_tab, role }
+import test_tabs { BrowserTab, css, in_row, open_tab, role }
 import time
 import ../rules/helpers { chairs, ring, television, terms }
 import ../rules/item { Item }
@@ -39,6 +39,14 @@ pub fn edit_cell(tab: BrowserTab, shown: Str, typed: Str) {
   tab.double_click(css("td", text: shown))
   tab.type(css("td input:focus, td select:focus"), typed)
   tab.press("enter")
+}
+
+// The cell of the row that has this name.
+pub fn cell_of(name: Str, field: Str) -> Text { in_row(name, css("td.cell-{field}")) }
+
+// Presses a key for each character, wherever the focus is.
+pub fn press_each(tab: BrowserTab, text: Str) {
+  for char in text.chars { tab.press(if char == ' ' { "space" } else { "{char}" }) }
 }
 
 pub fn enter(tab: BrowserTab, field: Str, typed: Str) {

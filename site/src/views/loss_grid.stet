@@ -22,7 +22,7 @@ fn columns_for(categories: [Text]) -> List<Column> {
   [
     column("name", "Item", width: 190, cell_class: "cell-name"),
     column("room", "Room", hidden: true),
-    column("category", "Category", options: options, width: 148),
+    column("category", "Category", options: options, width: 148, cell_class: "cell-category"),
     number_column("quantity", "Qty", 60),
     number_column("age", "Age", 84),
     number_column("price", "Price each", 104),
