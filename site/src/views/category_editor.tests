@@ -1,5 +1,9 @@
-import test_tabs { BrowserTab }
+import json
+import random
+import test_tabs { BrowserTab, wait }
+import unicode
 import ../rules/item { Item }
+import ../rules/policy { Category }
 import ../rules/sheet { Sheet }
 import ./helpers { cell_of, column_texts, figures, open_sheet, press_each }
 
@@ -47,4 +51,55 @@ test "a whole name comes before the start of another, and other text is refused"
   expect tab.screen().contains("isn't one of the choices")
   tab.press("escape")
   expect column_texts(tab, "category") == ["Books and toys"]
+}
+
+test "every usual name chooses its own category, in any capitals and at any speed" {
+  set_time_limit(5m)
+  tab = open_sheet(with_bracelet())
+  for at, name in with_bracelet().policy.category_names() {
+    tab.click(cell_of("Bracelet", "category"))
+    for char in [name, name.upper_ascii(), name.lower_ascii()][at % 3].chars {
+      press_each(tab, "{char}")
+      if at % 2 == 0 { wait(2s) }
+    }
+
+    tab.press("enter")
+    expect column_texts(tab, "category") == [name]
+  }
+}
+
+// With so few words, names often start alike, or differ only in their capitals.
+fn drawn_name(edit rng: random.Rng) -> Text {
+  words = ["Art", "art", "Arts", "No", "No category", "TV"]
+  List.filled_by(rng.below(2) + 1, _ => Text(words[rng.below(words.size)])).join(" ")
+}
+
+test "whatever is typed, a row gets just the category that it names, or stays as it was" {
+  set_time_limit(5m)
+  tab = open_sheet(with_bracelet())
+  var rng = random.new(1)
+  for _ in 0..8 {
+    var sheet = with_bracelet(), names: List<Text> = ["Jewelry"]
+    for _ in 0..5 { names.push_unique(drawn_name(edit rng)) }
+
+    sheet.policy.categories = names.map(name => Category { name })
+    sheet.update(Item { ..sheet.items[0], category: "Jewelry" })
+    for _ in 0..5 {
+      tab.store(:unsent, "sheet", json.encode(sheet))
+      name = if rng.below(4) == 0 { drawn_name(edit rng) } else { names[rng.below(names.size)] }
+      start = name.first_chars(rng.below(name.size * 2) + 1).trim()
+      typed = if rng.below(2) == 0 { start.upper_ascii() } else { Text(start) }
+      lower = unicode.lower(typed)
+      matches = names.filter(it => it == typed)
+        + names.filter(it => unicode.lower(it) == lower)
+        + names.filter(it => unicode.lower(it).starts_with(lower))
+
+      _ = after_typing(tab, typed, last_key: ["enter", "tab"][rng.below(2)])
+      is_refused = matches.is_empty() and lower != "no category"
+      expect tab.screen().contains("isn't one of the choices") == is_refused
+      tab.press("escape")
+      expect column_texts(tab, "category")[0]
+        == (matches.first() else if is_refused { "Jewelry" } else { "Add category" })
+    }
+  }
 }
