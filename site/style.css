@@ -40,6 +40,8 @@ html, body { background: var(--paper); }
 form + .grid-tools { padding-top: 0.85rem; border-top: 1px solid var(--border); }
 /* A press focuses the grid, and the page would jump to show all of it. This margin makes it count as in view. */
 .loss-grid:hover, .loss-grid:hover [role="grid"] { scroll-margin-block: 100vh; }
+.loss-grid [role="option"][aria-checked="true"] { background: var(--primary); color: var(--primary-foreground); }
+.loss-grid .category-hint { pointer-events: none; }
 .loss-grid td:has(.row-buttons) { padding-block: 0; }
 /* A table takes an inline width from its columns, which is too wide for a phone. */
 :is(.loss-cards, .categories) table { width: 100% !important; min-width: 0 !important; }

@@ -1,6 +1,6 @@
 import json
 import random
-import test_tabs { BrowserTab, wait }
+import test_tabs { BrowserTab, css, wait }
 import unicode
 import ../rules/item { Item }
 import ../rules/policy { Category }
@@ -51,6 +51,76 @@ test "a whole name comes before the start of another, and other text is refused"
   expect tab.screen().contains("isn't one of the choices")
   tab.press("escape")
   expect column_texts(tab, "category") == ["Books and toys"]
+}
+
+fn listed(name: Str) -> Text { css("td [role=option]", text: name) }
+
+test "a category is still picked with the mouse, and the keys go on from there" {
+  tab = open_sheet(with_bracelet())
+  tab.double_click(cell_of("Bracelet", "category"))
+  tab.click(listed("Jewelry"))
+  for key in ["right", "3", "enter"] { tab.press(key) }
+
+  expect column_texts(tab, "category") == ["Jewelry"] and column_texts(tab, "quantity") == ["3"]
+  tab.double_click(cell_of("Bracelet", "category"))
+  tab.click(listed("No category"))
+  expect column_texts(tab, "category") == ["Add category"]
+}
+
+test "the arrows go on from the row's category, or from what has been typed" {
+  tab = open_sheet(with_bracelet())
+  for (keys, category) in [
+    ("enter down down enter", "Art and collections"),
+    ("enter up enter", "Appliances"),
+    ("J down enter", "Kitchenware"),
+    ("enter T o enter", "Tools"),
+    ("W down enter", "Work equipment"),
+    ("enter enter", "Work equipment"),
+    ("J escape", "Work equipment"),
+    ("J backspace enter", "Add category"),
+  ] {
+    tab.click(cell_of("Bracelet", "category"))
+    for key in keys.words() { tab.press(key) }
+
+    expect column_texts(tab, "category") == [category]
+  }
+}
+
+test "a pointer that rests on the list doesn't change what Enter keeps" {
+  tab = open_sheet(with_bracelet())
+  tab.click(cell_of("Bracelet", "category"))
+  for key in ["H", "down"] { tab.press(key) }
+
+  tab.hover(listed("Household"))
+  expect tab.texts(css("td [aria-checked=true]")) == ["Jewelry"]
+  tab.press("enter")
+  expect column_texts(tab, "category") == ["Jewelry"]
+}
+
+test "a click on the row below reaches it, though a name is being typed" {
+  var sheet = with_bracelet()
+  sheet.add(Item { room: "Living room", name: "Drill" })
+  tab = open_sheet(sheet)
+  tab.click(cell_of("Bracelet", "category"))
+  press_each(tab, "Jew")
+  expect tab.texts(css(".category-hint")) == ["Jewelry"]
+  tab.click(cell_of("Drill", "category"))
+  press_each(tab, "Too")
+  tab.press("enter")
+  expect column_texts(tab, "category") == ["Jewelry", "Tools"]
+}
+
+test "a click on another cell keeps a name, and says that other text wasn't kept" {
+  tab = open_sheet(with_bracelet())
+  for text in ["Tools", "Jewels"] {
+    tab.click(cell_of("Bracelet", "category"))
+    press_each(tab, text)
+    expect tab.is_visible("No category starts with that.") == (text == "Jewels")
+    tab.click(cell_of("Bracelet", "price"))
+    expect column_texts(tab, "category") == ["Tools"]
+  }
+
+  expect tab.is_visible("“Jewels” wasn't kept.")
 }
 
 test "every usual name chooses its own category, in any capitals and at any speed" {

@@ -1,4 +1,5 @@
 // The spreadsheet of one room, or of the whole house. On a phone, its rows are cards.
+import browser
 import extra/data_table { Column, FilterOption, column }
 import extra/data_table/cells
 import extra/data_table/grid
@@ -7,6 +8,7 @@ import widgets/toasts
 import ../rules/lines { Line, in_room, store_line }
 import ../state
 import ./add_row { AddRow, Prompts }
+import ./category_editor { CategoryEditor, hear_first_keys, no_category }
 import ./device
 import ./grid_cells { CardCell, Cell, payment }
 import ./row_actions { TickedActions, copy_rows }
@@ -17,8 +19,11 @@ const nothing_yet = "Nothing is listed here yet. Picture yourself in the doorway
 const copy_command = shortcuts.Command { id: 0, label: "Copy this row", keys: "mod+d" }
 
 fn columns_for(categories: [Text]) -> List<Column> {
-  blank = FilterOption { value: "", label: "No category" }
-  options = [blank] + categories.map(name => FilterOption { value: name, label: name })
+  var options: List<FilterOption> = [FilterOption { value: "", label: no_category }]
+  for name in categories {
+    options.push_unique(FilterOption { value: name, label: name })
+  }
+
   [
     column("name", "Item", width: 190, cell_class: "cell-name"),
     column("room", "Room", hidden: true),
@@ -132,8 +137,16 @@ view Spreadsheet(table: data_table.table<Line>, is_grouped: Bool, rows_added: In
     class="pin-first loss-grid"
     empty={nothing_yet}
     cell={Cell}
+    on.mount={hear_first_keys(element)}
     on.keydown={press(event)}
   >
+    view editor(editing) {
+      if editing.column.field == "category" {
+        <CategoryEditor cursor={@cursor} editing={editing}/>
+      } else {
+        <grid.Editor cursor={@cursor} editing={editing}/>
+      }
+    }
     view subtotal(group, field) {
       if field is "first" | "claimable" | "recoverable" {
         <span class="subtotal">
