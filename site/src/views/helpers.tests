@@ -1,7 +1,7 @@
 import json
 import test_tabs { BrowserTab, css, in_row, open_tab, role }
 import time
-import ../rules/helpers { chairs, ring, television, terms }
+import ../rules/helpers { chairs, ring, sent_claim, television, terms }
 import ../rules/item { Item }
 import ../rules/policy { Policy }
 import ../rules/sheet { Sheet }
@@ -21,6 +21,14 @@ pub fn small_house() -> Sheet {
   sheet.add(Item { ..chairs, room: "Living room" })
   sheet.add(Item { ..television, room: "Living room" })
   sheet.add(Item { ..ring, room: "Bedroom" })
+  sheet
+}
+
+// It has a television, a sofa and chairs. The first payment is $1,400, and $1,700 is recoverable.
+pub fn living_room() -> Sheet {
+  var sheet = sent_claim()
+  for item in copy sheet.items { sheet.update(Item { ..item, room: "Living room" }) }
+
   sheet
 }
 
