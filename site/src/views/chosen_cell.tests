@@ -1,5 +1,13 @@
+import json
+import random
 import test_tabs { BrowserTab, css }
-import ./helpers { cell_of, column_texts, figures, living_room, open_sheet, press_each }
+import ../rules/helpers as rule_helpers { on_easy_terms }
+import ../rules/item { Item }
+import ../rules/policy { Usd }
+import ../rules/sheet { Sheet }
+import ./helpers {
+  cell_of, column_texts, figures, living_room, open_file, open_sheet, press_each, small_house,
+}
 
 with test_tabs
 
@@ -47,4 +55,123 @@ test "typing doesn't go on in the next row when an edit takes its own out of a s
   tab.type("Search", "")
   expect column_texts(tab, "category") == ["Electronics", "Electronics", "Furniture"]
   expect column_texts(tab, "quantity") == ["1", "1", "6"]
+}
+
+// Sorted by price, they're in this order.
+const names: List<Text> = ["Bed", "Cot", "Desk", "Pew"]
+
+fn four_rows() -> Sheet {
+  on_easy_terms(List.filled_by(4, at => {
+    Item { name: names[at], category: "Furniture", age: 1, price: Usd.units(100_00 * (at + 1)) }
+  }))
+}
+
+fn saved(tab: BrowserTab) -> Sheet { json.decode<Sheet>(tab.stored(:unsent, "sheet") else "") }
+
+// An edit moves its row to an end of the grid, or takes it out of the search.
+table Upset | field: Str | typed: Str {
+  to_top    | "price"    | "5"
+  to_bottom | "price"    | "900"
+  out       | "category" | "E"
+}
+
+type Exit = tab_key | enter_key | click | double_click | delete_key | paste | other_tab
+
+// Makes the edit in row `at`, and returns the row that's chosen once it has been left that way.
+fn leave(exit: Exit, upset: Upset, at: Int, other: Int, tab: BrowserTab) -> Int {
+  tab.click(cell_of(names[at], upset.field))
+  if exit is :tab_key | :enter_key | :click | :double_click { press_each(tab, upset.typed) }
+  match exit {
+    :tab_key => tab.press("tab")
+    :enter_key => tab.press("enter")
+    :click => tab.click(cell_of(names[other], "age"))
+    :double_click => tab.double_click(cell_of(names[other], "age"))
+    :delete_key => tab.press("delete")
+    :paste => tab.paste(css("[role=grid]"), if upset == :out { "Jewelry" } else { upset.typed })
+    :other_tab => {
+      var sheet = four_rows()
+      sheet.update(match upset {
+        :to_top => Item { ..sheet.items[at], price: 5 }
+        :to_bottom => Item { ..sheet.items[at], price: 900 }
+        :out => Item { ..sheet.items[at], category: "" }
+      })
+
+      tab.store(:unsent, "sheet", json.encode(sheet))
+    }
+  }
+
+  match exit {
+    :enter_key => min(at + 1, 3)
+    :click | :double_click => other
+    else => at
+  }
+}
+
+test "however rows move or go, typing changes the chosen row if it's showing, and never another" {
+  set_time_limit(10m)
+  tab = open_sheet(four_rows())
+  var rng = random.new(3)
+  for exit in Exit.all {
+    for upset in [Upset.to_top, :to_bottom, :out, :out] {
+      tab.store(:unsent, "sheet", json.encode(four_rows()))
+      tab.reload()
+      tab.click(css(".room b", text: ["Bedroom", "Whole house"][rng.below(2)]))
+      tab.click(css("th button", text: "Price each"))
+      tab.type("Search", "furn")
+      (at, other) = (rng.below(4), rng.below(4))
+      chosen = leave(exit, upset, at, other, tab)
+
+      // Whichever column the cursor is in, this leaves it in one that takes a number.
+      before = saved(tab)
+      if exit != :double_click {
+        tab.press(if upset == :out { "right" } else { "left" })
+      }
+
+      for key in ["7", "enter"] { tab.press(key) }
+
+      changed = saved(tab).items.filter(item => not before.items.has(item)).map(item => item.name)
+      has_gone = upset == :out and chosen == at
+      expect changed == if has_gone { [] } else { [names[chosen]] }
+    }
+  }
+}
+
+test "a block doesn't take in rows that move into it" {
+  tab = open_sheet(four_rows())
+  tab.click(css(".room b", text: "Bedroom"))
+  tab.click(css("th button", text: "Price each"))
+  tab.click(cell_of("Bed", "price"))
+  tab.press("shift+down")
+  tab.paste(css("[role=grid]"), "5\n900")
+  tab.press("delete")
+  expect saved(tab).items[2..] == four_rows().items[2..]
+}
+
+type Swap = own_sheet | backup | undo
+
+test "an unfinished edit doesn't pass to the row of another sheet that takes its place" {
+  swap = each(Swap.all)
+  tab = open_sheet(living_room())
+  if swap == :own_sheet {
+    tab.click("Files")
+    tab.click("Look at the example")
+  } else if swap == :undo {
+    open_file(tab, json.encode(small_house()))
+    tab.click("Replace")
+  }
+
+  tab.click(css("tbody tr:first-of-type td.cell-price"))
+  press_each(tab, "12,50")
+  tab.press("enter")
+  expect tab.count(css("td [aria-invalid=true]")) == 1
+  match swap {
+    :own_sheet => tab.click("Go to my own sheet")
+    :undo => tab.click("Undo")
+    :backup => {
+      open_file(tab, json.encode(small_house()))
+      tab.click("Replace")
+    }
+  }
+
+  expect column_texts(tab, "price")[0] == if swap == :backup { "$100.00" } else { "$1,000.00" }
 }
