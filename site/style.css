@@ -42,6 +42,7 @@ form + .grid-tools { padding-top: 0.85rem; border-top: 1px solid var(--border); 
 .loss-grid:hover, .loss-grid:hover [role="grid"] { scroll-margin-block: 100vh; }
 .loss-grid [role="option"][aria-checked="true"] { background: var(--primary); color: var(--primary-foreground); }
 .loss-grid .category-hint { pointer-events: none; }
+.loss-grid.is-lost td[aria-selected="true"] { outline: none; box-shadow: none; }
 .loss-grid td:has(.row-buttons) { padding-block: 0; }
 /* A table takes an inline width from its columns, which is too wide for a phone. */
 :is(.loss-cards, .categories) table { width: 100% !important; min-width: 0 !important; }

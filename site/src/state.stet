@@ -19,6 +19,9 @@ var history = undo.History<Sheet>.new(max_steps: 100)
 var example: Sheet? = none
 pub var today = local_today()
 
+// This grows whenever the whole sheet may have become another, whose rows have the same ids.
+pub var swaps = 0
+
 pub live sheet = @example else @saved.value
 pub live estimate = estimates.estimate(@sheet.items, @sheet.policy, @today)
 pub live rows = @estimate.rows()
@@ -59,16 +62,19 @@ pub fn redo_change() {
 }
 
 fn show(version: Sheet) {
+  @swaps += 1
   if @is_example { @example = version } else { @saved.set(version) }
 }
 
 pub fn open_example() {
   @example = example_sheet(@today)
+  @swaps += 1
   @history.clear()
 }
 
 pub fn open_own_sheet() {
   @example = none
+  @swaps += 1
   @history.clear()
   if @saved.found is none { @saved.set(Sheet()) }
 }

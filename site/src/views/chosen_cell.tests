@@ -57,6 +57,62 @@ test "typing doesn't go on in the next row when an edit takes its own out of a s
   expect column_texts(tab, "quantity") == ["1", "1", "6"]
 }
 
+test "with no cell chosen, no key changes, ticks, copies or opens a row, and a message says so" {
+  tab = after_the_sofa_goes()
+  before = saved(tab)
+  for key in "2 tab right 3 space enter enter f2 4 enter delete backspace ctrl+d".words() {
+    tab.press(key)
+  }
+
+  tab.paste(css("[role=grid]"), "9")
+  expect saved(tab) == before and tab.is_focused(css("[role=grid]"))
+  expect not tab.is_checked("Select Chair") and tab.count(css("dialog[open]")) == 0
+  expect tab.count(css(".toast"), showing: "No cell is chosen") == 1
+  tab.press("ctrl+z")
+  expect column_texts(tab, "name") == ["Sofa", "Chair"]
+}
+
+test "a click, Down or Up chooses a cell again" {
+  tab = open_sheet(four_rows())
+  tab.click(css(".room b", text: "Bedroom"))
+  tab.type("Search", "furn")
+  tab.click(cell_of("Cot", "category"))
+  for key in ["E", "tab"] { tab.press(key) }
+
+  way = each("click", "down", "up")
+  if way == "click" { tab.click(cell_of("Desk", "quantity")) } else { tab.press(way) }
+  for key in ["2", "enter"] { tab.press(key) }
+
+  expect column_texts(tab, "quantity")
+    == if way == "up" { ["2", "1", "1"] } else { ["1", "2", "1"] }
+}
+
+test "a search that hides the cursor's row leaves a cell for the keys to start from" {
+  tab = open_sheet(living_room())
+  tab.type("Search", "chair")
+  tab.focus(css("[role=grid]"))
+  for key in ["X", "enter"] { tab.press(key) }
+
+  expect saved(tab).items.map(item => item.name) == ["Television", "Sofa", "X"]
+}
+
+test "a drag out of an edit selects a block, if the rows stay where they are" {
+  tab = open_sheet(living_room())
+  tab.click(cell_of("Chair", "price"))
+  press_each(tab, "5000")
+  tab.drag(cell_of("Television", "price"), cell_of("Sofa", "price"))
+  expect selected(tab) == ["$1,000.00", "$2,000.00"]
+}
+
+test "a click out of an edit stays on its row when a warning pushes the grid down" {
+  tab = open_sheet(living_room())
+  tab.set_storage_full(true)
+  tab.click(cell_of("Television", "price"))
+  press_each(tab, "900")
+  tab.click(cell_of("Chair", "price"))
+  expect tab.screen().contains("couldn't be saved") and selected(tab) == ["$100.00"]
+}
+
 // Sorted by price, they're in this order.
 const names: List<Text> = ["Bed", "Cot", "Desk", "Pew"]
 
@@ -85,7 +141,7 @@ fn leave(exit: Exit, upset: Upset, at: Int, other: Int, tab: BrowserTab) -> Int 
     :tab_key => tab.press("tab")
     :enter_key => tab.press("enter")
     :click => tab.click(cell_of(names[other], "age"))
-    :double_click => tab.double_click(cell_of(names[other], "age"))
+    :double_click => tab.double_click(cell_of(names[other], "quantity"))
     :delete_key => tab.press("delete")
     :paste => tab.paste(css("[role=grid]"), if upset == :out { "Jewelry" } else { upset.typed })
     :other_tab => {

@@ -54,7 +54,9 @@ pub fn cell_of(name: Str, field: Str) -> Text { in_row(name, css("td.cell-{field
 
 // Presses a key for each character, wherever the focus is.
 pub fn press_each(tab: BrowserTab, text: Str) {
-  for char in text.chars { tab.press(if char == ' ' { "space" } else { "{char}" }) }
+  for char in text.chars {
+    tab.press(if char == ' ' { "space" } else { "{char}" })
+  }
 }
 
 pub fn enter(tab: BrowserTab, field: Str, typed: Str) {

@@ -9,6 +9,7 @@ import ../rules/lines { Line, in_room, store_line }
 import ../state
 import ./add_row { AddRow, Prompts }
 import ./category_editor { CategoryEditor, hear_first_keys, no_category }
+import ./chosen_cell { chosen_cell }
 import ./device
 import ./grid_cells { CardCell, Cell, payment }
 import ./row_actions { TickedActions, copy_rows }
@@ -102,9 +103,9 @@ view Toolbar(table: data_table.table<Line>) {
 // The cursor goes to the last row whenever `rows_added` grows.
 view Spreadsheet(table: data_table.table<Line>, is_grouped: Bool, rows_added: Int) {
   var listener = shortcuts.Listener()
-  live cursor = grid.cursor(
+  live chosen = chosen_cell(
     table,
-    can_edit: (_, field) => is_typed(field),
+    can_edit: field => is_typed(field),
     group_by: if is_grouped { "room" } else { "" },
     on.edit: store(value),
     on.open: open(value),
@@ -114,37 +115,44 @@ view Spreadsheet(table: data_table.table<Line>, is_grouped: Bool, rows_added: In
     run while rows_added > 0
     restart on rows_added
 
-    line = @cursor.lines.find_where(it => it.position() == table.records.size - 1) else return
-    @cursor.go_to(cells.Cell { line, column: 0 })
+    line =
+      @chosen.cursor.lines.find_where(it => it.position() == table.records.size - 1) else return
+    @chosen.go_to(cells.Cell { line, column: 0 })
   }
 
   fn open(line: Line) {
-    is_on_buttons = @cursor.cell?.column == table.visible_columns.size - 1
+    is_on_buttons = @chosen.cursor.cell?.column == table.visible_columns.size - 1
     if is_on_buttons { open_receipts(line.id) } else { open_details(line.id) }
   }
 
   fn press(key: KeyEvent) {
-    if @listener.press(key, [copy_command]) is none or @cursor.editing is not none { return }
-    cell = @cursor.cell else return
-    position = @cursor.lines[cell.line].position() else return
+    if @listener.press(key, [copy_command]) is none or @chosen.cursor.editing is not none { return }
+    if @chosen.is_lost { return }
+    cell = @chosen.cursor.cell else return
+    position = @chosen.cursor.lines[cell.line].position() else return
     if table.row_at(position) is some(row) { copy_rows([row.record.id]) }
   }
 
   <grid.Grid
     table={table}
-    cursor={@cursor}
+    cursor={@chosen.cursor}
     label="Belongings"
     class="pin-first loss-grid"
     empty={nothing_yet}
     cell={Cell}
-    on.mount={hear_first_keys(element)}
+    class.is-lost={@chosen.is_lost}
+    on.mount={
+      hear_first_keys(element)
+      @chosen.hear_keys(element)
+    }
+    on.mousedown={@chosen.point(event)}
     on.keydown={press(event)}
   >
     view editor(editing) {
       if editing.column.field == "category" {
-        <CategoryEditor cursor={@cursor} editing={editing}/>
+        <CategoryEditor cursor={@chosen.cursor} editing={editing}/>
       } else {
-        <grid.Editor cursor={@cursor} editing={editing}/>
+        <grid.Editor cursor={@chosen.cursor} editing={editing}/>
       }
     }
     view subtotal(group, field) {
