@@ -2,10 +2,12 @@ import json
 import test_tabs { BrowserTab, css, open_tab, role, wait }
 import ../rules/helpers as rule_helpers { day, on_easy_terms, ring }
 import ../rules/item { Item, Receipt }
-import ../rules/policy { Category }
+import ../rules/policy { Category, Dollars }
 import ../rules/receipts { add_receipt }
 import ../rules/sheet { Sheet }
-import ./helpers { column_texts, enter, figures, in_days, open_file, open_sheet, small_house }
+import ./helpers {
+  column_texts, enter, figures, in_days, living_room, open_file, open_sheet, small_house,
+}
 
 with test_tabs
 
@@ -38,6 +40,51 @@ test "a sheet is replaced only by a real backup, after a yes, and Undo brings it
   expect figures(tab)[0] == "$0.00"
   tab.click("Undo")
   expect figures(tab)[0] == "$2,060.00"
+}
+
+fn with_only(name: Str, price: Dollars) -> Sheet {
+  var sheet = living_room()
+  sheet.remove([1, 2, 3])
+  sheet.add(Item { room: "Living room", name, category: "Furniture", age: 0, price })
+  sheet
+}
+
+fn restore(tab: BrowserTab, backup: Sheet) {
+  open_file(tab, json.encode(backup))
+  tab.click("Replace")
+}
+
+fn clear_it_all(tab: BrowserTab) {
+  tab.click("Files")
+  tab.click("Start over")
+  tab.click("Clear it all")
+}
+
+fn first_payment_after(button: Str, tab: BrowserTab) -> Text {
+  tab.click(button)
+  figures(tab)[0]
+}
+
+test "Undo goes back through two wrong backups, and the edit before them" {
+  tab = open_sheet(living_room())
+  tab.click("Select Sofa")
+  expect first_payment_after("Delete", tab) == "$400.00"
+  restore(tab, with_only("Desk", 800))
+  restore(tab, with_only("Bed", 1200))
+  expect figures(tab)[0] == "$700.00"
+  for sum in ["$300.00", "$400.00", "$1,400.00"] { expect first_payment_after("Undo", tab) == sum }
+
+  expect column_texts(tab, "name") == ["Television", "Sofa", "Chair"]
+  for sum in ["$400.00", "$300.00", "$700.00"] { expect first_payment_after("Redo", tab) == sum }
+}
+
+test "Undo goes back through a backup, and the starting over before it" {
+  tab = open_sheet(living_room())
+  clear_it_all(tab)
+  restore(tab, with_only("Desk", 800))
+  for sum in ["$0.00", "$1,400.00"] { expect first_payment_after("Undo", tab) == sum }
+
+  expect column_texts(tab, "name") == ["Television", "Sofa", "Chair"]
 }
 
 // The ring is under the first Jewelry, which has no limit.
