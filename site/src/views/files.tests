@@ -1,4 +1,5 @@
 import json
+import random
 import test_tabs { BrowserTab, css, open_tab, role, wait }
 import ../rules/helpers as rule_helpers { day, on_easy_terms, ring }
 import ../rules/item { Item, Receipt }
@@ -85,6 +86,72 @@ test "Undo goes back through a backup, and the starting over before it" {
   for sum in ["$0.00", "$1,400.00"] { expect first_payment_after("Undo", tab) == sum }
 
   expect column_texts(tab, "name") == ["Television", "Sofa", "Chair"]
+}
+
+type Move = add_row | backup | start_over | undo | redo
+type Break = reload | example | backup_from_example | other_tab
+
+fn shown(tab: BrowserTab) -> Text? { tab.stored(:unsent, "sheet") }
+
+test "Undo and Redo go through every version since the last reload, example or other tab's save" {
+  set_time_limit(10m)
+  tab = open_sheet(living_room())
+  var rng = random.new(2)
+  var versions: List<Text?> = [shown(tab)], at = 0
+  for pause in Break.all {
+    for number in 0..8 {
+      match Move.all[rng.below(Move.all.size)] {
+        :undo => if at > 0 {
+          tab.click("Undo")
+          at -= 1
+        }
+        :redo => if at < versions.size - 1 {
+          tab.click("Redo")
+          at += 1
+        }
+        change => {
+          match change {
+            :add_row => enter(tab, "What did you lose?", "Pew")
+            :backup => restore(tab, with_only("Desk {pause.name} {number}", 800))
+            else => clear_it_all(tab)
+          }
+
+          if shown(tab) != versions[at] {
+            versions = versions[..at + 1] + [shown(tab)]
+            at += 1
+          }
+        }
+      }
+
+      expect shown(tab) == versions[at] and tab.is_enabled("Undo") == (at > 0)
+      expect tab.is_enabled("Redo") == (at < versions.size - 1)
+    }
+
+    for earlier in reverse versions[..at] {
+      tab.click("Undo")
+      expect shown(tab) == earlier
+    }
+
+    own = shown(tab)
+    match pause {
+      :reload => tab.reload()
+      :other_tab => tab.store(:unsent, "sheet", json.encode(house_with_blanks()))
+      :example | :backup_from_example => {
+        tab.click("Files")
+        tab.click("Look at the example")
+        tab.click("Copy Bookcase")
+        if pause == :example {
+          tab.click("Go to my own sheet")
+        } else {
+          restore(tab, small_house())
+        }
+      }
+    }
+
+    versions = if pause == :backup_from_example { [own, shown(tab)] } else { [shown(tab)] }
+    at = versions.size - 1
+    expect tab.is_enabled("Undo") == (at > 0) and tab.is_disabled("Redo")
+  }
 }
 
 // The ring is under the first Jewelry, which has no limit.
