@@ -73,9 +73,9 @@ pub fn open_example() {
 }
 
 pub fn open_own_sheet() {
+  if @is_example { @history.clear() }
   @example = none
   @swaps += 1
-  @history.clear()
   if @saved.found is none { @saved.set(Sheet()) }
 }
 
