@@ -1,10 +1,10 @@
 import json
-import test_tabs { css, open_tab }
+import test_tabs { BrowserTab, css, open_tab, role }
 import ../rules/item { Item, Receipt }
 import ../rules/model { Draw }
 import ../rules/policy { Usd }
 import ../rules/receipts { add_receipt }
-import ./helpers { column_texts, edit_cell, figures, in_days, open_sheet, small_house }
+import ./helpers { column_texts, edit_cell, figures, in_days, living_room, open_sheet, small_house }
 
 with test_tabs
 
@@ -169,4 +169,34 @@ test "every number that's copied from a drawn sheet is the one that its cell sho
       expect rows.map(row => row[at + 2]) == column_texts(tab, field).map(number_in)
     }
   }
+}
+
+fn filter_counts(tab: BrowserTab) -> List<Text> { tab.texts(css("[popover] label")) }
+
+// These are the names in the grid, or on a phone's cards.
+fn names_shown(tab: BrowserTab) -> List<Text> {
+  tab.texts(css(".loss-grid td.cell-name, .row-card strong"))
+}
+
+test "No category finds a piano that has none, in a room, in the whole house and on a phone" {
+  var sheet = living_room()
+  sheet.add(Item { room: "Living room", name: "Piano", price: 6000 })
+  tab = open_sheet(sheet)
+  place = each("room", "house", "phone")
+  if place == "house" { tab.click(css(".room b", text: "Whole house")) }
+  if place == "phone" { tab.resize(390, 800) }
+  tab.click("Filter by Category")
+  expect filter_counts(tab) == ["No category 1", "Furniture 2", "Electronics 1", "Jewelry 0"]
+  tab.click(role(:checkbox, "No category"))
+  expect names_shown(tab) == ["Piano"]
+  tab.click(role(:checkbox, "Electronics"))
+  expect names_shown(tab) == ["Television", "Piano"] and figures(tab)[0] == "$1,400.00"
+
+  tab.press("escape")
+  tab.click("Details of Piano")
+  tab.type(css("#details-category"), "Furniture")
+  tab.click("Done")
+  tab.click(css(".grid-tools button[aria-expanded]"))
+  expect filter_counts(tab)[..2] == ["No category 0", "Furniture 3"]
+  expect names_shown(tab) == ["Television"]
 }
