@@ -1,9 +1,11 @@
 import json
+import random
 import test_tabs { BrowserTab, css, open_tab, role }
 import ../rules/item { Item, Receipt }
 import ../rules/model { Draw }
-import ../rules/policy { Usd }
+import ../rules/policy { Category, Usd }
 import ../rules/receipts { add_receipt }
+import ../rules/sheet { Sheet }
 import ./helpers { column_texts, edit_cell, figures, in_days, living_room, open_sheet, small_house }
 
 with test_tabs
@@ -199,4 +201,40 @@ test "No category finds a piano that has none, in a room, in the whole house and
   tab.click(css(".grid-tools button[aria-expanded]"))
   expect filter_counts(tab)[..2] == ["No category 0", "Furniture 3"]
   expect names_shown(tab) == ["Television"]
+}
+
+// A saved sheet can have any of these, and a row can name one that its policy doesn't have.
+const odd_names: List<Text> = ["", "No category", "none", "Art", "art", " Art ", "a,b:c 100%"]
+
+test "every row is found under exactly one of the filter's choices, which counts it" {
+  set_time_limit(5m)
+  tab = open_sheet(small_house())
+  tab.click("Filter by Category")
+  var rng = random.new(1)
+  for _ in 0..5 {
+    var sheet = Sheet()
+    for category in odd_names {
+      sheet.add(Item { room: "Living room", name: "Box {sheet.items.size}", category })
+    }
+
+    drawn = List.filled_by(5, _ => copy odd_names[rng.below(odd_names.size)])
+    sheet.policy.categories = drawn.map(name => Category { name })
+    tab.store(:unsent, "sheet", json.encode(sheet))
+
+    var expected: List<List<Item>> = [sheet.items.filter(item => not drawn.has(item.category))]
+    for name in drawn {
+      expected.push_unique(sheet.items.filter(item => item.category == name))
+    }
+
+    counts = filter_counts(tab).map(text => text.words().list().last()?.to_int() else -1)
+    expect counts == expected.map(rows => Int(rows.size))
+    for at, rows in expected {
+      choice = css("[popover] label:nth-of-type({at + 1}) input")
+      tab.click(choice)
+      expect names_shown(tab) == rows.map(item => item.name)
+      expect tab.count(css("td .missing", text: "Add category"))
+        == if at == 0 { rows.size } else { 0 }
+      tab.click(choice)
+    }
+  }
 }
