@@ -22,6 +22,7 @@ pub data Line {
   room: Text,
   category: Text,
   has_category: Bool,
+  filed_under: Text,
   quantity: Quantity?,
   age: Years?,
   price: TypedSum?,
@@ -35,6 +36,18 @@ pub data Line {
 
 pub Line is fields.Fields { writes_null = true }
 
+// What the Category filter knows a category by, or the lack of one. It can't match a blank.
+pub fn filter_value(category: Text?) -> Text {
+  claim not result.is_empty()
+
+  "[{category else return "none"}]"
+}
+
+// No row is under two of the filter's choices, whatever the categories are called.
+pub proof fn filter_values_differ(one: Text?, other: Text?) {
+  claim (filter_value(one) == filter_value(other)) == (one == other)
+}
+
 // True if the line has just what was typed for `item`, and `paid` unless it can't be counted yet.
 pub spec fn Line.shows(self, item: Item, paid: Amounts, policy: Policy) -> Bool {
   is_counted = item.price is not none and policy.find_category(item.category) is not none
@@ -43,6 +56,7 @@ pub spec fn Line.shows(self, item: Item, paid: Amounts, policy: Policy) -> Bool 
     and @room == item.room
     and @category == item.category
     and @has_category == (policy.find_category(item.category) is not none)
+    and @filed_under == filter_value(if @has_category { item.category } else { none })
     and @quantity == item.quantity
     and @age == item.age
     and @price?.dollars == item.price
@@ -148,6 +162,7 @@ fn line_of(item: Item, paid: Amounts, policy: Policy) -> Line {
     room: item.room,
     category: item.category,
     has_category,
+    filed_under: filter_value(if has_category { item.category } else { none }),
     quantity: item.quantity,
     age: item.age,
     price: as_typed(item.price),

@@ -5,7 +5,7 @@ import extra/data_table/cells
 import extra/data_table/grid
 import widgets/shortcuts
 import widgets/toasts
-import ../rules/lines { Line, in_room, store_line }
+import ../rules/lines { Line, filter_value, in_room, store_line }
 import ../state
 import ./add_row { AddRow, Prompts }
 import ./category_editor { CategoryEditor, hear_first_keys, no_category }
@@ -20,15 +20,23 @@ const nothing_yet = "Nothing is listed here yet. Picture yourself in the doorway
 const copy_command = shortcuts.Command { id: 0, label: "Copy this row", keys: "mod+d" }
 
 fn columns_for(categories: [Text]) -> List<Column> {
-  var options: List<FilterOption> = [FilterOption { value: "", label: no_category }]
-  for name in categories {
-    options.push_unique(FilterOption { value: name, label: name })
-  }
+  var choices: List<Text?> = [none]
+  for name in categories { choices.push_unique(name) }
 
+  options = choices.map(it => FilterOption { value: it else "", label: it else no_category })
+  filters = choices.map(it => FilterOption { value: filter_value(it), label: it else no_category })
   [
     column("name", "Item", width: 190, cell_class: "cell-name"),
     column("room", "Room", hidden: true),
     column("category", "Category", options: options, width: 148, cell_class: "cell-category"),
+    column(
+      "filed_under",
+      "Category",
+      sortable: false,
+      options: filters,
+      hidden: true,
+      searchable: false,
+    ),
     number_column("quantity", "Qty", 60),
     number_column("age", "Age", 84),
     number_column("price", "Price each", 104),
@@ -87,7 +95,7 @@ view Toolbar(table: data_table.table<Line>) {
 
   <div class="row grid-tools">
     <data_table.Search table={table}/>
-    <data_table.Filter table={table} field="category"/>
+    <data_table.Filter table={table} field="filed_under"/>
     if not @ticked.is_empty() {
       <TickedActions ids={@ticked} on.done={table.clear_selection()}/>
     } else if not device.is_narrow {

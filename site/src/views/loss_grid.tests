@@ -198,7 +198,7 @@ test "No category finds a piano that has none, in a room, in the whole house and
   tab.click("Details of Piano")
   tab.type(css("#details-category"), "Furniture")
   tab.click("Done")
-  tab.click(css(".grid-tools button[aria-expanded]"))
+  tab.click(css(".grid-tools button", showing: "Category"))
   expect filter_counts(tab)[..2] == ["No category 0", "Furniture 3"]
   expect names_shown(tab) == ["Television"]
 }
