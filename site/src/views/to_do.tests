@@ -3,9 +3,12 @@ import test_tabs { BrowserTab, css, open_blank_tab, open_tab, role, wait }
 import ../rules/helpers as rule_helpers {
   day, furniture, on_easy_terms, overdue_with, receive, ring, television, with_two_receipts,
 }
-import ../rules/item { Item, Receipt }
+import ../rules/item { Item, Quantity, Receipt }
+import ../rules/policy { Dollars }
 import ../rules/sheet { Sheet }
-import ./helpers { enter, figures, in_days, open_file, open_sheet, small_house, standing }
+import ./helpers {
+  enter, figures, in_days, living_room, open_file, open_sheet, small_house, standing,
+}
 
 with test_tabs
 
@@ -155,6 +158,38 @@ test "a blank that leaves a row out ranks above one that only brings money forwa
   expect tab.texts(css(".stake b"))[..3] == ["$1,240.00", "$1,000.00", "$320.00"]
   expect figures(tab)[..3] == ["$1,240.00", "$0.00", "$1,360.00"]
   expect tab.has_text(css(".to-do"), "the first payment, or to all the payments together")
+}
+
+// The sofa has no price, and the middle one of the others is $100.
+fn sofa_valued(agreed_value: Dollars?, quantity: Quantity = 1) -> Sheet {
+  var sheet = living_room()
+  sheet.update(Item { ..sheet.items[1], price: none, agreed_value, quantity })
+  sheet
+}
+
+fn sofa_entry(tab: BrowserTab, sheet: Sheet) -> List<Text> {
+  tab.store(:unsent, "sheet", json.encode(sheet))
+  at = tab.texts(css(".risk strong")).find("Sofa has no price") else panic("it's listed")
+  [copy tab.texts(css(".stake"))[at], copy tab.texts(css(".risk div small"))[at]]
+}
+
+test "a row with the adjuster's value and no price is guessed to cost at least that" {
+  by_value = "Living room · It isn't counted yet. This guess goes by the adjuster's value"
+  by_prices = "Living room · It isn't counted yet. This guess goes by your other prices."
+  tab = open_to_do(living_room())
+  var sheet = sofa_valued(1500)
+  expect sofa_entry(tab, sheet) == ["$1,500.00 more, at a guess", "{by_value}, at $1,500.00 each."]
+  expect figures(tab)[0] == "$400.00"
+  expect sofa_entry(tab, sofa_valued(1500, quantity: 7))
+    == ["$1,500.03 more, at a guess", "{by_value}, at $214.29 each."]
+  sheet.policy.categories[0].limit = 1000
+  expect sofa_entry(tab, sheet)[0] == "$700.00 more, at a guess"
+  sheet = sofa_valued(1500)
+  sheet.remove([1, 3])
+  expect sofa_entry(tab, sheet) == ["$1,000.00 more, at a guess", "{by_value}, at $1,500.00 each."]
+  expect sofa_entry(tab, sofa_valued(100))[1] == "{by_value}, at $100.00 each."
+  expect sofa_entry(tab, sofa_valued(50)) == ["$100.00 more, at a guess", by_prices]
+  expect sofa_entry(tab, sofa_valued(none)) == ["$100.00 more, at a guess", by_prices]
 }
 
 test "lapsed money isn't dated from a deadline that cost nothing" {
