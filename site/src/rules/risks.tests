@@ -4,7 +4,7 @@ import ./helpers {
 }
 import ./item { Receipt, Years }
 import ./model { Draw, last_day, plain_paid }
-import ./policy { Category }
+import ./policy { Category, Dollars, Usd }
 
 fn ranked(sheet: Sheet, on: Date = today) -> List<Text> {
   risks_of(sheet, estimate(sheet.items, sheet.policy, on), on).map(risk => {
@@ -160,6 +160,14 @@ test "a deadline has its own stake, and counts only the rows that have money wai
 fn plain_stake(item: Item, sheet: Sheet) -> Int {
   prices = sheet.items.filter_map(other => other.price)
   middle = prices.filter(price => prices.count(other => other <= price) * 2 >= prices.size).min()
+  var guess: Dollars? = middle
+  if item.agreed_value is some(value) {
+    var each_one = middle?.units else 0
+    while each_one * item.quantity < value.units { each_one += 1 }
+
+    guess = Usd.units(each_one)
+  }
+
   names = sheet.policy.categories.map(category => category.name)
   others = sheet.items.filter(other => other.id != item.id)
   ages: List<Years> = [0, 0.1, 3, 999]
@@ -167,7 +175,7 @@ fn plain_stake(item: Item, sheet: Sheet) -> Int {
   var most = 0
   for category in if names.has(item.category) { [item.category] } else { names } {
     for age in ages {
-      filled = Item { ..item, category, age: item.age else age, price: item.price else middle }
+      filled = Item { ..item, category, age: item.age else age, price: item.price else guess }
       after = plain_paid(others + [filled], sheet.policy, today)
       most = max(most, max(after.first - now.first, after.total() - now.total()))
     }
@@ -242,6 +250,20 @@ test "the list has just what a plain model finds, once each" (seed: Int) {
   if sheet.policy.replace_by is not none {
     expect waiting == plain_paid(sheet.items, sheet.policy, today).recoverable
   }
+}
+
+test "no price that fits a row's value adds more to the first payment than its stake" (seed: Int) {
+  var draw = Draw(seed, today)
+  var sheet = draw.sheet()
+  priced = Item { ..sheet.items[0], category: "A", price: 2000, agreed_wear: none }
+  value = min(draw.value(priced), Usd.units(priced.cost()))
+  blank = Item { ..priced, price: none, agreed_value: value }
+  sheet.update(blank)
+  others = sheet.items[1..]
+  gain = plain_paid(others + [Item { ..blank, price: priced.price }], sheet.policy, today).first
+    - plain_paid(sheet.items, sheet.policy, today).first
+  expect risks_of(sheet, estimate(sheet.items, sheet.policy, today), today)
+    .any(risk => risk.concern is :incomplete(item, _) and item == blank and risk.stake >= gain)
 }
 
 test "a deadline puts nothing at stake if a row that has longer would fill their limit" {
