@@ -3,7 +3,7 @@ import time { Date }
 import ./amounts { Amounts, Cents, Stage }
 import ./estimate { Estimate, Group, group_follows_the_wording, payable, totals_follow_the_wording }
 import ./item { Item, Years }
-import ./policy { Dollars, Policy, cents }
+import ./policy { Dollars, Policy, Usd, cents }
 import ./sheet { Sheet }
 import ./valuation { owed_for }
 import ./wording { capped, due, net_of }
@@ -26,7 +26,7 @@ pub fn gaps_of(item: Item, policy: Policy) -> List<Gap> {
   })
 }
 
-// The middle one of the prices that have been given, which stands in for one that hasn't.
+// The middle one of the prices that have been given.
 pub fn typical_price(items: [Item]) -> Dollars? {
   spec given = items.filter_map(item => item.price)
   claim (result is none) == given.is_empty()
@@ -39,6 +39,39 @@ pub fn typical_price(items: [Item]) -> Dollars? {
   prices = items.filter_map(item => item.price).sorted()
   proof if not prices.is_empty() { splits_at(prices, (prices.size - 1) / 2) }
   if prices.is_empty() { none } else { prices[(prices.size - 1) / 2] }
+}
+
+// The lowest price at which the row costs at least the adjuster's value, unless `typical` is
+// higher.
+pub fn price_by_value(item: Item, typical: Dollars?) -> Dollars? {
+  claim if result is some(price) {
+    item.agreed_value is some(value)
+      and (price.units - 1) * item.quantity < value.units <= price.units * item.quantity
+      and price >= (typical else 0)
+  } else if item.agreed_value is some(value) {
+    typical is some(middle) and (middle.units - 1) * item.quantity >= value.units
+  } else {
+    true
+  }
+
+  value = try item.agreed_value
+  lowest = Usd.units(value.units.ceil_div(item.quantity))
+  if lowest < (typical else 0) { none } else { lowest }
+}
+
+// What stands in for the row's price, if it has none.
+pub fn guessed_price(item: Item, typical: Dollars?) -> Dollars? {
+  // A guess never cuts the adjuster's value short, and is no higher than that or `typical` needs.
+  claim if item.agreed_value is some(value) {
+    result is some(price)
+      and price.units * item.quantity >= value.units
+      and price >= (typical else 0)
+      and (result == typical or (price.units - 1) * item.quantity < value.units)
+  } else {
+    result == typical
+  }
+
+  price_by_value(item, typical) else typical
 }
 
 // The row with its blanks filled in, and the details that it already has left alone.
@@ -70,42 +103,36 @@ spec fn larger_gain(filled: Item, sheet: Sheet, today: Date) -> Int {
 pub spec fn is_most_gained(
   stake: Int,
   item: Item,
-  typical: Dollars?,
+  guess: Dollars?,
   sheet: Sheet,
   today: Date,
 ) -> Bool {
   (every category in sheet.policy.categories {
     every age: Years {
-      larger_gain(filled_in(item, category.name, age, typical, sheet.policy), sheet, today) <= stake
+      larger_gain(filled_in(item, category.name, age, guess, sheet.policy), sheet, today) <= stake
     }
   })
     and (stake == 0 or any category in sheet.policy.categories {
-      larger_gain(filled_in(item, category.name, 0, typical, sheet.policy), sheet, today) == stake
+      larger_gain(filled_in(item, category.name, 0, guess, sheet.policy), sheet, today) == stake
     })
 }
 
 // This supposes that a row with no age was new, and that one with no category belongs in whichever
 // pays the most. `found` is the sheet's estimate.
-pub fn best_gain(
-  item: Item,
-  typical: Dollars?,
-  sheet: Sheet,
-  found: Estimate,
-  today: Date,
-) -> Cents {
+pub fn best_gain(item: Item, guess: Dollars?, sheet: Sheet, found: Estimate, today: Date) -> Cents {
   claim if found.is_for(sheet.items, sheet.policy, today) and sheet.items.has(item) {
-    is_most_gained(result, item, typical, sheet, today)
+    is_most_gained(result, item, guess, sheet, today)
   }
 
   policy = sheet.policy
   now = owed_for(item, policy, today)
   is_placed = policy.find_category(item.category) is not none
-  var filled = Item { ..item, age: item.age else 0, price: item.price else typical }
+  var filled = Item { ..item, age: item.age else 0, price: item.price else guess }
   var best = 0
   for at, group in found.groups {
     invariant if is_placed { filled.category == item.category }
     invariant best >= 0
-      and every done in 0..at { gain_in(done, item, typical, found, policy, today) <= best }
+      and every done in 0..at { gain_in(done, item, guess, found, policy, today) <= best }
 
     if not is_placed { filled.category = group.category.name }
 
@@ -116,7 +143,7 @@ pub fn best_gain(
   }
 
   proof if found.is_for(sheet.items, policy, today) and sheet.items.has(item) {
-    best_group_gains_most(best, item, typical, sheet, found, today)
+    best_group_gains_most(best, item, guess, sheet, found, today)
   }
 
   best

@@ -2,7 +2,7 @@
 import time { Date }
 import ./amounts { Cents }
 import ./estimate { Estimate, Row, estimate, totals_follow_the_wording }
-import ./gaps { Gap, best_gain, gaps_of, is_most_gained, typical_price }
+import ./gaps { Gap, best_gain, gaps_of, guessed_price, is_most_gained, typical_price }
 import ./item { Item }
 import ./policy { Policy }
 import ./sheet { Sheet }
@@ -61,7 +61,13 @@ pub spec fn Risk.is_true_of(self, sheet: Sheet, waiting: [Row], today: Date) -> 
     :incomplete(item, gaps) => sheet.items.has(item)
       and gaps == gaps_of(item, policy)
       and not gaps.is_empty()
-      and is_most_gained(@stake, item, typical_price(sheet.items), sheet, today)
+      and is_most_gained(
+        @stake,
+        item,
+        guessed_price(item, typical_price(sheet.items)),
+        sheet,
+        today,
+      )
   }
 }
 
@@ -388,7 +394,7 @@ fn incomplete_rows(sheet: Sheet, found: Estimate, today: Date) -> List<Risk> {
     if gaps.is_empty() { return none }
     some(Risk {
       concern: :incomplete(item, gaps),
-      stake: best_gain(item, typical, sheet, found, today),
+      stake: best_gain(item, guessed_price(item, typical), sheet, found, today),
     })
   })
 }

@@ -1,13 +1,14 @@
 // How each risk is put to the family, and what its button does.
 import locale
 import time { Date }
-import ../rules/gaps { Gap }
+import ../rules/gaps { Gap, price_by_value }
 import ../rules/item { Item }
 import ../rules/risks { Concern, Risk, Term, days_to_pay }
+import ../state
 import ./policy_terms { mark_list }
 import ./row_dialogs { open_details }
 import ./screens
-import ./words { name_of }
+import ./words { money, name_of }
 
 // `measure` says what kind of sum the stake is.
 pub data Advice { title: Text, detail: Text, measure: Text, button: Text }
@@ -64,7 +65,7 @@ pub fn advice_for(risk: Risk, today: Date) -> Advice {
 
 fn row_advice(item: Item, gaps: [Gap], stake: Int) -> Advice {
   effect = if gaps.has(:price) and stake > 0 {
-    "It isn't counted yet. This guess goes by your other prices."
+    "It isn't counted yet. This guess goes by {grounds_for_guess(item)}."
   } else if gaps.has(:price) or gaps.has(:category) {
     "It isn't counted yet."
   } else if stake > 0 {
@@ -79,6 +80,11 @@ fn row_advice(item: Item, gaps: [Gap], stake: Int) -> Advice {
     measure: if gaps.has(:price) { "more, at a guess" } else { "more, at most" },
     button: "Fill it in",
   }
+}
+
+fn grounds_for_guess(item: Item) -> Text {
+  price = price_by_value(item, state.middle_price) else return "your other prices"
+  "the adjuster's value, at {money(price.units)} each"
 }
 
 table term_words(term: Term) -> Str {

@@ -26,13 +26,13 @@ spec fn gain_with(
 spec fn gain_in(
   at: Int,
   item: Item,
-  typical: Dollars?,
+  guess: Dollars?,
   found: Estimate,
   policy: Policy,
   today: Date,
 ) -> Int {
   group = found.groups.get(at) else return 0
-  filled = filled_in(item, group.category.name, 0, typical, policy)
+  filled = filled_in(item, group.category.name, 0, guess, policy)
   if policy.find_category(filled.category) != at { return 0 }
   max(
     gain_with(:first, item, filled, group, found, policy, today),
@@ -46,12 +46,12 @@ proof fn new_is_worth_most(
   item: Item,
   category: Text,
   age: Years,
-  typical: Dollars?,
+  guess: Dollars?,
   policy: Policy,
   today: Date,
 ) {
-  spec aged = filled_in(item, category, age, typical, policy)
-  spec new = filled_in(item, category, 0, typical, policy)
+  spec aged = filled_in(item, category, age, guess, policy)
+  spec new = filled_in(item, category, 0, guess, policy)
   claim due(stage, aged, policy, today) <= due(stage, new, policy, today)
 
   wording.less_wear_is_owed_more(stage, aged, new, policy, today)
@@ -85,25 +85,25 @@ proof fn group_gains_at_most(
   category: Text,
   age: Years,
   item: Item,
-  typical: Dollars?,
+  guess: Dollars?,
   sheet: Sheet,
   found: Estimate,
   today: Date,
 ) {
-  spec aged = filled_in(item, category, age, typical, sheet.policy)
+  spec aged = filled_in(item, category, age, guess, sheet.policy)
 
   require found.is_for(sheet.items, sheet.policy, today), sheet.items.has(item)
   require sheet.policy.find_category(aged.category) == at
 
-  claim larger_gain(aged, sheet, today) <= gain_in(at, item, typical, found, sheet.policy, today)
+  claim larger_gain(aged, sheet, today) <= gain_in(at, item, guess, found, sheet.policy, today)
   claim if age == 0 {
-    larger_gain(aged, sheet, today) == gain_in(at, item, typical, found, sheet.policy, today)
+    larger_gain(aged, sheet, today) == gain_in(at, item, guess, found, sheet.policy, today)
   }
 
-  prove filled_in(item, found.groups[at].category.name, 0, typical, sheet.policy)
-    == filled_in(item, category, 0, typical, sheet.policy)
-  new_is_worth_most(:first, item, category, age, typical, sheet.policy, today)
-  new_is_worth_most(:recoverable, item, category, age, typical, sheet.policy, today)
+  prove filled_in(item, found.groups[at].category.name, 0, guess, sheet.policy)
+    == filled_in(item, category, 0, guess, sheet.policy)
+  new_is_worth_most(:first, item, category, age, guess, sheet.policy, today)
+  new_is_worth_most(:recoverable, item, category, age, guess, sheet.policy, today)
   shortcut_is_exact(:first, at, item, aged, sheet, found, today)
   shortcut_is_exact(:recoverable, at, item, aged, sheet, found, today)
 }
@@ -111,7 +111,7 @@ proof fn group_gains_at_most(
 proof fn best_group_gains_most(
   best: Int,
   item: Item,
-  typical: Dollars?,
+  guess: Dollars?,
   sheet: Sheet,
   found: Estimate,
   today: Date,
@@ -120,32 +120,32 @@ proof fn best_group_gains_most(
 
   require found.is_for(sheet.items, policy, today), sheet.items.has(item)
   require every at in 0..found.groups.size {
-    gain_in(at, item, typical, found, policy, today) <= best
+    gain_in(at, item, guess, found, policy, today) <= best
   }
 
   require best == 0
-    or any at in 0..found.groups.size { gain_in(at, item, typical, found, policy, today) == best }
+    or any at in 0..found.groups.size { gain_in(at, item, guess, found, policy, today) == best }
 
-  claim is_most_gained(best, item, typical, sheet, today)
+  claim is_most_gained(best, item, guess, sheet, today)
 
   prove every category in policy.categories {
     every age: Years {
-      larger_gain(filled_in(item, category.name, age, typical, policy), sheet, today) <= best
+      larger_gain(filled_in(item, category.name, age, guess, policy), sheet, today) <= best
     }
   } by {
-    if policy.find_category(filled_in(item, category.name, age, typical, policy).category)
+    if policy.find_category(filled_in(item, category.name, age, guess, policy).category)
         is some(at) {
-      group_gains_at_most(at, category.name, age, item, typical, sheet, found, today)
+      group_gains_at_most(at, category.name, age, item, guess, sheet, found, today)
     }
   }
 
   prove every at in 0..found.groups.size {
-    if gain_in(at, item, typical, found, policy, today) != 0 {
-      larger_gain(filled_in(item, policy.categories[at].name, 0, typical, policy), sheet, today)
-        == gain_in(at, item, typical, found, policy, today)
+    if gain_in(at, item, guess, found, policy, today) != 0 {
+      larger_gain(filled_in(item, policy.categories[at].name, 0, guess, policy), sheet, today)
+        == gain_in(at, item, guess, found, policy, today)
     }
   } by {
-    group_gains_at_most(at, policy.categories[at].name, 0, item, typical, sheet, found, today)
+    group_gains_at_most(at, policy.categories[at].name, 0, item, guess, sheet, found, today)
   }
 }
 
