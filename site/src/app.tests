@@ -2,7 +2,8 @@ import json
 import test_tabs { BrowserTab, becomes_true, css, open_tab, role }
 import ./rules/item { Item }
 import ./rules/model { Draw, plain_paid }
-import ./views/helpers { edit_cell, enter, figures, in_days, open_sheet, small_house }
+import ./rules/samples { small_house }
+import ./views/helpers { edit_cell, enter, figures, in_days, open_sheet }
 
 with test_tabs
 
@@ -68,10 +69,10 @@ type Change = add | copy_row | edit_price | receipt | term | undo | start_over
 fn make(change: Change, tab: BrowserTab) {
   match change {
     :add => enter(tab, "What did you lose?", "Pew")
-    :copy_row => tab.click("Copy TV")
+    :copy_row => tab.click("Copy Laptop")
     :edit_price => edit_cell(tab, "$2,000.00", "900")
     :receipt => {
-      tab.click("Receipts for TV")
+      tab.click("Receipts for Laptop")
       enter(tab, "Total spent", "900")
     }
     :term => {

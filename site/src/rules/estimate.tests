@@ -1,11 +1,11 @@
 import random
-import ./helpers { Drawn, chairs, items_from, ring, television, terms, today }
 import ./item { Receipt }
 import ./model { Draw, plain_owed, plain_paid }
 import ./policy { Usd }
+import ./samples { Drawn, capped_policy, chairs, items_from, laptop, ring, today }
 
 test "wear, then limits, then one deductible" {
-  found = estimate([chairs, television, ring], terms, today)
+  found = estimate([chairs, laptop, ring], capped_policy, today)
 
   // 360 + 1,200 + 1,000 - 500 now, and 240 + 300 later.
   expect found.paid == Amounts { first: 2060_00, recoverable: 540_00 }
@@ -13,27 +13,29 @@ test "wear, then limits, then one deductible" {
 }
 
 test "the overall limit comes after the deductible" {
-  found = estimate([chairs, television, ring], Policy { ..terms, overall_limit: 2100 }, today)
+  found = estimate([chairs, laptop, ring], Policy { ..capped_policy, overall_limit: 2100 }, today)
   expect found.paid == Amounts { first: 2060_00, recoverable: 40_00 }
 }
 
 test "receipts finish off a deductible that the first payment didn't meet" {
   replaced = Item { ..chairs, receipts: [Receipt { date: today, amount: 500, quantity: 5 }] }
-  expect estimate([replaced], terms, today).paid == Amounts { claimable: 60_00, recoverable: 40_00 }
+  expect estimate([replaced], capped_policy, today).paid
+    == Amounts { claimable: 60_00, recoverable: 40_00 }
 }
 
-expect estimate([], terms, today).paid == Amounts {}
+expect estimate([], capped_policy, today).paid == Amounts {}
 expect estimate([chairs], Policy { categories: [] }, today).uncategorized == [chairs]
 
 test "the largest rows that can be typed don't overflow" {
   items = List.filled_by(200, id => Item { ..chairs, id, quantity: 9999, price: 99_999_999 })
-  expect estimate(items, terms, today).paid.total() == 200 * 9999 * 99_999_999_00 - 500_00
+  unlimited = Policy { ..capped_policy, overall_limit: none }
+  expect estimate(items, unlimited, today).paid.total() == 200 * 9999 * 99_999_999_00 - 500_00
 }
 
 // This works the first payment out from the brief, and shares no code with the estimate.
 fn plain_first_payment(items: [Item], deductible: Int) -> Int {
   var total = 0
-  for category in terms.categories {
+  for category in capped_policy.categories {
     var worth = 0
     for item in items.filter(item => item.category == category.name) {
       wear = min((item.age?.units else 9999) * category.yearly_wear, 800)
@@ -48,7 +50,8 @@ fn plain_first_payment(items: [Item], deductible: Int) -> Int {
 
 test "the first payment matches a plain model" (drawn: List<Drawn>, deductible: u16) {
   items = items_from(drawn)
-  found = estimate(items, Policy { ..terms, deductible: Usd.units(deductible) }, today)
+  policy = Policy { ..capped_policy, deductible: Usd.units(deductible), overall_limit: none }
+  found = estimate(items, policy, today)
   expect found.paid.first == plain_first_payment(items, deductible)
 }
 
@@ -56,15 +59,15 @@ test "every row is kept, with the same cents in any order" (drawn: List<Drawn>, 
   items = items_from(drawn)
   var shuffled = copy items, rng = random.new(seed)
   rng.shuffle(edit shuffled)
-  rows = estimate(shuffled, terms, today).rows()
-  expect rows == estimate(items, terms, today).rows()
+  rows = estimate(shuffled, capped_policy, today).rows()
+  expect rows == estimate(items, capped_policy, today).rows()
   expect items.all(item => rows.get(item.id)?.item == item)
 }
 
 test "receipts never change a row's first payment" (drawn: List<Drawn>) {
   items = items_from(drawn)
-  before = estimate(items.map(item => Item { ..item, receipts: [] }), terms, today).rows()
-  for id, row in estimate(items, terms, today).rows() {
+  before = estimate(items.map(item => Item { ..item, receipts: [] }), capped_policy, today).rows()
+  for id, row in estimate(items, capped_policy, today).rows() {
     expect before.get(id)?.paid.first == row.paid.first
   }
 }

@@ -1,4 +1,4 @@
-import ./helpers { day, today }
+import ./samples { day, today }
 import ./sheet { Sheet }
 
 const advance = Payment { date: day("2027-01-15"), amount: 1000, note: "Advance" }

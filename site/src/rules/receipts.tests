@@ -1,10 +1,10 @@
-import ./helpers { chairs, day, ring, sheet_of, television, today }
 import ./model { Draw, last_day, plain_paid }
 import ./policy { Dollars, Usd }
+import ./samples { capped_policy, chairs, day, laptop, ring, sheet_of, today }
 
 // Tries a receipt for one of the first row's things.
 fn outcome(items: [Item], amount: Dollars, date: Date = today) -> Outcome {
-  sheet = sheet_of(items)
+  sheet = sheet_of(capped_policy, items)
   outcome_of(Receipt { date, amount }, sheet.items[0], sheet, today)
 }
 
@@ -12,11 +12,11 @@ test "a receipt's worth is measured over the whole claim, and explained" {
   expect outcome([chairs, ring], 100) == Outcome { gain: 40_00, reason: :in_full }
   expect outcome([chairs, ring], 75) == Outcome { gain: 15_00, reason: :spent_less }
   expect outcome([chairs, ring], 500) == Outcome { gain: 40_00, reason: :spent_more }
-  expect outcome([television], 2000) == Outcome { gain: 300_00, reason: :limited }
+  expect outcome([laptop], 2000) == Outcome { gain: 300_00, reason: :limited }
   expect outcome([chairs], 100) == Outcome { gain: 0, reason: :under_deductible }
   expect outcome([ring], 3000) == Outcome { gain: 0, reason: :not_worn }
-  expect outcome([television], 2000, date: day("2027-07-01")) == Outcome { gain: 0, reason: :late }
-  expect outcome([television], 2000, date: day("2026-07-01")).reason == :before_fire
+  expect outcome([laptop], 2000, date: day("2027-07-01")) == Outcome { gain: 0, reason: :late }
+  expect outcome([laptop], 2000, date: day("2026-07-01")).reason == :before_fire
   expect outcome([Item { ..chairs, price: none }], 100) == Outcome { gain: 0, reason: :not_counted }
 }
 
@@ -28,7 +28,7 @@ test "a receipt is explained by what a value leaves withheld, even if its wear s
 }
 
 test "a row takes receipts for no more things than it has" {
-  var sheet = sheet_of([chairs])
+  var sheet = sheet_of(capped_policy, [chairs])
   receipt = Receipt { date: today, amount: 300, quantity: 3 }
   for _ in 0..3 { add_receipt(edit sheet, 1, receipt) }
 
@@ -38,7 +38,7 @@ test "a row takes receipts for no more things than it has" {
 }
 
 test "removing a receipt leaves the row's others" {
-  var sheet = sheet_of([chairs])
+  var sheet = sheet_of(capped_policy, [chairs])
   receipts = [70, 80, 90].map(dollars => Receipt { date: today, amount: Usd.units(dollars * 100) })
   for receipt in receipts { add_receipt(edit sheet, 1, receipt) }
 
@@ -48,7 +48,7 @@ test "removing a receipt leaves the row's others" {
 }
 
 test "the reason says so when the policy or the row is why nothing is paid" {
-  var sheet = sheet_of([chairs, ring])
+  var sheet = sheet_of(capped_policy, [chairs, ring])
   receipt = Receipt { date: today, amount: 200, quantity: 2 }
   expect outcome_of(receipt, sheet.items[0], sheet, today)
     == Outcome { gain: 80_00, reason: :in_full }

@@ -1,10 +1,11 @@
-import ./helpers {
-  Drawn, chairs, day, furniture, items_from, on_easy_terms, overdue_with, ring, sheet_of,
-  television, today, buy, chair_row, receive, send, sent_claim, sofa_row, with_two_receipts,
-}
 import ./item { Receipt, Years }
 import ./model { Draw, last_day, plain_paid }
 import ./policy { Category, Dollars, Usd }
+import ./samples {
+  Drawn, buy, capped_policy, chairs, chairs_id, day, easy_policy, furniture, items_from, laptop,
+  living_room, overdue_with, receive, ring, send, sheet_of, sofa_id, television, today,
+  with_two_receipts,
+}
 
 fn ranked(sheet: Sheet, on: Date = today) -> List<Text> {
   risks_of(sheet, estimate(sheet.items, sheet.policy, on), on).map(risk => {
@@ -22,23 +23,17 @@ fn ranked(sheet: Sheet, on: Date = today) -> List<Text> {
   })
 }
 
-fn insured(items: [Item]) -> Sheet {
-  var sheet = sheet_of(items)
-  sheet.policy.overall_limit = 50_000
-  sheet
-}
-
 test "stakes are ranked after limits, and a distant deadline waits until it's near" {
-  sheet = insured([
+  sheet = sheet_of(capped_policy, [
     Item { ..chairs, age: none },
-    Item { ..television, age: none },
+    Item { ..laptop, age: none },
     ring,
     Item { ..ring, name: "Brooch", price: none },
   ])
 
-  // The television could go from $400 to its limit, and the chairs from $120 to $600.
+  // The laptop could go from $400 to its limit, and the chairs from $120 to $600.
   expect ranked(sheet, on: day("2027-04-30"))
-    == ["send $2600", "TV $1100", "Chair $480", "Brooch $0", "replace 2 $1580"]
+    == ["send $2600", "Laptop $1100", "Chair $480", "Brooch $0", "replace 2 $1580"]
   expect ranked(sheet, on: day("2027-05-01"))[1] == "replace 2 $1580"
 }
 
@@ -47,7 +42,7 @@ test "a row with no price is guessed at the middle price, and one with no catego
   vase = Item { name: "Vase", age: 5, price: 1000 }
 
   // The middle of $100, $1,000 and $2,000 is $1,000.
-  var sheet = insured([chairs, television, stool, vase])
+  var sheet = sheet_of(capped_policy, [chairs, laptop, stool, vase])
   expect ranked(sheet)[1..3] == ["Stool $1000", "Vase $1000"]
 
   // If wear is never paid back, the best is Jewelry, which doesn't wear, and has room.
@@ -56,7 +51,7 @@ test "a row with no price is guessed at the middle price, and one with no catego
 }
 
 test "a blank's stake is what it adds to the first payment or to all of them, whichever is more" {
-  var sheet = on_easy_terms(furniture)
+  var sheet = sheet_of(easy_policy, furniture)
   expect ranked(sheet)[..3] == ["chase $1240", "Dresser $1000", "Desk $320"]
 
   // The other rows cost $2,600.
@@ -70,9 +65,9 @@ test "a blank's stake is what it adds to the first payment or to all of them, wh
 
 test "a lapsed deadline stays, with its late receipts, beside the rows that have extensions" {
   late = Receipt { date: day("2027-07-01"), amount: 100 }
-  var sheet = insured([
+  var sheet = sheet_of(capped_policy, [
     Item { ..chairs, receipts: [late] },
-    Item { ..television, extended_to: day("2027-08-01") },
+    Item { ..laptop, extended_to: day("2027-08-01") },
   ])
   sheet.policy.is_list_sent = true
   expect ranked(sheet, on: day("2027-07-01")) == ["chase $1060", "replace 1 $300", "lapsed $240"]
@@ -97,7 +92,7 @@ test "lapsed money is dated from the first deadline that cost something" {
 
 test "the deadline that cost something is found among many that didn't" {
   costly = each(1..=9)
-  var sheet = on_easy_terms(List.filled_by(9, at => {
+  var sheet = sheet_of(easy_policy, List.filled_by(9, at => {
     item = if at + 1 == costly { chairs } else { ring }
     Item { ..item, extended_to: day("2027-02-0{at + 1}") }
   }))
@@ -111,7 +106,7 @@ test "money that an extension would bring back is listed even if no deadline cos
   cheap = Receipt { date: day("2027-01-05"), amount: 100 }
 
   // The quantity has been lowered to one, so with longer, the late receipt would count instead.
-  var sheet = on_easy_terms([Item { ..television, receipts: [late, cheap] }])
+  var sheet = sheet_of(easy_policy, [Item { ..laptop, receipts: [late, cheap] }])
   sheet.policy.replace_by = day("2027-02-01")
   expect lapses(sheet) == ["$800 since 2027-02-01"]
 }
@@ -120,7 +115,7 @@ expect ranked(Sheet())
   == ["deductible $0", "overall_limit $0", "list_due $0", "replace_by $0", "fire_date $0"]
 
 test "a missing age's stake is what the estimate gains if the thing was new" (drawn: List<Drawn>) {
-  sheet = insured([Item { ..television, age: none }] + items_from(drawn))
+  sheet = sheet_of(capped_policy, [Item { ..laptop, age: none }] + items_from(drawn))
   var filled = copy sheet
   filled.update(Item { ..sheet.items[0], age: 0 })
   found = estimate(sheet.items, sheet.policy, today)
@@ -130,14 +125,14 @@ test "a missing age's stake is what the estimate gains if the thing was new" (dr
 }
 
 test "a missing term's stake is the money that depends on it" {
-  var sheet = insured([chairs, television])
+  var sheet = sheet_of(capped_policy, [chairs, laptop])
   (sheet.policy.deductible, sheet.policy.replace_by) = (none, none)
   expect ranked(sheet) == ["send $2100", "deductible $2100", "replace_by $540"]
 }
 
 test "a blank day of the fire is listed on either kind of policy, with what's claimable" {
   original = Receipt { date: day("2024-05-01"), amount: 1000 }
-  var sheet = on_easy_terms([chairs, Item { ..television, price: 1000, receipts: [original] }])
+  var sheet = sheet_of(easy_policy, [chairs, Item { ..television, receipts: [original] }])
   sheet.policy.fire_date = none
   expect ranked(sheet) == ["chase $960", "fire_date $400", "receipts $400", "replace 1 $240"]
   sheet.policy.pays_replacement = false
@@ -145,13 +140,18 @@ test "a blank day of the fire is listed on either kind of policy, with what's cl
 }
 
 test "a second category of the same name, which a saved sheet may have, adds to no stake" {
-  var sheet = insured([chairs, Item { ..television, age: none }])
+  var sheet = sheet_of(capped_policy, [chairs, Item { ..laptop, age: none }])
   sheet.policy.categories.push(Category { name: "Electronics" })
-  expect ranked(sheet).has("TV $1100")
+  expect ranked(sheet).has("Laptop $1100")
 }
 
 test "a deadline has its own stake, and counts only the rows that have money waiting" {
-  var sheet = insured([chairs, chairs, ring, Item { ..television, extended_to: day("2027-08-01") }])
+  var sheet = sheet_of(capped_policy, [
+    chairs,
+    chairs,
+    ring,
+    Item { ..laptop, extended_to: day("2027-08-01") },
+  ])
   sheet.policy.is_list_sent = true
   expect ranked(sheet, on: day("2027-06-30")) == ["chase $2420", "replace 2 $480", "replace 1 $300"]
 }
@@ -267,8 +267,12 @@ test "no price that fits a row's value adds more to the first payment than its s
 }
 
 test "a deadline puts nothing at stake if a row that has longer would fill their limit" {
-  radio = Item { ..television, age: 4, price: 1000 }
-  var sheet = insured([radio, radio, Item { ..radio, price: 2000, extended_to: day("2027-08-01") }])
+  radio = Item { ..laptop, age: 4, price: 1000 }
+  var sheet = sheet_of(capped_policy, [
+    radio,
+    radio,
+    Item { ..radio, price: 2000, extended_to: day("2027-08-01") },
+  ])
   sheet.policy.is_list_sent = true
 
   // The rows are worth $800, so the limit leaves $700, and the last alone has $1,600 withheld.
@@ -324,13 +328,13 @@ test "the insurer is chased for just what was sent 30 or more days ago" {
 }
 
 test "there's no entry for receipts that would ask for nothing, or before the list is sent" {
-  var sheet = sent_claim()
+  var sheet = living_room()
   sheet.policy.categories[0].limit = 1500
   receive(edit sheet, 1400)
-  buy(edit sheet, sofa_row)
+  buy(edit sheet, sofa_id)
   expect follow_ups(sheet) == ["receipts $200"]
   send(edit sheet)
-  buy(edit sheet, chair_row)
+  buy(edit sheet, chairs_id)
   expect follow_ups(sheet) == []
   sheet = with_two_receipts(1000)
   sheet.policy.mark_list(false, today)

@@ -1,12 +1,11 @@
-import ./helpers { chairs, ring, terms, today }
 import ./item { Receipt }
+import ./samples { capped_policy, chairs, ring, sheet_of, today }
 
 fn furnished() -> Sheet {
-  var sheet = Sheet()
-  sheet.policy = terms
-  sheet.add(Item { ..chairs, room: "Kitchen", receipts: [Receipt { date: today, amount: 100 }] })
-  sheet.add(Item { ..ring, room: "Bedroom" })
-  sheet
+  sheet_of(capped_policy, [
+    Item { ..chairs, room: "Kitchen", receipts: [Receipt { date: today, amount: 100 }] },
+    Item { ..ring, room: "Bedroom" },
+  ])
 }
 
 fn places(sheet: Sheet) -> List<Text> { sheet.items.map(item => "{item.room} {item.name}") }

@@ -1,8 +1,8 @@
 import ./estimate { estimate }
-import ./helpers { chairs, sheet_of, today }
 import ./item { Item, Tenths }
 import ./lines { by_room, lines_of }
 import ./model { Draw, plain_paid }
+import ./samples { capped_policy, chairs, sheet_of, today }
 import ./sheet { Sheet }
 
 // The columns are found by their headings, as a reader would find them.
@@ -62,7 +62,7 @@ test "the file has every row as it was typed, and its columns add up to a plain 
 
 test "an odd name stays in its cell, and can't run as a formula" {
   names: List<Text> = ["TV, 65\"", "Crêpe\npan", "=1+1"]
-  rows = read_back(sheet_of(names.map(name => Item { ..chairs, name })))
+  rows = read_back(sheet_of(capped_policy, names.map(name => Item { ..chairs, name })))
   expect rows.map(row => row.name) == ["TV, 65\"", "Crêpe\npan", "'=1+1"]
 }
 

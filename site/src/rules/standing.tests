@@ -3,7 +3,6 @@
 import json
 import random
 import ./adjuster { enter_value }
-import ./helpers { today }
 import ./item { Receipt }
 import ./ledger { Payment, Request }
 import ./lines { Line, lines_of }
@@ -12,6 +11,7 @@ import ./policy { Usd }
 import ./receipts { add_receipt, remove_receipt }
 import ./requests { next_request, send_request }
 import ./risks { risks_of }
+import ./samples { today }
 
 data Envelope { age: Int, stores: List<Text>, printed: Request }
 data Model { checks: List<Int> = [], list_age: Int? = none, envelopes: List<Envelope> = [] }

@@ -1,8 +1,8 @@
-import ./helpers { chairs, day, ring, terms, today }
 import ./item { Quantity }
 import ./policy { Dollars }
+import ./samples { capped_policy, chairs, day, ring, today }
 
-fn owed(item: Item) -> Amounts { owed_for(item, terms, today) }
+fn owed(item: Item) -> Amounts { owed_for(item, capped_policy, today) }
 
 fn chairs_replaced(quantity: Quantity, amount: Dollars, date: Str = "2027-02-01") -> Item {
   Item { ..chairs, receipts: [Receipt { date: day(date), amount, quantity }] }
@@ -46,15 +46,15 @@ test "a receipt counts from the day of the fire through the deadline" {
 }
 
 test "withheld money lapses after the deadline, unless the row has an extension" {
-  expect owed_for(chairs, terms, day("2027-06-30")).recoverable == 240_00
-  expect owed_for(chairs, terms, day("2027-07-01")).recoverable == 0
+  expect owed_for(chairs, capped_policy, day("2027-06-30")).recoverable == 240_00
+  expect owed_for(chairs, capped_policy, day("2027-07-01")).recoverable == 0
   extended = Item { ..chairs, extended_to: day("9999-12-31") }
-  expect owed_for(extended, terms, day("2027-07-01")).recoverable == 240_00
+  expect owed_for(extended, capped_policy, day("2027-07-01")).recoverable == 240_00
   expect owed(Item { ..chairs, extended_to: day("2027-01-02") }).recoverable == 240_00
 }
 
 test "a cash value policy withholds nothing" {
-  cash_value = Policy { ..terms, pays_replacement: false }
+  cash_value = Policy { ..capped_policy, pays_replacement: false }
   expect owed_for(chairs_replaced(2, 200), cash_value, today) == Amounts { first: 360_00 }
 }
 
@@ -80,9 +80,10 @@ test "the adjuster's value counts only up to the row's cost" {
 
 test "wear is the percent that the adjuster's value comes to, to the nearest tenth" {
   values: List<Dollars> = [0, 340, 200, 599.70, 599.71, 600, 601]
-  expect values.map(value => wear_of(chairs_valued(value), terms)) == [1000, 433, 667, 1, 0, 0, 0]
-  expect wear_of(Item { ..chairs_valued(each(0, 420)), price: 0 }, terms) == 0
-  expect wear_of(Item { ..chairs_valued(420), price: none }, terms) is none
+  expect values.map(value => wear_of(chairs_valued(value), capped_policy))
+    == [1000, 433, 667, 1, 0, 0, 0]
+  expect wear_of(Item { ..chairs_valued(each(0, 420)), price: 0 }, capped_policy) == 0
+  expect wear_of(Item { ..chairs_valued(420), price: none }, capped_policy) is none
 }
 
 test "a value that doesn't divide among the row's things loses no cent" {
@@ -105,5 +106,5 @@ test "the largest row that can be typed doesn't overflow with a value and receip
   expect owed(Item { ..largest, receipts }) == Amounts { claimable: 2 * 99_999_999_00 }
   expect owed(Item { ..largest, agreed_value: 99_999_999, receipts })
     == Amounts { first: 99_999_999_00, claimable: 99_999_999_00 }
-  expect wear_of(Item { ..largest, agreed_value: 0.01 }, terms) == 1000
+  expect wear_of(Item { ..largest, agreed_value: 0.01 }, capped_policy) == 1000
 }

@@ -1,6 +1,7 @@
 import test_tabs { css, role, wait }
 import ../rules/item { Item }
-import ./helpers { column_texts, enter, open_sheet, small_house }
+import ../rules/samples { small_house }
+import ./helpers { column_texts, enter, open_sheet }
 
 with test_tabs
 

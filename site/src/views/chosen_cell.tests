@@ -1,13 +1,11 @@
 import json
 import random
 import test_tabs { BrowserTab, css }
-import ../rules/helpers as rule_helpers { on_easy_terms }
 import ../rules/item { Item }
 import ../rules/policy { Usd }
+import ../rules/samples { easy_policy, living_room, sheet_of, small_house }
 import ../rules/sheet { Sheet }
-import ./helpers {
-  cell_of, column_texts, figures, living_room, open_file, open_sheet, press_each, small_house,
-}
+import ./helpers { cell_of, column_texts, figures, open_file, open_sheet, press_each }
 
 with test_tabs
 
@@ -74,7 +72,6 @@ test "with no cell chosen, no key changes, ticks, copies or opens a row, and a m
 
 test "a click, Down or Up chooses a cell again" {
   tab = open_sheet(four_rows())
-  tab.click(css(".room b", text: "Bedroom"))
   tab.type("Search", "furn")
   tab.click(cell_of("Cot", "category"))
   for key in ["E", "tab"] { tab.press(key) }
@@ -117,7 +114,7 @@ test "a click out of an edit stays on its row when a warning pushes the grid dow
 const names: List<Text> = ["Bed", "Cot", "Desk", "Pew"]
 
 fn four_rows() -> Sheet {
-  on_easy_terms(List.filled_by(4, at => {
+  sheet_of(easy_policy, List.filled_by(4, at => {
     Item { name: names[at], category: "Furniture", age: 1, price: Usd.units(100_00 * (at + 1)) }
   }))
 }
@@ -171,7 +168,7 @@ test "however rows move or go, typing changes the chosen row if it's showing, an
     for upset in [Upset.to_top, :to_bottom, :out, :out] {
       tab.store(:unsent, "sheet", json.encode(four_rows()))
       tab.reload()
-      tab.click(css(".room b", text: ["Bedroom", "Whole house"][rng.below(2)]))
+      tab.click(css(".room b", text: ["Living room", "Whole house"][rng.below(2)]))
       tab.click(css("th button", text: "Price each"))
       tab.type("Search", "furn")
       (at, other) = (rng.below(4), rng.below(4))
@@ -194,7 +191,6 @@ test "however rows move or go, typing changes the chosen row if it's showing, an
 
 test "a block doesn't take in rows that move into it" {
   tab = open_sheet(four_rows())
-  tab.click(css(".room b", text: "Bedroom"))
   tab.click(css("th button", text: "Price each"))
   tab.click(cell_of("Bed", "price"))
   tab.press("shift+down")

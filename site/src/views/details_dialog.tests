@@ -1,8 +1,8 @@
 // The adjuster's value. The claim begins with a first payment of $1,400, and $1,700 recoverable.
 import test_tabs { BrowserTab, css, open_tab, role }
 import ../rules/adjuster { enter_value }
-import ../rules/helpers as rule_helpers { receive, sent_claim, sofa_row }
 import ../rules/policy { Dollars }
+import ../rules/samples { living_room, receive, sofa_id }
 import ../rules/sheet { Sheet }
 import ./helpers { column_texts, edit_cell, enter, figures, open_file, open_sheet, standing }
 
@@ -12,16 +12,9 @@ const wear_field = "Adjuster's wear, in %"
 const value_field = "Adjuster's value, in $"
 
 fn valued(id: Int, value: Dollars) -> Sheet {
-  var sheet = sent_claim()
+  var sheet = living_room()
   enter_value(edit sheet, id, value)
   sheet
-}
-
-// The claim's rows are all in the bedroom.
-fn open_rows(sheet: Sheet) -> BrowserTab {
-  tab = open_sheet(sheet)
-  tab.click(css(".room b", text: "Bedroom"))
-  tab
 }
 
 fn set_detail(tab: BrowserTab, row: Str, field: Str, typed: Str) {
@@ -39,9 +32,9 @@ fn agreed(tab: BrowserTab, row: Str) -> List<Text> {
 }
 
 test "a family that has been paid the adjuster's value has nothing to chase" {
-  var sheet = sent_claim()
+  var sheet = living_room()
   receive(edit sheet, 1533.33)
-  tab = open_rows(sheet)
+  tab = open_sheet(sheet)
   tab.click("Details of Sofa")
   enter(tab, value_field, "$1,133.33")
   expect tab.has_text(css(".outcome"), "After 43.3% wear, this row was worth $1,133.33.")
@@ -61,7 +54,7 @@ test "a family that has been paid the adjuster's value has nothing to chase" {
 }
 
 test "a row's things share its value, and receipts release the rest" {
-  tab = open_rows(sent_claim())
+  tab = open_sheet(living_room())
   set_detail(tab, "Chair", value_field, "420")
   expect column_texts(tab, "wear")[2] == "30%"
   expect figures(tab)[..3] == ["$1,520.00", "$0.00", "$1,580.00"]
@@ -81,7 +74,7 @@ test "a row's things share its value, and receipts release the rest" {
 }
 
 test "a value may be $0, and one that isn't a sum is refused" {
-  tab = open_rows(sent_claim())
+  tab = open_sheet(living_room())
   set_detail(tab, "Television", value_field, "$0")
   for typed in ["-5", "abc"] {
     tab.click("Details of Television")
@@ -101,7 +94,7 @@ test "a value may be $0, and one that isn't a sum is refused" {
 }
 
 test "a value and a percent each clear the other, in one step for Undo" {
-  tab = open_rows(sent_claim())
+  tab = open_sheet(living_room())
   set_detail(tab, "Sofa", wear_field, "43")
   set_detail(tab, "Sofa", value_field, "abc")
   expect figures(tab)[0] == "$1,540.00"
@@ -121,7 +114,7 @@ test "a value and a percent each clear the other, in one step for Undo" {
 }
 
 test "the details say when a value is more than the row's cost, and keep it for a higher price" {
-  tab = open_rows(valued(sofa_row, 2200))
+  tab = open_sheet(valued(sofa_id, 2200))
   expect figures(tab)[..3] == ["$2,400.00", "$0.00", "$700.00"]
   expect column_texts(tab, "wear")[1] == "0%"
   tab.click("Details of Sofa")
@@ -131,7 +124,7 @@ test "the details say when a value is more than the row's cost, and keep it for 
 }
 
 test "a value stays as its row is corrected, and a copy doesn't have it" {
-  tab = open_rows(valued(sofa_row, 1200))
+  tab = open_sheet(valued(sofa_id, 1200))
   for age in ["9", "", "5"] {
     set_detail(tab, "Sofa", "Age in years", age)
     expect figures(tab)[0] == "$1,600.00"
@@ -149,7 +142,7 @@ test "a value stays as its row is corrected, and a copy doesn't have it" {
 }
 
 test "a value comes under its category's limit, and is all that a cash value policy pays" {
-  var (limited, cash_value) = (valued(sofa_row, 1400), valued(sofa_row, 1400))
+  var (limited, cash_value) = (valued(sofa_id, 1400), valued(sofa_id, 1400))
   limited.policy.categories[0].limit = 1500
   cash_value.policy.pays_replacement = false
   expect figures(open_sheet(limited))[..3] == ["$1,600.00", "$0.00", "$400.00"]
@@ -157,7 +150,7 @@ test "a value comes under its category's limit, and is all that a cash value pol
 }
 
 test "a row with a value and no price asks for just its price, and shows no wear" {
-  tab = open_rows(valued(sofa_row, 1200))
+  tab = open_sheet(valued(sofa_id, 1200))
   set_detail(tab, "Sofa", "Price of one", "")
   expect tab.texts(css("td .missing")) == ["Add price"]
   expect column_texts(tab, "wear") == ["40%", "", "50%"] and figures(tab)[0] == "$400.00"
@@ -165,7 +158,7 @@ test "a row with a value and no price asks for just its price, and shows no wear
 }
 
 test "a value outlasts a reload, and comes back from a backup" {
-  tab = open_rows(sent_claim())
+  tab = open_sheet(living_room())
   set_detail(tab, "Sofa", value_field, "1133.33")
   tab.reload()
   expect figures(tab)[0] == "$1,533.33"
@@ -176,7 +169,6 @@ test "a value outlasts a reload, and comes back from a backup" {
   expect figures(tab)[0] == "$0.00"
   open_file(tab, tab.downloads()[0].text())
   tab.click("Replace")
-  tab.click(css(".room b", text: "Bedroom"))
   expect figures(tab)[0] == "$1,533.33" and agreed(tab, "Sofa") == ["", "1133.33"]
 }
 
@@ -202,23 +194,22 @@ test "a backup from before there were values, and the example, have the figures 
 }
 
 test "the spreadsheet has the wear that a value comes to, and the printed list has neither" {
-  tab = open_sheet(valued(sofa_row, 1133.33))
+  tab = open_sheet(valued(sofa_id, 1133.33))
   tab.click("Files")
   tab.click("Download a spreadsheet")
   rows = tab.downloads()[0].text().replace(`"`, "").lines()
-  expect rows[2].starts_with("Bedroom,Sofa,Furniture,1,5.0,2000.00,2000.00,43.3,")
+  expect rows[2].starts_with("Living room,Sofa,Furniture,1,5.0,2000.00,2000.00,43.3,")
   tab.click("List for your insurer")
   expect tab.texts(css("dialog td")).filter(cell => cell != "").join("|")
     == [
-      "Bedroom|Television|Electronics|1|2|$1,000.00|$1,000.00",
-      "Bedroom|Sofa|Furniture|1|5|$2,000.00|$2,000.00",
-      "Bedroom|Chair|Furniture|6|5|$100.00|$600.00",
+      "Living room|Television|Electronics|1|2|$1,000.00|$1,000.00",
+      "Living room|Sofa|Furniture|1|5|$2,000.00|$2,000.00",
+      "Living room|Chair|Furniture|6|5|$100.00|$600.00",
     ].join("|")
 }
 
 test "a percent and a value from two tabs leave the row with just the later one" {
-  (tab, other) = (open_rows(sent_claim()), open_tab("/"))
-  other.click(css(".room b", text: "Bedroom"))
+  (tab, other) = (open_sheet(living_room()), open_tab("/"))
   tab.click("Details of Sofa")
   other.click("Details of Sofa")
   tab.type(value_field, "1200")

@@ -1,14 +1,12 @@
 import json
 import random
 import test_tabs { BrowserTab, css, open_tab, role, wait }
-import ../rules/helpers as rule_helpers { day, on_easy_terms, ring }
 import ../rules/item { Item, Receipt }
 import ../rules/policy { Category, Dollars }
 import ../rules/receipts { add_receipt }
+import ../rules/samples { day, easy_policy, living_room, ring, sheet_of, small_house }
 import ../rules/sheet { Sheet }
-import ./helpers {
-  column_texts, enter, figures, in_days, living_room, open_file, open_sheet, small_house,
-}
+import ./helpers { column_texts, enter, figures, in_days, open_file, open_sheet }
 
 with test_tabs
 
@@ -44,10 +42,7 @@ test "a sheet is replaced only by a real backup, after a yes, and Undo brings it
 }
 
 fn with_only(name: Str, price: Dollars) -> Sheet {
-  var sheet = living_room()
-  sheet.remove([1, 2, 3])
-  sheet.add(Item { room: "Living room", name, category: "Furniture", age: 0, price })
-  sheet
+  sheet_of(living_room().policy, [Item { name, category: "Furniture", age: 0, price }])
 }
 
 fn restore(tab: BrowserTab, backup: Sheet) {
@@ -156,7 +151,7 @@ test "Undo and Redo go through every version since the last reload, example or o
 
 // The ring is under the first Jewelry, which has no limit.
 fn with_second_category(name: Str) -> Sheet {
-  var sheet = on_easy_terms([Item { ..ring, price: 500 }])
+  var sheet = sheet_of(easy_policy, [Item { ..ring, price: 500 }])
   sheet.policy.categories.push(Category { name, limit: 100 })
   sheet
 }
@@ -299,7 +294,7 @@ test "the spreadsheet has every row, room by room" {
   tab.click("Download a spreadsheet")
   expect tab.downloads()[0].text().replace(`"`, "").lines()[1..] == [
     "Living room,Chair,Furniture,6,4.0,100.00,600.00,40.0,289.68,50.00,160.00,2",
-    "Living room,TV,Electronics,1,2.0,2000.00,2000.00,40.0,965.63,0.00,300.00,0",
+    "Living room,Laptop,Electronics,1,2.0,2000.00,2000.00,40.0,965.63,0.00,300.00,0",
     "Kitchen,Vase, blue,,1,,,,,,,,0",
     "Bedroom,Ring,Jewelry,1,9.0,3000.00,3000.00,0.0,804.69,0.00,0.00,0",
   ]
@@ -313,7 +308,7 @@ test "the insurer's list has every row, and says what's to follow" {
   expect tab.texts(css("dialog td")).filter(cell => cell != "").join("|")
     == [
       "Living room|Chair|Furniture|6|4|$100.00|$600.00",
-      "Living room|TV|Electronics|1|2|$2,000.00|$2,000.00",
+      "Living room|Laptop|Electronics|1|2|$2,000.00|$2,000.00",
       "Kitchen|Vase, blue|1|to follow|to follow|to follow",
       "Bedroom|Ring|Jewelry|1|9|$3,000.00|$3,000.00",
     ].join("|")

@@ -1,36 +1,9 @@
 import json
 import test_tabs { BrowserTab, css, in_row, open_tab, role }
 import time
-import ../rules/helpers { chairs, ring, sent_claim, television, terms }
-import ../rules/item { Item }
-import ../rules/policy { Policy }
 import ../rules/sheet { Sheet }
 
 pub fn in_days(days: Int) -> time.Date { time.date(Clock.now() + 24h * days) }
-
-// The first payment is $2,060, and $540 is recoverable, out of $5,600.
-pub fn small_house() -> Sheet {
-  var sheet = Sheet()
-  sheet.policy = Policy {
-    ..terms,
-    fire_date: in_days(-20),
-    list_due: in_days(10),
-    replace_by: in_days(100),
-  }
-
-  sheet.add(Item { ..chairs, room: "Living room" })
-  sheet.add(Item { ..television, room: "Living room" })
-  sheet.add(Item { ..ring, room: "Bedroom" })
-  sheet
-}
-
-// It has a television, a sofa and chairs. The first payment is $1,400, and $1,700 is recoverable.
-pub fn living_room() -> Sheet {
-  var sheet = sent_claim()
-  for item in copy sheet.items { sheet.update(Item { ..item, room: "Living room" }) }
-
-  sheet
-}
 
 pub fn open_sheet(sheet: Sheet) -> BrowserTab {
   tab = open_tab("/")

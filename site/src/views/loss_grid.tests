@@ -5,8 +5,9 @@ import ../rules/item { Item, Receipt }
 import ../rules/model { Draw }
 import ../rules/policy { Category, Usd }
 import ../rules/receipts { add_receipt }
+import ../rules/samples { living_room, small_house }
 import ../rules/sheet { Sheet }
-import ./helpers { column_texts, edit_cell, figures, in_days, living_room, open_sheet, small_house }
+import ./helpers { column_texts, edit_cell, figures, in_days, open_sheet }
 
 with test_tabs
 
@@ -15,12 +16,14 @@ test "a room shows its rows, and their shares of the estimate" {
   expect figures(tab) == ["$2,060.00", "$0.00", "$540.00", "$3,000.00"]
   expect tab.is_visible("Out of $5,600.00 listed")
   expect tab.attribute(css(".summary .bar .first"), "style") == "width: 36.8%;"
-  expect column_texts(tab, "name") == ["Chair", "TV"]
+  expect column_texts(tab, "name") == ["Chair", "Laptop"]
   expect column_texts(tab, "wear") == ["40%", "40%"]
   expect column_texts(tab, "first") == ["$289.68", "$965.63"]
   expect column_texts(tab, "recoverable") == ["$240.00", "$300.00"]
   expect tab.texts(css(".room small"))
     == ["3 rows · $5,600.00", "2 rows · $2,600.00", "0 rows · $0.00", "1 row · $3,000.00"]
+  tab.click(css(".room b", text: "Bedroom"))
+  expect column_texts(tab, "name") == ["Ring"] and column_texts(tab, "first") == ["$804.69"]
 }
 
 test "the whole house has a subtotal for each room, from A to Z" {
@@ -41,7 +44,7 @@ test "a typed row is counted once, and is there after a reload" {
   tab.press("enter")
   expect tab.is_focused("What did you lose?") and tab.value("New price, each") == ""
   tab.reload()
-  expect column_texts(tab, "name") == ["Chair", "TV", "Pew"]
+  expect column_texts(tab, "name") == ["Chair", "Laptop", "Pew"]
   expect column_texts(tab, "age") == ["4 yr", "2 yr", "2.5 yr"]
   expect figures(tab) == ["$3,560.00", "$0.00", "$1,040.00", "$3,000.00"]
 }
@@ -127,7 +130,7 @@ test "a row's name, category and quantity are edited in place" {
   edit_cell(tab, "Chair", "Radio")
   edit_cell(tab, "Furniture", "Electronics")
   edit_cell(tab, "6", "3")
-  expect column_texts(tab, "name") == ["Radio", "TV"] and figures(tab)[0] == "$1,760.00"
+  expect column_texts(tab, "name") == ["Radio", "Laptop"] and figures(tab)[0] == "$1,760.00"
 }
 
 test "a phone's card counts what's claimable as well as what's recoverable" {

@@ -1,5 +1,5 @@
 import test_tabs { BrowserTab, css, open_tab, role }
-import ../rules/helpers as rule_helpers { receive, sent_claim, with_two_receipts }
+import ../rules/samples { living_room, receive, with_two_receipts }
 import ./helpers { enter, figures, open_payments, standing }
 
 with test_tabs
@@ -17,7 +17,7 @@ fn listed(tab: BrowserTab) -> List<Text> { tab.texts(css(".payments li :is(stron
 fn so_far(tab: BrowserTab) -> List<Text> { tab.texts(css(".summary .so-far span")) }
 
 test "payments come off what's waiting, show on every screen, and leave the estimate alone" {
-  tab = open_payments(sent_claim())
+  tab = open_payments(living_room())
   expect standing(tab) == ["$0.00", "$1,400.00", "$0.00", "$0.00"] and so_far(tab) == []
   record(tab, "$1,000")
   record(tab, "300", on: "2027-02-03", note: " Check 12 ")
@@ -41,7 +41,7 @@ test "what's still owed includes what hasn't been asked for, and waits for the l
 }
 
 test "a payment of nothing, or from the future, is refused" {
-  tab = open_payments(sent_claim())
+  tab = open_payments(living_room())
   tab.click("Record a payment")
   expect tab.value("Paid on") == "2027-03-01"
   tab.click("Save payment")
@@ -57,7 +57,7 @@ test "a payment of nothing, or from the future, is refused" {
 }
 
 test "a payment is corrected and removed, and each can be undone" {
-  tab = open_payments(sent_claim())
+  tab = open_payments(living_room())
   record(tab, "1000", on: "2027-02-03", note: "Advance")
   tab.click("Correct the payment of $1,000.00 on Feb 3, 2027")
   expect [tab.value("Sum"), tab.value("Paid on"), tab.value("Note")]
@@ -78,7 +78,7 @@ test "a payment is corrected and removed, and each can be undone" {
 }
 
 test "a double click records or removes just one payment" {
-  var sheet = sent_claim()
+  var sheet = living_room()
   receive(edit sheet, 70)
   receive(edit sheet, 90)
   tab = open_payments(sheet)

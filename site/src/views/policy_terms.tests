@@ -1,5 +1,6 @@
 import test_tabs { BrowserTab, css, role }
-import ./helpers { enter, figures, in_days, open_sheet, small_house }
+import ../rules/samples { small_house }
+import ./helpers { enter, figures, open_sheet }
 
 with test_tabs
 
@@ -62,24 +63,24 @@ test "categories are added, renamed and removed" {
 
 test "a deadline is typed, or counted from the fire" {
   tab = open_policy()
-  enter(tab, "Replace things by", "{in_days(-21)}")
+  enter(tab, "Replace things by", "2026-12-31")
   expect figures(tab)[2] == "$0.00" and tab.is_visible("That's before the fire.")
   tab.click("Fire + 180 days")
-  expect tab.value("Replace things by") == "{in_days(160)}" and figures(tab)[2] == "$540.00"
+  expect tab.value("Replace things by") == "2027-06-30" and figures(tab)[2] == "$540.00"
   enter(tab, "Send the list by", "")
   tab.reload()
   tab.click(role(:tab, "Policy"))
   expect tab.value("Send the list by") == ""
   enter(tab, "Replace things by", "0020-01-01")
   tab.focus("Deductible")
-  expect tab.value("Replace things by") == "{in_days(160)}" and figures(tab)[2] == "$540.00"
+  expect tab.value("Replace things by") == "2027-06-30" and figures(tab)[2] == "$540.00"
 }
 
 test "the list's deadline is remembered until it's marked as sent" {
   tab = open_policy()
+  enter(tab, "Overall limit", "")
   tab.click("Fire + 60 days")
-  expect tab.value("Send the list by") == "{in_days(40)}"
-    and tab.texts(css(".top .missing")) == ["2"]
+  expect tab.value("Send the list by") == "2027-03-02" and tab.texts(css(".top .missing")) == ["2"]
   tab.click("The list has been sent")
   expect tab.texts(css(".top .missing")) == ["1"]
 }

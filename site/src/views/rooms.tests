@@ -1,5 +1,6 @@
 import test_tabs { css }
-import ./helpers { column_texts, open_sheet, small_house }
+import ../rules/samples { small_house }
+import ./helpers { column_texts, open_sheet }
 
 with test_tabs
 
@@ -24,5 +25,5 @@ test "a room with rows can only be renamed, and keeps them" {
   tab.type("Name", "Den")
   tab.click("Save")
   expect tab.texts(css("[aria-selected=true] .room b")) == ["Den"]
-  expect column_texts(tab, "name") == ["Chair", "TV"]
+  expect column_texts(tab, "name") == ["Chair", "Laptop"]
 }

@@ -1,23 +1,24 @@
 import test_tabs { css, open_tab, role }
 import ../rules/item { Receipt }
 import ../rules/receipts { add_receipt }
-import ./helpers { column_texts, figures, in_days, open_sheet, small_house }
+import ../rules/samples { small_house }
+import ./helpers { column_texts, figures, in_days, open_sheet }
 
 with test_tabs
 
 test "a row is copied by its button or by the keys, and Undo takes back one copy at a time" {
   tab = open_sheet(small_house())
   tab.click("Copy Chair")
-  expect column_texts(tab, "name") == ["Chair", "Chair", "TV"]
+  expect column_texts(tab, "name") == ["Chair", "Chair", "Laptop"]
   expect figures(tab)[0] == "$2,420.00"
-  tab.click(css("td", text: "TV"))
+  tab.click(css("td", text: "Laptop"))
   tab.press("ctrl+d")
 
-  // The second television meets the limit on electronics.
+  // The second laptop meets the limit on electronics.
   expect figures(tab)[0] == "$2,720.00"
   tab.press("ctrl+z")
   tab.click("Undo")
-  expect column_texts(tab, "name") == ["Chair", "TV"] and tab.is_disabled("Undo")
+  expect column_texts(tab, "name") == ["Chair", "Laptop"] and tab.is_disabled("Undo")
   tab.click("Redo")
   expect figures(tab)[0] == "$2,420.00"
 }
@@ -27,7 +28,7 @@ test "ticked rows are copied, moved and deleted" {
   tab.click(css("thead input"))
   tab.click("Copy to")
   tab.click(role(:menuitem, "Kitchen"))
-  tab.click("Select TV")
+  tab.click("Select Laptop")
   tab.click("Move to")
   tab.click(role(:menuitem, "Bedroom"))
   tab.click("Select Chair")
@@ -43,14 +44,14 @@ test "a moved row keeps its receipts" {
   tab.click("Select Chair")
   tab.click("Move to")
   tab.click(role(:menuitem, "Kitchen"))
-  expect column_texts(tab, "name") == ["TV"]
+  expect column_texts(tab, "name") == ["Laptop"]
   expect figures(tab) == ["$2,060.00", "$40.00", "$500.00", "$3,000.00"]
 }
 
 test "Undo can't erase another tab's work" {
   tab = open_sheet(small_house())
   tab.click("Copy Chair")
-  open_tab("/").click("Copy TV")
+  open_tab("/").click("Copy Laptop")
   expect tab.is_disabled("Undo") and column_texts(tab, "name").size == 4
 }
 

@@ -1,7 +1,8 @@
 import test_tabs { css, open_tab, role }
 import ../rules/item { Item, Receipt }
 import ../rules/receipts { add_receipt }
-import ./helpers { column_texts, enter, figures, in_days, open_sheet, small_house }
+import ../rules/samples { small_house }
+import ./helpers { column_texts, enter, figures, in_days, open_sheet }
 
 with test_tabs
 
@@ -41,12 +42,12 @@ test "how many a receipt is for has to be typed, unless just one thing is left" 
 
 test "a receipt stops at its category's limit, and isn't copied with its row" {
   tab = open_sheet(small_house())
-  tab.click("Receipts for TV")
+  tab.click("Receipts for Laptop")
   tab.type("Total spent", "2000")
   expect tab.has_text(css(".outcome"), "A limit in your policy stops the rest.")
   tab.press("enter")
   expect column_texts(tab, "claimable") == ["$0.00", "$300.00"]
-  tab.click("Copy TV")
+  tab.click("Copy Laptop")
   expect tab.texts(css(".receipts")) == ["Receipt", "1 of 1", "Receipt"]
 }
 
@@ -86,9 +87,9 @@ test "an extension brings back one row's withheld money" {
 
 test "a dialog closes when another tab deletes its row" {
   tab = open_sheet(small_house())
-  tab.click("Receipts for TV")
+  tab.click("Receipts for Laptop")
   other = open_tab("/")
-  other.click("Details of TV")
+  other.click("Details of Laptop")
   other.click("Delete row")
   expect tab.count(role(:dialog)) == 0 and column_texts(tab, "name") == ["Chair"]
 }
@@ -109,19 +110,19 @@ test "the grid's keys open both dialogs" {
   tab = open_sheet(small_house())
   tab.click(css("td", text: "$965.63"))
   tab.press("enter")
-  expect tab.value("Name") == "TV"
+  expect tab.value("Name") == "Laptop"
   tab.click("Done")
   tab.press("end")
   tab.press("enter")
-  expect tab.is_visible("Replacing: TV")
+  expect tab.is_visible("Replacing: Laptop")
 }
 
 test "a row's dialog shows its share after the limit, and not all that was withheld" {
   tab = open_sheet(small_house())
-  tab.click("Receipts for TV")
+  tab.click("Receipts for Laptop")
   expect tab.texts(css(".row-figures dd"))[3..] == ["$0.00", "$300.00"]
   enter(tab, "Total spent", "2000")
-  tab.click("Receipts for TV")
+  tab.click("Receipts for Laptop")
   expect tab.texts(css(".row-figures dd"))[3..] == ["$300.00", "$0.00"]
 }
 
@@ -130,7 +131,7 @@ test "a receipt keeps its date and store, and is marked if that date doesn't cou
   sheet.policy.replace_by = in_days(-2)
   tab = open_sheet(sheet)
   for (days, gain, why) in [
-    (-21, "$0.00", "It's dated before the fire"),
+    (-60, "$0.00", "It's dated before the fire"),
     (-2, "$40.00", "That's all that was withheld"),
     (-1, "$0.00", "It's dated after the deadline"),
   ] {
@@ -146,7 +147,7 @@ test "a receipt keeps its date and store, and is marked if that date doesn't cou
 
   tab.click("Receipts for Chair")
   expect tab.texts(css("dialog li small"))
-    == ["Feb 8, 2027 · Oakline", "Feb 27, 2027 · Oakline", "Feb 28, 2027 · Oakline"]
+    == ["Dec 31, 2026 · Oakline", "Feb 27, 2027 · Oakline", "Feb 28, 2027 · Oakline"]
   expect tab.texts(css("dialog li .missing")) == ["Before the fire", "After the deadline"]
   expect figures(tab)[1] == "$40.00"
 }
@@ -169,7 +170,7 @@ test "a receipt from before the fire leaves its thing still to be replaced" {
   add_receipt(edit sheet, 2, Receipt { date: in_days(-700), amount: 1800 })
   tab = open_sheet(sheet)
   expect figures(tab)[2] == "$540.00" and tab.texts(css(".receipts")) == ["Receipt", "Receipt"]
-  tab.click("Receipts for TV")
+  tab.click("Receipts for Laptop")
   enter(tab, "Total spent", "2000")
   expect figures(tab)[1] == "$300.00" and tab.texts(css(".receipts")) == ["Receipt", "1 of 1"]
 }

@@ -1,17 +1,15 @@
 import json
 import test_tabs { BrowserTab, css, open_tab, role }
-import ../rules/helpers as rule_helpers {
-  buy, chair_row, day, receive, send, sent_claim, sofa_row, today, tv_row, with_two_receipts,
-}
 import ../rules/item { Item, Receipt }
 import ../rules/receipts { add_receipt }
+import ../rules/samples { buy, chairs_id, living_room, send, today, with_two_receipts }
 import ./helpers { enter, figures, open_file, open_payments, standing }
 
 with test_tabs
 
 const both_receipts: List<Text> = [
-  "Television|Bedroom|1|Jan 20, 2027||$1,000.00",
-  "Chair|Bedroom|1|Jan 20, 2027||$100.00",
+  "Television|Living room|1|Jan 20, 2027||$1,000.00",
+  "Chair|Living room|1|Jan 20, 2027||$100.00",
 ]
 
 fn enclosed(tab: BrowserTab) -> List<Text> {
@@ -27,7 +25,7 @@ fn has_nothing_to_send(tab: BrowserTab) -> Bool {
 test "a request prints with the names and each receipt's details, which changes nothing" {
   var sheet = with_two_receipts(1400)
   (sheet.policy.family, sheet.policy.claim_number) = ("The Lees", "A-7")
-  add_receipt(edit sheet, chair_row, Receipt {
+  add_receipt(edit sheet, chairs_id, Receipt {
     date: today,
     amount: 170,
     quantity: 2,
@@ -42,7 +40,7 @@ test "a request prints with the names and each receipt's details, which changes 
   expect not tab.is_visible("Mark as sent") and not tab.is_visible("Where you stand")
   expect tab.texts(css(".facts span")) == ["The Lees", "Claim A-7"]
   expect tab.has_text(css(".asking"), "We ask for $520.00, by our estimate.")
-  expect enclosed(tab) == both_receipts + ["Chair|Bedroom|2|Mar 1, 2027|Oakline|$170.00"]
+  expect enclosed(tab) == both_receipts + ["Chair|Living room|2|Mar 1, 2027|Oakline|$170.00"]
   tab.set_printing(false)
   tab.click("Close")
   expect tab.stored(:unsent, "sheet") == json.encode(sheet) and tab.is_disabled("Undo")
@@ -58,7 +56,6 @@ test "sent receipts show their day, and a twin that's added later is sent or rem
   expect tab.texts(css(".sending li small")) == ["Sent Mar 1, 2027 · 2 receipts"]
 
   tab.click(role(:tab, "Belongings"))
-  tab.click(css(".room b", text: "Bedroom"))
   tab.click("Receipts for Chair")
   tab.type("How many it's for", "1")
   tab.type("Bought on", "2027-01-20")
@@ -98,7 +95,6 @@ test "a kept request outlasts its row and a backup, until it's taken back" {
   send(edit sheet)
   tab = open_payments(sheet)
   tab.click(role(:tab, "Belongings"))
-  tab.click(css(".room b", text: "Bedroom"))
   tab.click("Details of Television")
   tab.click("Delete row")
   tab.click(role(:tab, "Payments"))
@@ -139,7 +135,7 @@ test "two tabs that have one request open can't both send it" {
 }
 
 test "a long request prints in full, and can be marked as sent" {
-  var sheet = sent_claim()
+  var sheet = living_room()
   for _ in 0..150 {
     buy(edit sheet, sheet.add(Item { room: "Kitchen", name: "Box", price: 5 }))
   }

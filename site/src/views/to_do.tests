@@ -1,14 +1,13 @@
 import json
 import test_tabs { BrowserTab, css, open_blank_tab, open_tab, role, wait }
-import ../rules/helpers as rule_helpers {
-  day, furniture, on_easy_terms, overdue_with, receive, ring, television, with_two_receipts,
-}
 import ../rules/item { Item, Quantity, Receipt }
 import ../rules/policy { Dollars }
-import ../rules/sheet { Sheet }
-import ./helpers {
-  enter, figures, in_days, living_room, open_file, open_sheet, small_house, standing,
+import ../rules/samples {
+  capped_policy, chairs_id, day, easy_policy, furniture, living_room, overdue_with, receive, ring,
+  sheet_of, small_house, television, television_id, with_two_receipts,
 }
+import ../rules/sheet { Sheet }
+import ./helpers { enter, figures, in_days, open_file, open_sheet, standing }
 
 with test_tabs
 
@@ -20,7 +19,6 @@ fn open_to_do(sheet: Sheet) -> BrowserTab {
 
 fn house_with_piano() -> Sheet {
   var sheet = small_house()
-  sheet.policy.overall_limit = 50_000
   sheet.add(Item { room: "Kitchen", name: "Piano", category: "Furniture", price: 1000 })
   sheet
 }
@@ -30,7 +28,7 @@ test "the list is ranked by money, and shrinks as it's dealt with" {
   expect tab.texts(css(".risk strong")) == [
     "Your list is due in 10 days",
     "Piano has no age",
-    "Time to replace things ends in 100 days",
+    "Time to replace things ends in 121 days",
   ]
   expect tab.texts(css(".stake b")) == ["$3,600.00", "$800.00", "$1,340.00"]
   expect tab.texts(css(".top .missing")) == ["2"]
@@ -43,7 +41,9 @@ test "the list is ranked by money, and shrinks as it's dealt with" {
 }
 
 test "the grid's reminder has the largest stake, and a missing term leads to its field" {
-  tab = open_sheet(small_house())
+  var sheet = small_house()
+  sheet.policy.overall_limit = none
+  tab = open_sheet(sheet)
   expect tab.texts(css(".reminder > span")) == ["Your list is due in 10 days: $2,600.00 at stake"]
   tab.click("See what to do")
   tab.click("Enter it: Enter your overall limit")
@@ -53,8 +53,8 @@ test "the grid's reminder has the largest stake, and a missing term leads to its
 test "things to replace are listed by what they'd recover" {
   tab = open_to_do(house_with_piano())
   expect tab.texts(css("#to-replace li span"))
-    == ["Piano", "$800.00", "TV", "$300.00", "Chair", "$240.00"]
-  tab.click("Receipts for TV")
+    == ["Piano", "$800.00", "Laptop", "$300.00", "Chair", "$240.00"]
+  tab.click("Receipts for Laptop")
   enter(tab, "Total spent", "2000")
   expect tab.texts(css("#to-replace .number")) == ["$800.00", "$240.00"]
 }
@@ -89,13 +89,12 @@ test "each entry says what kind of sum its stake is, and why" {
     "The deadline is Mar 11, 2027. If you need longer, ask for that in writing.",
     "Bedroom · It isn't counted yet. This guess goes by your other prices.",
     "Kitchen · For now it's counted as if it were very old.",
-    "Money withheld on 3 rows lapses after Jun 9, 2027.",
+    "Money withheld on 3 rows lapses after Jun 30, 2027.",
   ]
 }
 
 test "a deadline isn't missed until the day after, and a lapsed one leads to its field" {
   var sheet = small_house()
-  sheet.policy.overall_limit = 50_000
   (sheet.policy.list_due, sheet.policy.replace_by) = (in_days(0), in_days(-3))
   tab = open_to_do(sheet)
   expect tab.texts(css(".risk strong"))
@@ -126,7 +125,7 @@ test "things to replace are ranked after their limits, and all can be reached" {
     sheet.add(Item { room: "Kitchen", name: "Bench", category: "Furniture", price: 500 })
   }
 
-  // The television has $800 withheld, which is twice a bench's, but its limit leaves less.
+  // The laptop has $800 withheld, which is twice a bench's, but its limit leaves less.
   tab = open_to_do(sheet)
   tab.click(css("#to-replace > button", text: "Show more (1 left)"))
   expect tab.texts(css("#to-replace .number"))[6..] == ["$400.00", "$300.00", "$240.00"]
@@ -134,13 +133,10 @@ test "things to replace are ranked after their limits, and all can be reached" {
 
 test "a deadline's stake is what lapses when it passes, though the deductible is shared" {
   set_time_limit(120s)
-  var sheet = small_house()
-  sheet.remove([1, 2, 3])
-  (sheet.policy.deductible, sheet.policy.overall_limit) = (1000, 50_000)
+  bench = Item { name: "Bench", category: "Furniture", age: 8, price: 1000 }
+  var sheet = sheet_of(capped_policy, [bench, Item { ..bench, extended_to: in_days(30) }])
+  sheet.policy.deductible = 1000
   (sheet.policy.is_list_sent, sheet.policy.replace_by) = (true, in_days(0))
-  bench = Item { room: "Kitchen", name: "Bench", category: "Furniture", age: 8, price: 1000 }
-  sheet.add(bench)
-  sheet.add(Item { ..bench, extended_to: in_days(30) })
 
   // Each bench is worth $200 and has $800 withheld, and $600 of the deductible is still to be met.
   tab = open_to_do(sheet)
@@ -152,7 +148,7 @@ test "a deadline's stake is what lapses when it passes, though the deductible is
 }
 
 test "a blank that leaves a row out ranks above one that only brings money forward" {
-  tab = open_to_do(on_easy_terms(furniture))
+  tab = open_to_do(sheet_of(easy_policy, furniture))
   expect tab.texts(css(".risk strong"))[..3]
     == ["Chase your insurer", "Dresser has no price", "Desk has no age"]
   expect tab.texts(css(".stake b"))[..3] == ["$1,240.00", "$1,000.00", "$320.00"]
@@ -185,7 +181,7 @@ test "a row with the adjuster's value and no price is guessed to cost at least t
   sheet.policy.categories[0].limit = 1000
   expect sofa_entry(tab, sheet)[0] == "$700.00 more, at a guess"
   sheet = sofa_valued(1500)
-  sheet.remove([1, 3])
+  sheet.remove([television_id, chairs_id])
   expect sofa_entry(tab, sheet) == ["$1,000.00 more, at a guess", "{by_value}, at $1,500.00 each."]
   expect sofa_entry(tab, sofa_valued(100))[1] == "{by_value}, at $100.00 each."
   expect sofa_entry(tab, sofa_valued(50)) == ["$100.00 more, at a guess", by_prices]
@@ -206,7 +202,7 @@ test "lapsed money isn't dated from a deadline that cost nothing" {
 
 test "a blank day of the fire is asked for, since it lets an old receipt count" {
   original = Receipt { date: day("2024-05-01"), amount: 1000 }
-  var sheet = on_easy_terms([Item { ..television, price: 1000, receipts: [original] }])
+  var sheet = sheet_of(easy_policy, [Item { ..television, receipts: [original] }])
   sheet.policy.fire_date = none
   receive(edit sheet, 600)
   tab = open_sheet(sheet)

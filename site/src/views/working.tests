@@ -1,7 +1,8 @@
 import test_tabs { css, role }
 import ../rules/item { Item }
+import ../rules/samples { small_house }
 import ../rules/sheet { Sheet }
-import ./helpers { open_sheet, small_house }
+import ./helpers { open_sheet }
 
 with test_tabs
 
