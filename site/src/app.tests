@@ -1,7 +1,8 @@
 import json
 import test_tabs { BrowserTab, becomes_true, css, open_tab, role }
+import ./rules/generators { Draw }
 import ./rules/item { Item }
-import ./rules/model { Draw, plain_paid }
+import ./rules/model { plain_paid }
 import ./rules/samples { small_house }
 import ./views/helpers { edit_cell, enter, figures, in_days, open_sheet }
 
@@ -138,7 +139,7 @@ test "the page shows a plain model's totals, and its grid adds up to them howeve
   tab = open_sheet(small_house())
   tab.click(css(".room b", text: "Whole house"))
   for seed in 0..12 {
-    var draw = Draw(seed, in_days(0))
+    var draw = Draw(seed)
     sheet = draw.sheet()
     tab.store(:unsent, "sheet", json.encode(sheet))
     tab.click(css("th button", text: ["Item", "Age", "First payment", "Recoverable"][seed % 4]))

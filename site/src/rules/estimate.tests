@@ -1,8 +1,9 @@
 import random
+import ./generators { Draw, GeneratedRow, items_from }
 import ./item { Receipt }
-import ./model { Draw, plain_owed, plain_paid }
+import ./model { plain_owed, plain_paid }
 import ./policy { Usd }
-import ./samples { Drawn, capped_policy, chairs, items_from, laptop, ring, today }
+import ./samples { capped_policy, chairs, laptop, ring, today }
 
 test "wear, then limits, then one deductible" {
   found = estimate([chairs, laptop, ring], capped_policy, today)
@@ -48,15 +49,18 @@ fn plain_first_payment(items: [Item], deductible: Int) -> Int {
   max(total - deductible, 0)
 }
 
-test "the first payment matches a plain model" (drawn: List<Drawn>, deductible: u16) {
-  items = items_from(drawn)
+test "the first payment matches a plain model" (generated: List<GeneratedRow>, deductible: u16) {
+  items = items_from(generated)
   policy = Policy { ..capped_policy, deductible: Usd.units(deductible), overall_limit: none }
   found = estimate(items, policy, today)
   expect found.paid.first == plain_first_payment(items, deductible)
 }
 
-test "every row is kept, with the same cents in any order" (drawn: List<Drawn>, seed: u16) {
-  items = items_from(drawn)
+test "every row is kept, with the same cents in any order" (
+  generated: List<GeneratedRow>,
+  seed: u16,
+) {
+  items = items_from(generated)
   var shuffled = copy items, rng = random.new(seed)
   rng.shuffle(edit shuffled)
   rows = estimate(shuffled, capped_policy, today).rows()
@@ -64,8 +68,8 @@ test "every row is kept, with the same cents in any order" (drawn: List<Drawn>, 
   expect items.all(item => rows.get(item.id)?.item == item)
 }
 
-test "receipts never change a row's first payment" (drawn: List<Drawn>) {
-  items = items_from(drawn)
+test "receipts never change a row's first payment" (generated: List<GeneratedRow>) {
+  items = items_from(generated)
   before = estimate(items.map(item => Item { ..item, receipts: [] }), capped_policy, today).rows()
   for id, row in estimate(items, capped_policy, today).rows() {
     expect before.get(id)?.paid.first == row.paid.first
@@ -73,7 +77,7 @@ test "receipts never change a row's first payment" (drawn: List<Drawn>) {
 }
 
 test "every payment matches a plain model, under any terms" (seed: Int) {
-  var draw = Draw(seed, today)
+  var draw = Draw(seed)
   sheet = draw.sheet()
   found = estimate(sheet.items, sheet.policy, today)
   expect found.paid == plain_paid(sheet.items, sheet.policy, today)
@@ -87,7 +91,7 @@ test "every payment matches a plain model, under any terms" (seed: Int) {
 test "each term changes the estimate of many of the drawn sheets" {
   var changed = List.filled(10, 0)
   for seed in 0..200 {
-    var draw = Draw(seed, today)
+    var draw = Draw(seed)
     sheet = draw.sheet()
     (items, policy) = (sheet.items, sheet.policy)
     unlimited = policy.categories.map(category => Category { ..category, limit: none })

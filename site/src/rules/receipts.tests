@@ -1,4 +1,5 @@
-import ./model { Draw, last_day, plain_paid }
+import ./generators { Draw }
+import ./model { last_day, plain_paid }
 import ./policy { Dollars, Usd }
 import ./samples { capped_policy, chairs, day, laptop, ring, sheet_of, today }
 
@@ -63,7 +64,7 @@ test "the reason says so when the policy or the row is why nothing is paid" {
 }
 
 test "a receipt is worth what a plain model gains once it's added" (seed: Int) {
-  var draw = Draw(seed, today)
+  var draw = Draw(seed)
   sheet = draw.sheet()
   before = plain_paid(sheet.items, sheet.policy, today)
   for item in sheet.items {

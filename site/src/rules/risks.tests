@@ -1,10 +1,10 @@
+import ./generators { Draw, GeneratedRow, items_from }
 import ./item { Receipt, Years }
-import ./model { Draw, last_day, plain_paid }
+import ./model { last_day, plain_paid }
 import ./policy { Category, Dollars, Usd }
 import ./samples {
-  Drawn, buy, capped_policy, chairs, chairs_id, day, easy_policy, furniture, items_from, laptop,
-  living_room, overdue_with, receive, ring, send, sheet_of, sofa_id, television, today,
-  with_two_receipts,
+  buy, capped_policy, chairs, chairs_id, day, easy_policy, furniture, laptop, living_room,
+  overdue_with, receive, ring, send, sheet_of, sofa_id, television, today, with_two_receipts,
 }
 
 fn ranked(sheet: Sheet, on: Date = today) -> List<Text> {
@@ -114,8 +114,10 @@ test "money that an extension would bring back is listed even if no deadline cos
 expect ranked(Sheet())
   == ["deductible $0", "overall_limit $0", "list_due $0", "replace_by $0", "fire_date $0"]
 
-test "a missing age's stake is what the estimate gains if the thing was new" (drawn: List<Drawn>) {
-  sheet = sheet_of(capped_policy, [Item { ..laptop, age: none }] + items_from(drawn))
+test "a missing age's stake is what the estimate gains if the thing was new" (
+  generated: List<GeneratedRow>,
+) {
+  sheet = sheet_of(capped_policy, [Item { ..laptop, age: none }] + items_from(generated))
   var filled = copy sheet
   filled.update(Item { ..sheet.items[0], age: 0 })
   found = estimate(sheet.items, sheet.policy, today)
@@ -226,7 +228,7 @@ fn plain_list(sheet: Sheet) -> List<(Text, Int)> {
 }
 
 test "the list has just what a plain model finds, once each" (seed: Int) {
-  var draw = Draw(seed, today)
+  var draw = Draw(seed)
   sheet = draw.sheet()
   found = estimate(sheet.items, sheet.policy, today)
   var listed = List<(Text, Int)>(), days = List<Date>(), waiting = 0
@@ -253,7 +255,7 @@ test "the list has just what a plain model finds, once each" (seed: Int) {
 }
 
 test "no price that fits a row's value adds more to the first payment than its stake" (seed: Int) {
-  var draw = Draw(seed, today)
+  var draw = Draw(seed)
   var sheet = draw.sheet()
   priced = Item { ..sheet.items[0], category: "A", price: 2000, agreed_wear: none }
   value = min(draw.value(priced), Usd.units(priced.cost()))
@@ -280,7 +282,7 @@ test "a deadline puts nothing at stake if a row that has longer would fill their
 }
 
 test "a deadline's stake is what a plain model loses when it passes" (seed: Int) {
-  var draw = Draw(seed, today)
+  var draw = Draw(seed)
   var sheet = draw.sheet()
 
   // Few drawn sheets have several deadlines ahead, so each row is given one.
@@ -298,7 +300,7 @@ test "a deadline's stake is what a plain model loses when it passes" (seed: Int)
 }
 
 test "lapsed money is dated from the first day that a plain model is paid less after" (seed: Int) {
-  var draw = Draw(seed, today)
+  var draw = Draw(seed)
   sheet = draw.sheet()
 
   // By this day every drawn deadline has passed, but for the distant ones.

@@ -1,9 +1,9 @@
 // The tests share two households. In the small house, category limits hold money back. In the
 // living room, only wear and the deductible do. Tests that need other rows use `sheet_of`.
 import time { Date }
-import ./item { Item, Receipt, Tenths }
+import ./item { Item, Receipt }
 import ./ledger { PaidSum, Payment }
-import ./policy { Category, Policy, Usd }
+import ./policy { Category, Policy }
 import ./receipts { add_receipt }
 import ./requests { send_request }
 import ./sheet { Sheet }
@@ -122,25 +122,4 @@ pub const furniture: List<Item> = [
 pub fn overdue_with(other: Item) -> Sheet {
   overdue = Policy { ..easy_policy, replace_by: day("2026-12-01") }
   sheet_of(overdue, [other, Item { ..television, extended_to: day("2027-02-28") }])
-}
-
-// A row for a test to generate. Its small numbers keep it near the limits in `capped_policy`.
-pub data Drawn { category: u8, quantity: u8, tenths: u8?, cents: u16?, spent: u16? }
-
-pub fn items_from(drawn: [Drawn]) -> List<Item> {
-  List.filled_by(drawn.size, id => {
-    row = drawn[id]
-    var item = Item { id, name: "Thing", quantity: row.quantity % 5 + 1 }
-    if capped_policy.categories.get(row.category % 4) is some(category) {
-      item.category = category.name
-    }
-
-    if row.tenths is some(tenths) { item.age = Tenths.units(tenths) }
-    if row.cents is some(cents) { item.price = Usd.units(cents) }
-    if row.spent is some(spent) {
-      item.receipts.push(Receipt { date: today, amount: Usd.units(spent) })
-    }
-
-    item
-  })
 }

@@ -1,7 +1,8 @@
 import ./estimate { estimate }
+import ./generators { Draw }
 import ./item { Item, Tenths }
 import ./lines { by_room, lines_of }
-import ./model { Draw, plain_paid }
+import ./model { plain_paid }
 import ./samples { capped_policy, chairs, sheet_of, today }
 import ./sheet { Sheet }
 
@@ -42,7 +43,7 @@ fn read_back(sheet: Sheet) -> List<Exported> {
 }
 
 test "the file has every row as it was typed, and its columns add up to a plain model" (seed: Int) {
-  var draw = Draw(seed, today)
+  var draw = Draw(seed)
   sheet = draw.sheet()
   rows = read_back(sheet)
   items = sheet.rooms.flat_map(room => sheet.items.filter(item => item.room == room))

@@ -3,10 +3,11 @@
 import json
 import random
 import ./adjuster { enter_value }
+import ./generators { Draw }
 import ./item { Receipt }
 import ./ledger { Payment, Request }
 import ./lines { Line, lines_of }
-import ./model { Draw, last_day, plain_paid }
+import ./model { last_day, plain_paid }
 import ./policy { Usd }
 import ./receipts { add_receipt, remove_receipt }
 import ./requests { next_request, send_request }
@@ -134,7 +135,7 @@ fn edit_a_row(edit sheet: Sheet, edit rng: random.Rng, edit draw: Draw, store: T
 
 test "the figures, requests and To do entries follow a plain model, step by step" (seed: Int) {
   set_time_limit(120s)
-  var draw = Draw(seed, today), rng = random.new(seed)
+  var draw = Draw(seed), rng = random.new(seed)
   var sheet = draw.sheet()
   for item in copy sheet.items {
     receipts = List.filled_by(item.receipts.size, at => Receipt {

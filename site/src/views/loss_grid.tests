@@ -1,8 +1,8 @@
 import json
 import random
 import test_tabs { BrowserTab, css, open_tab, role }
+import ../rules/generators { Draw }
 import ../rules/item { Item, Receipt }
-import ../rules/model { Draw }
 import ../rules/policy { Category, Usd }
 import ../rules/receipts { add_receipt }
 import ../rules/samples { living_room, small_house }
@@ -160,7 +160,7 @@ test "every number that's copied from a drawn sheet is the one that its cell sho
   tab = open_sheet(small_house())
   fields = ["quantity", "age", "price", "wear", "first", "claimable", "recoverable"]
   for seed in 0..6 {
-    var draw = Draw(seed, in_days(0))
+    var draw = Draw(seed)
     var sheet = draw.sheet()
     for item in copy sheet.items { sheet.update(Item { ..item, room: "Living room" }) }
 
