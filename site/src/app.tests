@@ -1,10 +1,12 @@
-import json
-import test_tabs { BrowserTab, becomes_true, css, open_tab, role }
+import test_tabs { BrowserTab, becomes_true, css, open_tab }
 import ./rules/generators { Draw }
 import ./rules/item { Item }
 import ./rules/model { plain_paid }
 import ./rules/samples { small_house }
-import ./views/helpers { edit_cell, enter, figures, in_days, open_sheet }
+import ./views/helpers {
+  clear_it_all, download_backup, edit_cell, enter, figures, go_to_room, go_to_screen, in_days,
+  open_sheet, screen_names, store_sheet,
+}
 
 with test_tabs
 
@@ -25,6 +27,11 @@ test "the welcome shows only until a sheet is begun" {
   expect not tab.is_visible("Start my sheet")
 }
 
+test "each screen has a tab, and To do's counts what's pressing" {
+  tab = open_sheet(small_house())
+  expect tab.texts(css(".top [role=tab]")) == screen_names[..4] + ["To do 1"]
+}
+
 test "a saved sheet that can't be read is reported" {
   tab = open_tab("/")
   tab.store(:unsent, "sheet", "damaged")
@@ -35,10 +42,10 @@ test "every screen fits a phone, where rows are cards that open a dialog" {
   tab = open_tab("/")
   tab.resize(360, 740)
   tab.click("Look at an example")
-  for at in reverse 1..=5 {
-    tab.click(css(".top [role=tab]:nth-child({at})"))
+  for screen in reverse screen_names {
+    go_to_screen(tab, screen)
     expect not tab.overflows_horizontally(css("html"))
-    if at == 2 { expect not tab.overflows_horizontally(css(".categories")) }
+    if screen == "Policy" { expect not tab.overflows_horizontally(css(".categories")) }
   }
 
   expect not tab.overflows_horizontally(css(".loss-cards"))
@@ -77,15 +84,11 @@ fn make(change: Change, tab: BrowserTab) {
       enter(tab, "Total spent", "900")
     }
     :term => {
-      tab.click(role(:tab, "Policy"))
+      go_to_screen(tab, "Policy")
       enter(tab, "Deductible", "900")
     }
     :undo => tab.click("Undo")
-    :start_over => {
-      tab.click("Files")
-      tab.click("Start over")
-      tab.click("Clear it all")
-    }
+    :start_over => clear_it_all(tab)
   }
 }
 
@@ -101,9 +104,8 @@ test "the page warns for just as long as the sheet that's showing isn't the one 
   make(each(Change.all), tab)
   is_warned = tab.screen().contains("couldn't be saved")
 
-  tab.click("Files")
-  tab.click("Download a backup")
-  is_saved = tab.stored(:unsent, "sheet") == tab.downloads()[0].text()
+  backup = download_backup(tab)
+  is_saved = tab.stored(:unsent, "sheet") == backup
   expect is_warned == not is_saved and (is_saved or not is_mended)
 }
 
@@ -137,11 +139,11 @@ fn cents_in(shown: Str) -> Int {
 test "the page shows a plain model's totals, and its grid adds up to them however it's sorted" {
   set_time_limit(5m)
   tab = open_sheet(small_house())
-  tab.click(css(".room b", text: "Whole house"))
+  go_to_room(tab, "Whole house")
   for seed in 0..12 {
     var draw = Draw(seed)
     sheet = draw.sheet()
-    tab.store(:unsent, "sheet", json.encode(sheet))
+    store_sheet(tab, sheet)
     tab.click(css("th button", text: ["Item", "Age", "First payment", "Recoverable"][seed % 4]))
 
     paid = plain_paid(sheet.items, sheet.policy, in_days(0))

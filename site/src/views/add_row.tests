@@ -1,7 +1,7 @@
 import test_tabs { css, role, wait }
 import ../rules/item { Item }
 import ../rules/samples { small_house }
-import ./helpers { column_texts, enter, open_sheet }
+import ./helpers { column_texts, enter, go_to_screen, open_sheet }
 
 with test_tabs
 
@@ -21,8 +21,8 @@ test "a prompt begins a row, which outlasts a look at the policy" {
   tab = open_sheet(small_house())
   tab.click("Sofa")
   tab.type("Years old", "3")
-  tab.click(role(:tab, "Policy"))
-  tab.click(role(:tab, "Belongings"))
+  go_to_screen(tab, "Policy")
+  go_to_screen(tab, "Belongings")
   tab.click("Add row")
   expect column_texts(tab, "age") == ["4 yr", "2 yr", "3 yr"]
   expect tab.texts(css(".prompts button"))[0] == "Armchair"

@@ -1,11 +1,10 @@
-import json
 import random
 import test_tabs { BrowserTab, css, wait }
 import unicode
 import ../rules/item { Item }
 import ../rules/policy { Category }
 import ../rules/sheet { Sheet }
-import ./helpers { cell_of, column_texts, figures, open_sheet, press_each }
+import ./helpers { cell_of, column_texts, figures, open_sheet, press_each, store_sheet }
 
 with test_tabs
 
@@ -155,7 +154,7 @@ test "whatever is typed, a row gets just the category that it names, or stays as
     sheet.policy.categories = names.map(name => Category { name })
     sheet.update(Item { ..sheet.items[0], category: "Jewelry" })
     for _ in 0..5 {
-      tab.store(:unsent, "sheet", json.encode(sheet))
+      store_sheet(tab, sheet)
       name = if rng.below(4) == 0 { drawn_name(edit rng) } else { names[rng.below(names.size)] }
       start = name.first_chars(rng.below(name.size * 2) + 1).trim()
       typed = if rng.below(2) == 0 { start.upper_ascii() } else { Text(start) }

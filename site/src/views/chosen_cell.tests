@@ -5,7 +5,10 @@ import ../rules/item { Item }
 import ../rules/policy { Usd }
 import ../rules/samples { easy_policy, living_room, sheet_of, small_house }
 import ../rules/sheet { Sheet }
-import ./helpers { cell_of, column_texts, figures, open_file, open_sheet, press_each }
+import ./helpers {
+  cell_of, column_texts, figures, go_to_room, look_at_the_example, open_sheet, press_each, restore,
+  store_sheet,
+}
 
 with test_tabs
 
@@ -149,7 +152,7 @@ fn leave(exit: Exit, upset: Upset, at: Int, other: Int, tab: BrowserTab) -> Int 
         :out => Item { ..sheet.items[at], category: "" }
       })
 
-      tab.store(:unsent, "sheet", json.encode(sheet))
+      store_sheet(tab, sheet)
     }
   }
 
@@ -166,9 +169,9 @@ test "however rows move or go, typing changes the chosen row if it's showing, an
   var rng = random.new(3)
   for exit in Exit.all {
     for upset in [Upset.to_top, :to_bottom, :out, :out] {
-      tab.store(:unsent, "sheet", json.encode(four_rows()))
+      store_sheet(tab, four_rows())
       tab.reload()
-      tab.click(css(".room b", text: ["Living room", "Whole house"][rng.below(2)]))
+      go_to_room(tab, ["Living room", "Whole house"][rng.below(2)])
       tab.click(css("th button", text: "Price each"))
       tab.type("Search", "furn")
       (at, other) = (rng.below(4), rng.below(4))
@@ -205,11 +208,9 @@ test "an unfinished edit doesn't pass to the row of another sheet that takes its
   swap = each(Swap.all)
   tab = open_sheet(living_room())
   if swap == :own_sheet {
-    tab.click("Files")
-    tab.click("Look at the example")
+    look_at_the_example(tab)
   } else if swap == :undo {
-    open_file(tab, json.encode(small_house()))
-    tab.click("Replace")
+    restore(tab, json.encode(small_house()))
   }
 
   tab.click(css("tbody tr:first-of-type td.cell-price"))
@@ -219,10 +220,7 @@ test "an unfinished edit doesn't pass to the row of another sheet that takes its
   match swap {
     :own_sheet => tab.click("Go to my own sheet")
     :undo => tab.click("Undo")
-    :backup => {
-      open_file(tab, json.encode(small_house()))
-      tab.click("Replace")
-    }
+    :backup => restore(tab, json.encode(small_house()))
   }
 
   expect column_texts(tab, "price")[0] == if swap == :backup { "$100.00" } else { "$1,000.00" }

@@ -1,10 +1,13 @@
 // The adjuster's value. The claim begins with a first payment of $1,400, and $1,700 recoverable.
-import test_tabs { BrowserTab, css, open_tab, role }
+import test_tabs { BrowserTab, css, open_tab }
 import ../rules/adjuster { enter_value }
 import ../rules/policy { Dollars }
 import ../rules/samples { living_room, receive, sofa_id }
 import ../rules/sheet { Sheet }
-import ./helpers { column_texts, edit_cell, enter, figures, open_file, open_sheet, standing }
+import ./helpers {
+  clear_it_all, column_texts, download_backup, edit_cell, enter, figures, go_to_screen,
+  look_at_the_example, open_file, open_sheet, restore, standing,
+}
 
 with test_tabs
 
@@ -41,14 +44,14 @@ test "a family that has been paid the adjuster's value has nothing to chase" {
   tab.click("Done")
   expect figures(tab)[..3] == ["$1,533.33", "$0.00", "$1,566.67"]
   expect column_texts(tab, "wear") == ["40%", "43.3%", "50%"]
-  tab.click(role(:tab, "Payments"))
+  go_to_screen(tab, "Payments")
   expect standing(tab) == ["$1,533.33", "$0.00", "$0.00", "$0.00"]
-  tab.click(css("[role=tab]:last-child"))
+  go_to_screen(tab, "To do")
   expect tab.texts(css(".risk strong")) == ["Time to replace things ends in 184 days"]
 
-  tab.click(role(:tab, "Belongings"))
+  go_to_screen(tab, "Belongings")
   set_detail(tab, "Sofa", value_field, "")
-  tab.click(role(:tab, "Payments"))
+  go_to_screen(tab, "Payments")
   expect figures(tab)[0] == "$1,400.00"
   expect standing(tab) == ["$1,533.33", "$0.00", "$0.00", "$133.33"]
 }
@@ -68,7 +71,7 @@ test "a row's things share its value, and receipts release the rest" {
   }
 
   expect figures(tab)[..3] == ["$1,520.00", "$60.00", "$1,460.00"]
-  tab.click(role(:tab, "Payments"))
+  go_to_screen(tab, "Payments")
   tab.click("Prepare a request")
   expect tab.texts(css(".asking strong")) == ["$60.00"]
 }
@@ -162,13 +165,10 @@ test "a value outlasts a reload, and comes back from a backup" {
   set_detail(tab, "Sofa", value_field, "1133.33")
   tab.reload()
   expect figures(tab)[0] == "$1,533.33"
-  tab.click("Files")
-  tab.click("Download a backup")
-  tab.click("Start over")
-  tab.click("Clear it all")
+  backup = download_backup(tab)
+  clear_it_all(tab)
   expect figures(tab)[0] == "$0.00"
-  open_file(tab, tab.downloads()[0].text())
-  tab.click("Replace")
+  restore(tab, backup)
   expect figures(tab)[0] == "$1,533.33" and agreed(tab, "Sofa") == ["", "1133.33"]
 }
 
@@ -188,8 +188,7 @@ test "a backup from before there were values, and the example, have the figures 
   tab = open_tab("/")
   open_file(tab, backup)
   expect figures(tab)[0] == "$1,540.00" and agreed(tab, "Sofa") == ["43", ""]
-  tab.click("Files")
-  tab.click("Look at the example")
+  look_at_the_example(tab)
   expect figures(tab)[0] == "$14,598.39"
 }
 

@@ -1,12 +1,15 @@
 import json
 import random
-import test_tabs { BrowserTab, css, open_tab, role, wait }
+import test_tabs { BrowserTab, css, open_tab, wait }
 import ../rules/item { Item, Receipt }
 import ../rules/policy { Category, Dollars }
 import ../rules/receipts { add_receipt }
 import ../rules/samples { day, easy_policy, living_room, ring, sheet_of, small_house }
 import ../rules/sheet { Sheet }
-import ./helpers { column_texts, enter, figures, in_days, open_file, open_sheet }
+import ./helpers {
+  clear_it_all, column_texts, download_backup, enter, figures, go_to_screen, in_days,
+  look_at_the_example, open_file, open_sheet, restore, store_sheet,
+}
 
 with test_tabs
 
@@ -17,11 +20,9 @@ fn house_with_blanks() -> Sheet {
 }
 
 test "a backup carries the sheet to another device" {
-  tab = open_sheet(small_house())
-  tab.click("Files")
-  tab.click("Download a backup")
+  backup = download_backup(open_sheet(small_house()))
   phone = open_tab("/", browser: "phone")
-  open_file(phone, tab.downloads()[0].text())
+  open_file(phone, backup)
   phone.reload()
   expect figures(phone) == ["$2,060.00", "$0.00", "$540.00", "$3,000.00"]
 }
@@ -34,8 +35,7 @@ test "a sheet is replaced only by a real backup, after a yes, and Undo brings it
   open_file(tab, json.encode(Sheet()))
   tab.click("Cancel")
   expect figures(tab)[0] == "$2,060.00"
-  open_file(tab, json.encode(Sheet()))
-  tab.click("Replace")
+  restore(tab, json.encode(Sheet()))
   expect figures(tab)[0] == "$0.00"
   tab.click("Undo")
   expect figures(tab)[0] == "$2,060.00"
@@ -43,17 +43,6 @@ test "a sheet is replaced only by a real backup, after a yes, and Undo brings it
 
 fn with_only(name: Str, price: Dollars) -> Sheet {
   sheet_of(living_room().policy, [Item { name, category: "Furniture", age: 0, price }])
-}
-
-fn restore(tab: BrowserTab, backup: Sheet) {
-  open_file(tab, json.encode(backup))
-  tab.click("Replace")
-}
-
-fn clear_it_all(tab: BrowserTab) {
-  tab.click("Files")
-  tab.click("Start over")
-  tab.click("Clear it all")
 }
 
 fn first_payment_after(button: Str, tab: BrowserTab) -> Text {
@@ -65,8 +54,8 @@ test "Undo goes back through two wrong backups, and the edit before them" {
   tab = open_sheet(living_room())
   tab.click("Select Sofa")
   expect first_payment_after("Delete", tab) == "$400.00"
-  restore(tab, with_only("Desk", 800))
-  restore(tab, with_only("Bed", 1200))
+  restore(tab, json.encode(with_only("Desk", 800)))
+  restore(tab, json.encode(with_only("Bed", 1200)))
   expect figures(tab)[0] == "$700.00"
   for sum in ["$300.00", "$400.00", "$1,400.00"] { expect first_payment_after("Undo", tab) == sum }
 
@@ -77,7 +66,7 @@ test "Undo goes back through two wrong backups, and the edit before them" {
 test "Undo goes back through a backup, and the starting over before it" {
   tab = open_sheet(living_room())
   clear_it_all(tab)
-  restore(tab, with_only("Desk", 800))
+  restore(tab, json.encode(with_only("Desk", 800)))
   for sum in ["$0.00", "$1,400.00"] { expect first_payment_after("Undo", tab) == sum }
 
   expect column_texts(tab, "name") == ["Television", "Sofa", "Chair"]
@@ -107,7 +96,7 @@ test "Undo and Redo go through every version since the last reload, example or o
         change => {
           match change {
             :add_row => enter(tab, "What did you lose?", "Pew")
-            :backup => restore(tab, with_only("Desk {pause.name} {number}", 800))
+            :backup => restore(tab, json.encode(with_only("Desk {pause.name} {number}", 800)))
             else => clear_it_all(tab)
           }
 
@@ -130,15 +119,14 @@ test "Undo and Redo go through every version since the last reload, example or o
     own = shown(tab)
     match pause {
       :reload => tab.reload()
-      :other_tab => tab.store(:unsent, "sheet", json.encode(house_with_blanks()))
+      :other_tab => store_sheet(tab, house_with_blanks())
       :example | :backup_from_example => {
-        tab.click("Files")
-        tab.click("Look at the example")
+        look_at_the_example(tab)
         tab.click("Copy Bookcase")
         if pause == :example {
           tab.click("Go to my own sheet")
         } else {
-          restore(tab, small_house())
+          restore(tab, json.encode(small_house()))
         }
       }
     }
@@ -173,20 +161,17 @@ test "a sheet that's already saved with two categories of one name still opens" 
   tab = open_sheet(with_second_category("Jewelry"))
   tab.reload()
   expect figures(tab)[0] == "$500.00" and tab.count(css(".notice")) == 0
-  tab.click(role(:tab, "Policy"))
+  go_to_screen(tab, "Policy")
   expect tab.texts(css(".categories .link")) == ["Furniture", "Electronics", "Jewelry", "Jewelry"]
 }
 
 test "the example leaves the sheet alone, and starting over clears it" {
   tab = open_sheet(small_house())
-  tab.click("Files")
-  tab.click("Look at the example")
+  look_at_the_example(tab)
   tab.click("Copy Bookcase")
   tab.click("Go to my own sheet")
   expect figures(tab)[0] == "$2,060.00"
-  tab.click("Files")
-  tab.click("Start over")
-  tab.click("Clear it all")
+  clear_it_all(tab)
   tab.reload()
   expect figures(tab)[0] == "$0.00"
 }
@@ -244,19 +229,11 @@ test "whatever the family does next, the unreadable sheet is still to be had" {
       tab.set_storage_full(true)
       enter(tab, "What did you lose?", "Pew")
     }
-    :restore => {
-      open_file(tab, json.encode(small_house()))
-      tab.click("Replace")
-    }
-    :see_example => {
-      tab.click("Files")
-      tab.click("Look at the example")
-    }
+    :restore => restore(tab, json.encode(small_house()))
+    :see_example => look_at_the_example(tab)
     :start_over => {
       enter(tab, "What did you lose?", "Pew")
-      tab.click("Files")
-      tab.click("Start over")
-      tab.click("Clear it all")
+      clear_it_all(tab)
     }
   }
 

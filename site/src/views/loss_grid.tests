@@ -1,4 +1,3 @@
-import json
 import random
 import test_tabs { BrowserTab, css, open_tab, role }
 import ../rules/generators { Draw }
@@ -7,7 +6,7 @@ import ../rules/policy { Category, Usd }
 import ../rules/receipts { add_receipt }
 import ../rules/samples { living_room, small_house }
 import ../rules/sheet { Sheet }
-import ./helpers { column_texts, edit_cell, figures, in_days, open_sheet }
+import ./helpers { column_texts, edit_cell, figures, go_to_room, in_days, open_sheet, store_sheet }
 
 with test_tabs
 
@@ -22,13 +21,13 @@ test "a room shows its rows, and their shares of the estimate" {
   expect column_texts(tab, "recoverable") == ["$240.00", "$300.00"]
   expect tab.texts(css(".room small"))
     == ["3 rows · $5,600.00", "2 rows · $2,600.00", "0 rows · $0.00", "1 row · $3,000.00"]
-  tab.click(css(".room b", text: "Bedroom"))
+  go_to_room(tab, "Bedroom")
   expect column_texts(tab, "name") == ["Ring"] and column_texts(tab, "first") == ["$804.69"]
 }
 
 test "the whole house has a subtotal for each room, from A to Z" {
   tab = open_sheet(small_house())
-  tab.click(css(".room b", text: "Whole house"))
+  go_to_room(tab, "Whole house")
   expect tab.texts(css(".subtotal"))
     == ["$804.69", "$0.00", "$0.00", "$1,255.31", "$0.00", "$540.00"]
 }
@@ -108,7 +107,7 @@ test "a press on a grid that runs off the window stays on its row" {
   tab = open_tab("/")
   tab.resize(1000, 860)
   tab.click("Look at an example")
-  tab.click(css(".room b", text: "Whole house"))
+  go_to_room(tab, "Whole house")
   tab.click("Select Dresser")
   tab.click("Copy Dresser")
   expect tab.is_visible("1 row ticked") and tab.count(css("td", text: "Dresser")) == 2
@@ -164,7 +163,7 @@ test "every number that's copied from a drawn sheet is the one that its cell sho
     var sheet = draw.sheet()
     for item in copy sheet.items { sheet.update(Item { ..item, room: "Living room" }) }
 
-    tab.store(:unsent, "sheet", json.encode(sheet))
+    store_sheet(tab, sheet)
     tab.press_in(css("[role=grid]"), "ctrl+a")
     tab.press("ctrl+c")
     copied = tab.copied() else ""
@@ -188,7 +187,7 @@ test "No category finds a piano that has none, in a room, in the whole house and
   sheet.add(Item { room: "Living room", name: "Piano", price: 6000 })
   tab = open_sheet(sheet)
   place = each("room", "house", "phone")
-  if place == "house" { tab.click(css(".room b", text: "Whole house")) }
+  if place == "house" { go_to_room(tab, "Whole house") }
   if place == "phone" { tab.resize(390, 800) }
   tab.click("Filter by Category")
   expect filter_counts(tab) == ["No category 1", "Furniture 2", "Electronics 1", "Jewelry 0"]
@@ -222,7 +221,7 @@ test "every row is found under exactly one of the filter's choices, which counts
 
     drawn = List.filled_by(5, _ => copy odd_names[rng.below(odd_names.size)])
     sheet.policy.categories = drawn.map(name => Category { name })
-    tab.store(:unsent, "sheet", json.encode(sheet))
+    store_sheet(tab, sheet)
 
     var expected: List<List<Item>> = [sheet.items.filter(item => not drawn.has(item.category))]
     for name in drawn {

@@ -1,6 +1,6 @@
 import test_tabs { BrowserTab, css, open_tab, role }
 import ../rules/samples { living_room, receive, with_two_receipts }
-import ./helpers { enter, figures, open_payments, standing }
+import ./helpers { enter, figures, go_to_screen, open_payments, screen_names, standing }
 
 with test_tabs
 
@@ -24,8 +24,8 @@ test "payments come off what's waiting, show on every screen, and leave the esti
   expect standing(tab) == ["$1,300.00", "$100.00", "$0.00", "$0.00"]
   expect listed(tab) == ["$300.00", "Feb 3, 2027 · Check 12", "$1,000.00", "Mar 1, 2027"]
   tab.reload()
-  for at in 1..=5 {
-    tab.click(css(".top [role=tab]:nth-child({at})"))
+  for screen in screen_names {
+    go_to_screen(tab, screen)
     expect so_far(tab) == ["Received so far: $1,300.00", "Still owed: $100.00"]
     expect figures(tab)[..3] == ["$1,400.00", "$0.00", "$1,700.00"]
   }
@@ -92,7 +92,7 @@ test "a double click records or removes just one payment" {
 test "two tabs' payments both count, and one can't correct what the other has removed" {
   tab = open_payments(with_two_receipts(1000))
   other = open_tab("/")
-  other.click(role(:tab, "Payments"))
+  go_to_screen(other, "Payments")
   tab.click("Record a payment")
   record(other, "200")
   enter(tab, "Sum", "30")

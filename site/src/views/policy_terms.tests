@@ -1,12 +1,12 @@
-import test_tabs { BrowserTab, css, role }
+import test_tabs { BrowserTab, css }
 import ../rules/samples { small_house }
-import ./helpers { enter, figures, open_sheet }
+import ./helpers { enter, figures, go_to_screen, open_sheet }
 
 with test_tabs
 
 fn open_policy() -> BrowserTab {
   tab = open_sheet(small_house())
-  tab.click(role(:tab, "Policy"))
+  go_to_screen(tab, "Policy")
   tab
 }
 
@@ -27,14 +27,14 @@ test "a term that's mistyped keeps its old value" {
   enter(tab, "Deductible", "lots")
   enter(tab, "Limit for Jewelry", "-5")
   enter(tab, "Yearly wear for Furniture", "101")
-  tab.click(role(:tab, "Belongings"))
+  go_to_screen(tab, "Belongings")
   expect figures(tab)[0] == "$2,060.00"
 }
 
 test "a term counts if the person leaves the screen without pressing Enter" {
   tab = open_policy()
   tab.type("Deductible", "0")
-  tab.click(role(:tab, "Belongings"))
+  go_to_screen(tab, "Belongings")
   expect figures(tab)[0] == "$2,560.00"
 }
 
@@ -57,7 +57,7 @@ test "categories are added, renamed and removed" {
   tab.click("Furniture")
   tab.click("Remove from 1 row")
   expect tab.texts(css("td button")) == ["Electronics", "Valuables", "Rugs"]
-  tab.click(role(:tab, "Belongings"))
+  go_to_screen(tab, "Belongings")
   expect tab.texts(css("td .missing")) == ["Add category"] and figures(tab)[0] == "$1,700.00"
 }
 
@@ -69,7 +69,7 @@ test "a deadline is typed, or counted from the fire" {
   expect tab.value("Replace things by") == "2027-06-30" and figures(tab)[2] == "$540.00"
   enter(tab, "Send the list by", "")
   tab.reload()
-  tab.click(role(:tab, "Policy"))
+  go_to_screen(tab, "Policy")
   expect tab.value("Send the list by") == ""
   enter(tab, "Replace things by", "0020-01-01")
   tab.focus("Deductible")
@@ -95,7 +95,7 @@ test "the day that the list was sent is kept, and can be corrected to any day bu
   enter(tab, "List sent on", "2027-03-02")
   expect tab.texts(css(".paper [role=alert]")) == ["The day can't be after today."]
   tab.reload()
-  tab.click(role(:tab, "Policy"))
+  go_to_screen(tab, "Policy")
   expect tab.value("List sent on") == "2027-02-20"
   enter(tab, "List sent on", "")
   expect tab.is_visible("With no day, it counts as sent long ago.")
@@ -106,9 +106,9 @@ test "a list that's marked again, or from To do, is dated today" {
   tab.click("The list has been sent")
   enter(tab, "List sent on", "2027-02-20")
   tab.click("The list has been sent")
-  tab.click(css("[role=tab]:last-child"))
+  go_to_screen(tab, "To do")
   tab.click("Mark as sent: Your list is due in 10 days")
-  tab.click(role(:tab, "Policy"))
+  go_to_screen(tab, "Policy")
   expect tab.value("List sent on") == "2027-03-01"
 }
 

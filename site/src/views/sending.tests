@@ -3,7 +3,9 @@ import test_tabs { BrowserTab, css, open_tab, role }
 import ../rules/item { Item, Receipt }
 import ../rules/receipts { add_receipt }
 import ../rules/samples { buy, chairs_id, living_room, send, today, with_two_receipts }
-import ./helpers { enter, figures, open_file, open_payments, standing }
+import ./helpers {
+  clear_it_all, download_backup, enter, figures, go_to_screen, open_payments, restore, standing,
+}
 
 with test_tabs
 
@@ -55,23 +57,23 @@ test "sent receipts show their day, and a twin that's added later is sent or rem
   expect standing(tab) == ["$1,400.00", "$450.00", "$0.00", "$0.00"] and has_nothing_to_send(tab)
   expect tab.texts(css(".sending li small")) == ["Sent Mar 1, 2027 · 2 receipts"]
 
-  tab.click(role(:tab, "Belongings"))
+  go_to_screen(tab, "Belongings")
   tab.click("Receipts for Chair")
   tab.type("How many it's for", "1")
   tab.type("Bought on", "2027-01-20")
   enter(tab, "Total spent", "100")
-  tab.click(role(:tab, "Payments"))
+  go_to_screen(tab, "Payments")
   tab.click("Prepare a request")
   expect enclosed(tab) == both_receipts[1..] and asked(tab) == ["$50.00"]
   tab.click("Close")
 
-  tab.click(role(:tab, "Belongings"))
+  go_to_screen(tab, "Belongings")
   tab.click("Receipts for Chair")
   expect tab.count(css("dialog li")) == 2 and tab.texts(css(".sent")) == ["Sent Mar 1, 2027"]
   tab.click(css("dialog li:not(:has(.sent)) button"))
   expect tab.count(css("dialog li")) == 1 and tab.texts(css(".sent")) == ["Sent Mar 1, 2027"]
   tab.click("Close")
-  tab.click(role(:tab, "Payments"))
+  go_to_screen(tab, "Payments")
   expect has_nothing_to_send(tab)
 }
 
@@ -94,10 +96,10 @@ test "a kept request outlasts its row and a backup, until it's taken back" {
   var sheet = with_two_receipts(1400)
   send(edit sheet)
   tab = open_payments(sheet)
-  tab.click(role(:tab, "Belongings"))
+  go_to_screen(tab, "Belongings")
   tab.click("Details of Television")
   tab.click("Delete row")
-  tab.click(role(:tab, "Payments"))
+  go_to_screen(tab, "Payments")
   expect figures(tab)[..2] == ["$800.00", "$50.00"]
   expect standing(tab) == ["$1,400.00", "$0.00", "$0.00", "$550.00"]
   tab.click("Reprint the request for $450.00 sent on Mar 1, 2027")
@@ -106,13 +108,10 @@ test "a kept request outlasts its row and a backup, until it's taken back" {
   tab.click("Close")
 
   tab.click("Undo")
-  tab.click("Files")
-  tab.click("Download a backup")
-  tab.click("Start over")
-  tab.click("Clear it all")
+  backup = download_backup(tab)
+  clear_it_all(tab)
   expect standing(tab) == ["$0.00", "$0.00", "$0.00", "$0.00"]
-  open_file(tab, tab.downloads()[0].text())
-  tab.click("Replace")
+  restore(tab, backup)
   expect standing(tab) == ["$1,400.00", "$450.00", "$0.00", "$0.00"]
   tab.click("Take back the request for $450.00 sent on Mar 1, 2027")
   expect standing(tab) == ["$1,400.00", "$0.00", "$450.00", "$0.00"]
@@ -124,7 +123,7 @@ test "a kept request outlasts its row and a backup, until it's taken back" {
 test "two tabs that have one request open can't both send it" {
   tab = open_payments(with_two_receipts(1400))
   other = open_tab("/")
-  other.click(role(:tab, "Payments"))
+  go_to_screen(other, "Payments")
   tab.click("Prepare a request")
   other.click("Prepare a request")
   other.click("Mark as sent")
@@ -153,7 +152,7 @@ test "the example family has had an advance, and can ask for more once their lis
   tab = open_tab("/")
   tab.resize(360, 740)
   tab.click("Look at an example")
-  tab.click(role(:tab, "Payments"))
+  go_to_screen(tab, "Payments")
   expect standing(tab) == ["$5,000.00", "$0.00", "$10,521.51", "$0.00"]
   expect tab.is_disabled("Prepare a request")
   tab.click("The list has been sent")

@@ -1,5 +1,4 @@
-import json
-import test_tabs { BrowserTab, css, open_blank_tab, open_tab, role, wait }
+import test_tabs { BrowserTab, css, open_blank_tab, open_tab, wait }
 import ../rules/item { Item, Quantity, Receipt }
 import ../rules/policy { Dollars }
 import ../rules/samples {
@@ -7,7 +6,9 @@ import ../rules/samples {
   sheet_of, small_house, television, television_id, with_two_receipts,
 }
 import ../rules/sheet { Sheet }
-import ./helpers { enter, figures, in_days, open_file, open_sheet, standing }
+import ./helpers {
+  enter, figures, go_to_screen, in_days, open_file, open_sheet, standing, store_sheet,
+}
 
 with test_tabs
 
@@ -103,7 +104,7 @@ test "a deadline isn't missed until the day after, and a lapsed one leads to its
   tab.click("Change the date: Time to replace things ended 3 days ago")
   expect tab.is_focused("Replace things by")
   enter(tab, "Send the list by", "{in_days(-1)}")
-  tab.click(role(:tab, "Belongings"))
+  go_to_screen(tab, "Belongings")
   expect tab.texts(css(".reminder strong")) == ["Your list was due yesterday"]
 }
 
@@ -115,7 +116,7 @@ test "a deadline goes by the family's own clock" {
   tab = open_blank_tab()
   tab.set_time_zone("Pacific/Honolulu")
   tab.visit("/")
-  tab.store(:unsent, "sheet", json.encode(sheet))
+  store_sheet(tab, sheet)
   expect figures(tab)[2] == "$540.00"
 }
 
@@ -164,7 +165,7 @@ fn sofa_valued(agreed_value: Dollars?, quantity: Quantity = 1) -> Sheet {
 }
 
 fn sofa_entry(tab: BrowserTab, sheet: Sheet) -> List<Text> {
-  tab.store(:unsent, "sheet", json.encode(sheet))
+  store_sheet(tab, sheet)
   at = tab.texts(css(".risk strong")).find("Sofa has no price") else panic("it's listed")
   [copy tab.texts(css(".stake"))[at], copy tab.texts(css(".risk div small"))[at]]
 }
@@ -194,7 +195,7 @@ test "lapsed money isn't dated from a deadline that cost nothing" {
     == ["Chase your insurer", "Time to replace things ended yesterday"]
   expect tab.texts(css(".stake")) == ["$1,100.00 still waiting", "$400.00 has lapsed"]
   sofa = Item { name: "Sofa", category: "Furniture", age: 5, price: 1000 }
-  tab.store(:unsent, "sheet", json.encode(overdue_with(sofa)))
+  store_sheet(tab, overdue_with(sofa))
   expect tab.texts(css(".risk strong"))
     == ["Chase your insurer", "Time to replace things ended 90 days ago"]
   expect tab.texts(css(".stake")) == ["$1,100.00 still waiting", "$900.00 has lapsed"]
@@ -217,13 +218,13 @@ test "a blank day of the fire is asked for, since it lets an old receipt count" 
   expect tab.is_focused("Day of the fire")
   enter(tab, "Day of the fire", "2026-06-01")
   expect figures(tab)[1..3] == ["$0.00", "$400.00"]
-  tab.click(role(:tab, "To do"))
+  go_to_screen(tab, "To do")
   expect tab.texts(css(".risk strong")) == ["Time to replace things ends in 184 days"]
 }
 
 // Each pressing entry's title and stake.
 fn entries(tab: BrowserTab) -> List<Text> {
-  tab.click(css(".top [role=tab]:last-child"))
+  go_to_screen(tab, "To do")
   tab.texts(css(".to-do ol:first-of-type .risk :is(.stake b, strong)"))
 }
 
@@ -259,7 +260,7 @@ test "a backup from before payments were recorded has nothing received and no re
   tab = open_tab("/")
   if each(false, true) { open_file(tab, backup) } else { tab.store(:unsent, "sheet", backup) }
   expect entries(tab) == ["$1,400.00", "Chase your insurer", "$450.00", "Send your receipts"]
-  tab.click(role(:tab, "Payments"))
+  go_to_screen(tab, "Payments")
   expect standing(tab) == ["$0.00", "$1,400.00", "$450.00", "$0.00"]
 }
 

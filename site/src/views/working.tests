@@ -1,8 +1,8 @@
-import test_tabs { css, role }
+import test_tabs { css }
 import ../rules/item { Item }
 import ../rules/samples { small_house }
 import ../rules/sheet { Sheet }
-import ./helpers { open_sheet }
+import ./helpers { go_to_screen, open_sheet }
 
 with test_tabs
 
@@ -11,7 +11,7 @@ test "each step from the cost to the payment is shown and drawn" {
   sheet.policy.overall_limit = 2500
   sheet.add(Item { room: "Kitchen", name: "Vase", price: 400 })
   tab = open_sheet(sheet)
-  tab.click(role(:tab, "Estimate"))
+  go_to_screen(tab, "Estimate")
   expect tab.texts(css(".first_payment .number")).join(" ")
     == "$6,000.00 − $400.00 − $1,040.00 − $2,000.00 − $500.00 − $0.00 $2,060.00"
   expect tab.texts(css(".all_payments .number")).join(" ")
@@ -31,7 +31,7 @@ test "each step from the cost to the payment is shown and drawn" {
 
 test "each category says how it stands against its limit" {
   tab = open_sheet(small_house())
-  tab.click(role(:tab, "Estimate"))
+  go_to_screen(tab, "Estimate")
   expect tab.texts(css("li .end"))
     == ["$804.69 of $3,000.00", "$1,265.63 of $2,000.00", "$529.68 of $600.00"]
   expect tab.texts(css("li small"))
@@ -41,6 +41,6 @@ test "each category says how it stands against its limit" {
 
 test "an empty sheet has nothing to take off" {
   tab = open_sheet(Sheet())
-  tab.click(role(:tab, "Estimate"))
+  go_to_screen(tab, "Estimate")
   expect tab.texts(css(".total .number")) == ["$0.00", "$0.00"]
 }
