@@ -3,10 +3,7 @@ import ./rules/generators { Draw }
 import ./rules/item { Item }
 import ./rules/model { plain_paid }
 import ./rules/samples { small_house }
-import ./views/helpers {
-  clear_it_all, download_backup, edit_cell, enter, figures, go_to_room, go_to_screen, in_days,
-  open_sheet, screen_names, store_sheet,
-}
+import ./views/helpers { clear_it_all, download_backup, edit_cell, enter, figures, go_to_room, go_to_screen, in_days, open_sheet, screen_names, store_sheet }
 
 with test_tabs
 

@@ -5,10 +5,7 @@ import ../rules/item { Item }
 import ../rules/policy { Usd }
 import ../rules/samples { easy_policy, living_room, sheet_of, small_house }
 import ../rules/sheet { Sheet }
-import ./helpers {
-  cell_of, column_texts, figures, go_to_room, look_at_the_example, open_sheet, press_each, restore,
-  store_sheet,
-}
+import ./helpers { cell_of, column_texts, figures, go_to_room, look_at_the_example, open_sheet, press_each, restore, store_sheet }
 
 with test_tabs
 

@@ -1,15 +1,48 @@
-// The adjuster's value. The claim begins with a first payment of $1,400, and $1,700 recoverable.
-import test_tabs { BrowserTab, css, open_tab }
+import test_tabs { BrowserTab, css, open_tab, role }
 import ../rules/adjuster { enter_value }
+import ../rules/item { Item }
 import ../rules/policy { Dollars }
-import ../rules/samples { living_room, receive, sofa_id }
+import ../rules/samples { living_room, receive, small_house, sofa_id }
 import ../rules/sheet { Sheet }
 import ./helpers {
-  clear_it_all, column_texts, download_backup, edit_cell, enter, figures, go_to_screen,
+  clear_it_all, column_texts, download_backup, edit_cell, enter, figures, go_to_screen, in_days,
   look_at_the_example, open_file, open_sheet, restore, standing,
 }
 
 with test_tabs
+
+test "a row that lacked a category and a price counts once it has them" {
+  var sheet = small_house()
+  sheet.add(Item { room: "Living room", name: "Pew", age: 5 })
+  tab = open_sheet(sheet)
+  tab.click("Details of Pew")
+  tab.type(css("#details-category"), "Furniture")
+  tab.type("Quantity", "2")
+  tab.type("Price of one", "300")
+  tab.click("Done")
+  expect tab.count(role(:dialog)) == 0 and figures(tab)[0] == "$2,360.00"
+}
+
+test "a detail that's just been typed is kept when Escape closes the dialog" {
+  tab = open_sheet(small_house())
+  tab.click("Details of Chair")
+  expect tab.texts(css(".outcome")) == [
+    "After 40% wear, this row was worth $360.00. Its share of the limits and the deductible takes off $70.32.",
+  ]
+  tab.type("Adjuster's wear, in %", "10")
+  tab.press("escape")
+  expect tab.count(role(:dialog)) == 0 and figures(tab)[0] == "$2,240.00"
+}
+
+test "an extension brings back one row's withheld money" {
+  var sheet = small_house()
+  sheet.policy.replace_by = in_days(-2)
+  tab = open_sheet(sheet)
+  tab.click("Details of Chair")
+  tab.type("Deadline extended to", "{in_days(30)}")
+  tab.click("Done")
+  expect figures(tab)[2] == "$240.00"
+}
 
 const wear_field = "Adjuster's wear, in %"
 const value_field = "Adjuster's value, in $"

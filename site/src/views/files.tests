@@ -6,10 +6,7 @@ import ../rules/policy { Category, Dollars }
 import ../rules/receipts { add_receipt }
 import ../rules/samples { day, easy_policy, living_room, ring, sheet_of, small_house }
 import ../rules/sheet { Sheet }
-import ./helpers {
-  clear_it_all, column_texts, download_backup, enter, figures, go_to_screen, in_days,
-  look_at_the_example, open_file, open_sheet, restore, store_sheet,
-}
+import ./helpers { clear_it_all, column_texts, download_backup, enter, figures, go_to_screen, in_days, look_at_the_example, open_file, open_sheet, restore, store_sheet }
 
 with test_tabs
 

@@ -3,9 +3,7 @@ import test_tabs { BrowserTab, css, open_tab, role }
 import ../rules/item { Item, Receipt }
 import ../rules/receipts { add_receipt }
 import ../rules/samples { buy, chairs_id, living_room, send, today, with_two_receipts }
-import ./helpers {
-  clear_it_all, download_backup, enter, figures, go_to_screen, open_payments, restore, standing,
-}
+import ./helpers { clear_it_all, download_backup, enter, figures, go_to_screen, open_payments, restore, standing }
 
 with test_tabs
 
