@@ -3,9 +3,37 @@ import ./rules/generators { Draw }
 import ./rules/item { Item }
 import ./rules/model { plain_paid }
 import ./rules/samples { small_house }
-import ./views/helpers { clear_it_all, download_backup, edit_cell, enter, figures, go_to_room, go_to_screen, in_days, open_sheet, screen_names, store_sheet }
+import ./views/helpers {
+  clear_it_all, column_texts, download_backup, edit_cell, enter, figures, go_to_room, go_to_screen,
+  in_days, open_sheet, screen_names, store_sheet,
+}
 
 with test_tabs
+
+test "README.md's example runs as it's shown" {
+  tab = open_tab("/")
+  tab.click("Start my sheet")
+  go_to_screen(tab, "Policy")
+  enter(tab, "Deductible", "500")
+  go_to_screen(tab, "Belongings")
+  for (name, how_many, age, price) in [
+    ("Television", "1", "2", "1000"), ("Sofa", "1", "5", "2000"), ("Chair", "6", "5", "100"),
+  ] {
+    tab.type("What did you lose?", name)
+    tab.type("How many", how_many)
+    tab.type("Years old", age)
+    enter(tab, "New price, each", price)
+  }
+
+  expect column_texts(tab, "category") == ["Electronics", "Furniture", "Furniture"]
+  expect column_texts(tab, "wear") == ["30%", "35%", "35%"]
+  expect figures(tab) == ["$1,890.00", "$0.00", "$1,210.00", "$500.00"]
+  tab.click("Receipts for Sofa")
+  tab.type("Total spent", "1800")
+  expect tab.texts(css(".outcome strong")) == ["You could claim $500.00 more."]
+  tab.click("Add receipt")
+  expect figures(tab) == ["$1,890.00", "$500.00", "$510.00", "$700.00"]
+}
 
 test "the example has figures, and leaves the family's own sheet empty" {
   tab = open_tab("/")

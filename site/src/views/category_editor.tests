@@ -3,6 +3,7 @@ import test_tabs { BrowserTab, css, wait }
 import unicode
 import ../rules/item { Item }
 import ../rules/policy { Category }
+import ../rules/samples { living_room }
 import ../rules/sheet { Sheet }
 import ./helpers { cell_of, column_texts, figures, open_sheet, press_each, store_sheet }
 
@@ -50,6 +51,15 @@ test "a whole name comes before the start of another, and other text is refused"
   expect tab.screen().contains("isn't one of the choices")
   tab.press("escape")
   expect column_texts(tab, "category") == ["Books and toys"]
+}
+
+test "a pasted category has to be a whole name" {
+  tab = open_sheet(living_room())
+  tab.click(cell_of("Television", "category"))
+  tab.paste(css("[role=grid]"), "Furn")
+  expect column_texts(tab, "category")[0] == "Electronics" and figures(tab)[0] == "$1,400.00"
+  tab.paste(css("[role=grid]"), "Furniture")
+  expect figures(tab)[..3] == ["$1,600.00", "$0.00", "$1,500.00"]
 }
 
 fn listed(name: Str) -> Text { css("td [role=option]", text: name) }

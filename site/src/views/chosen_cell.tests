@@ -1,11 +1,14 @@
 import json
 import random
-import test_tabs { BrowserTab, css }
+import test_tabs { BrowserTab, css, role }
 import ../rules/item { Item }
 import ../rules/policy { Usd }
 import ../rules/samples { easy_policy, living_room, sheet_of, small_house }
 import ../rules/sheet { Sheet }
-import ./helpers { cell_of, column_texts, figures, go_to_room, look_at_the_example, open_sheet, press_each, restore, store_sheet }
+import ./helpers {
+  cell_of, column_texts, figures, go_to_room, look_at_the_example, open_sheet, press_each, restore,
+  store_sheet,
+}
 
 with test_tabs
 
@@ -82,6 +85,24 @@ test "a click, Down or Up chooses a cell again" {
 
   expect column_texts(tab, "quantity")
     == if way == "up" { ["2", "1", "1"] } else { ["1", "2", "1"] }
+}
+
+test "the keys alone work down the rows that have no category, as each leaves the filter" {
+  var sheet = living_room()
+  sheet.add(Item { room: "Living room", name: "Piano", age: 3, price: 6000 })
+  sheet.add(Item { room: "Living room", name: "Radio", age: 1, price: 200 })
+  tab = open_sheet(sheet)
+  tab.click("Filter by Category")
+  tab.click(role(:checkbox, "No category"))
+  tab.press("escape")
+  tab.click(cell_of("Piano", "category"))
+  for key in "f u r enter e l enter".words() { tab.press(key) }
+
+  expect saved(tab).items[3..].map(item => item.category) == ["Furniture", "Electronics"]
+  expect column_texts(tab, "name") == []
+    and figures(tab)[..3] == ["$5,760.00", "$0.00", "$3,540.00"]
+  tab.click("Undo")
+  expect column_texts(tab, "name") == ["Radio"] and figures(tab)[0] == "$5,600.00"
 }
 
 test "a search that hides the cursor's row leaves a cell for the keys to start from" {

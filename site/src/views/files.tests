@@ -6,7 +6,10 @@ import ../rules/policy { Category, Dollars }
 import ../rules/receipts { add_receipt }
 import ../rules/samples { day, easy_policy, living_room, ring, sheet_of, small_house }
 import ../rules/sheet { Sheet }
-import ./helpers { clear_it_all, column_texts, download_backup, enter, figures, go_to_screen, in_days, look_at_the_example, open_file, open_sheet, restore, store_sheet }
+import ./helpers {
+  clear_it_all, column_texts, download_backup, enter, figures, go_to_screen, in_days,
+  look_at_the_example, open_file, open_sheet, restore, store_sheet,
+}
 
 with test_tabs
 
@@ -132,6 +135,23 @@ test "Undo and Redo go through every version since the last reload, example or o
     at = versions.size - 1
     expect tab.is_enabled("Undo") == (at > 0) and tab.is_disabled("Redo")
   }
+}
+
+test "a backup's row keeps a category that its policy lacks, and counts once that's added" {
+  var sheet = living_room()
+  sheet.add(Item { room: "Living room", name: "Piano", category: "Music", age: 3, price: 6000 })
+  tab = open_sheet(living_room())
+  restore(tab, json.encode(sheet))
+  expect column_texts(tab, "category")[3] == "Add category" and figures(tab)[0] == "$1,400.00"
+  tab.click("Files")
+  tab.click("List for your insurer")
+  expect tab.texts(css("dialog td")).has("Music")
+  tab.click("Close")
+  go_to_screen(tab, "Policy")
+  tab.click("Add a category")
+  enter(tab, "Name", "Music")
+  expect tab.value("Yearly wear for Music") == "10"
+  expect figures(tab)[..3] == ["$5,600.00", "$0.00", "$3,500.00"]
 }
 
 // The ring is under the first Jewelry, which has no limit.

@@ -1,7 +1,7 @@
 import test_tabs { css }
-import ../rules/item { Receipt }
+import ../rules/item { Item, Receipt }
 import ../rules/receipts { add_receipt }
-import ../rules/samples { small_house }
+import ../rules/samples { easy_policy, sheet_of, small_house }
 import ./helpers { column_texts, enter, figures, in_days, open_sheet }
 
 with test_tabs
@@ -120,4 +120,24 @@ test "a receipt from before the fire leaves its thing still to be replaced" {
   tab.click("Receipts for Laptop")
   enter(tab, "Total spent", "2000")
   expect figures(tab)[1] == "$300.00" and tab.texts(css(".receipts")) == ["Receipt", "1 of 1"]
+}
+
+test "three stools are each worth whole cents, unless they share the adjuster's value" {
+  is_valued = each(false, true)
+  stools = Item { name: "Stool", category: "Furniture", quantity: 3, age: 5, price: 33.33 }
+  tab = open_sheet(sheet_of(easy_policy, [
+    if is_valued { Item { ..stools, agreed_value: 50 } } else { stools },
+  ]))
+
+  expect figures(tab)[0] == if is_valued { "$50.00" } else { "$50.01" }
+  var claimable = List<Text>()
+  for _ in 0..3 {
+    tab.click("Receipts for Stool")
+    tab.type("How many it's for", "1")
+    enter(tab, "Total spent", "33.33")
+    claimable.push(figures(tab)[1])
+  }
+
+  expect claimable
+    == if is_valued { ["$16.66", "$33.33", "$49.99"] } else { ["$16.66", "$33.32", "$49.98"] }
 }

@@ -1,8 +1,9 @@
 import test_tabs { css, open_tab, role }
+import ../rules/adjuster { enter_value }
 import ../rules/item { Receipt }
 import ../rules/receipts { add_receipt }
-import ../rules/samples { small_house }
-import ./helpers { column_texts, figures, in_days, open_sheet }
+import ../rules/samples { living_room, small_house, sofa_id }
+import ./helpers { cell_of, column_texts, figures, in_days, open_sheet, press_each }
 
 with test_tabs
 
@@ -21,6 +22,19 @@ test "a row is copied by its button or by the keys, and Undo takes back one copy
   expect column_texts(tab, "name") == ["Chair", "Laptop"] and tab.is_disabled("Undo")
   tab.click("Redo")
   expect figures(tab)[0] == "$2,420.00"
+}
+
+test "Ctrl+D leaves the cursor on the original, which keeps the adjuster's value" {
+  var sheet = living_room()
+  enter_value(edit sheet, sofa_id, 1500)
+  tab = open_sheet(sheet)
+  tab.click(cell_of("Sofa", "name"))
+  tab.press("ctrl+d")
+  press_each(tab, "Loveseat")
+  tab.press("enter")
+  expect column_texts(tab, "name") == ["Television", "Loveseat", "Sofa", "Chair"]
+  expect column_texts(tab, "wear")[1..3] == ["25%", "50%"]
+  expect figures(tab)[..3] == ["$2,900.00", "$0.00", "$2,200.00"]
 }
 
 test "ticked rows are copied, moved and deleted" {

@@ -2,8 +2,11 @@ import json
 import test_tabs { BrowserTab, css, open_tab, role }
 import ../rules/item { Item, Receipt }
 import ../rules/receipts { add_receipt }
-import ../rules/samples { buy, chairs_id, living_room, send, today, with_two_receipts }
-import ./helpers { clear_it_all, download_backup, enter, figures, go_to_screen, open_payments, restore, standing }
+import ../rules/samples { buy, chairs_id, living_room, send, sofa_id, today, with_two_receipts }
+import ./helpers {
+  clear_it_all, download_backup, edit_cell, enter, figures, go_to_screen, open_payments, restore,
+  standing,
+}
 
 with test_tabs
 
@@ -116,6 +119,22 @@ test "a kept request outlasts its row and a backup, until it's taken back" {
   expect tab.count(css(".sending li")) == 0
   tab.click("Undo")
   expect standing(tab)[1] == "$450.00"
+}
+
+test "money that a sent receipt releases later is waiting, and no request asks for it" {
+  var sheet = living_room()
+  add_receipt(edit sheet, sofa_id, Receipt { date: today, amount: 2400 })
+  tab = open_payments(sheet)
+  tab.click("Prepare a request")
+  expect asked(tab) == ["$1,000.00"]
+  tab.click("Mark as sent")
+  tab.click("Record a payment")
+  enter(tab, "Sum", "2400")
+  go_to_screen(tab, "Belongings")
+  edit_cell(tab, "$2,000.00", "2400")
+  go_to_screen(tab, "Payments")
+  expect figures(tab)[..2] == ["$1,600.00", "$1,200.00"]
+  expect standing(tab) == ["$2,400.00", "$400.00", "$0.00", "$0.00"] and has_nothing_to_send(tab)
 }
 
 test "two tabs that have one request open can't both send it" {

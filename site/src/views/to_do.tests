@@ -1,9 +1,14 @@
 import test_tabs { BrowserTab, css, open_blank_tab, open_tab, wait }
 import ../rules/item { Item, Quantity, Receipt }
 import ../rules/policy { Dollars }
-import ../rules/samples { capped_policy, chairs_id, day, easy_policy, furniture, living_room, overdue_with, receive, ring, sheet_of, small_house, television, television_id, with_two_receipts }
+import ../rules/samples {
+  capped_policy, chairs_id, day, easy_policy, furniture, living_room, overdue_with, receive, ring,
+  sheet_of, small_house, television, television_id, with_two_receipts,
+}
 import ../rules/sheet { Sheet }
-import ./helpers { enter, figures, go_to_screen, in_days, open_file, open_sheet, standing, store_sheet }
+import ./helpers {
+  enter, figures, go_to_screen, in_days, open_file, open_sheet, standing, store_sheet,
+}
 
 with test_tabs
 
