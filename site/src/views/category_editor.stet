@@ -1,6 +1,5 @@
 // A category cell while it's being edited. The grid's own editor is a select, which never sees the
 // key that began the edit, and forgets the others after a pause.
-import browser
 import text_search
 import extra/data_table { FilterOption }
 import extra/data_table/grid
@@ -8,24 +7,13 @@ import widgets/combobox
 import ../rules/lines { Line }
 import ../rules/typed_category { category_named }
 import ../state
+import ./grid_keys { grid_keys }
 
 pub const no_category = "No category"
 
-// The key that has just been pressed on a cell, if it's a character.
-var first_key: Text? = none
-
-// The grid keeps the keys that it uses to itself, so these listen before it does.
-pub fn hear_first_keys(box: HTMLElement) {
-  box.on_mousedown(_ => @first_key = none, capture: true)
-  box.on_keydown(event => {
-    is_on_cell = event.target?.as<HTMLInputElement>() is none
-    @first_key = if is_on_cell and event.key.char_count() == 1 { event.key } else { none }
-  }, capture: true)
-}
-
 // The list marks what Enter would keep, and only the keys move that mark. Typing puts a hint in the
 // list's place, or a click that's meant for the row below would pick another category.
-pub view CategoryEditor(cursor: grid.cursor<Line>, editing: grid.Editing<Line>) {
+pub view CategoryEditor(cursor: grid.cursor<Line>, editing: grid.Editing<Line>, keys: grid_keys) {
   var entered = ""
   live marked = editing.options.find_where(option => option.value == editing.text)
   live label = @marked.map(at => copy editing.options[at].label)
@@ -34,7 +22,7 @@ pub view CategoryEditor(cursor: grid.cursor<Line>, editing: grid.Editing<Line>) 
 
   task begin {
     @list.open()
-    if @first_key.take() is some(key) { type_in(key) }
+    if keys.take_first_key() is some(key) { type_in(key) }
   }
 
   task follow_the_mark {

@@ -4,7 +4,6 @@ import browser
 import extra/data_table
 import extra/data_table/cells { Cell }
 import extra/data_table/grid
-import widgets/toasts
 import ../rules/lines { Line }
 import ../state
 
@@ -24,7 +23,6 @@ pub helper chosen_cell(
   var query = table.shown_query
 
   var edits: List<grid.Edit<Line>> = []
-  var is_typing_nowhere = false
 
   pub live is_lost = @lost_at is not none
 
@@ -85,6 +83,13 @@ pub helper chosen_cell(
     @cursor.go_to(cell)
   }
 
+  // Chooses the row that was below the lost one, or the one that was above it.
+  pub fn step_from_lost_row(is_down: Bool) {
+    (lost_line, cell) = (@lost_at else return, @cursor.cell else return)
+    line = if is_down { lost_line } else { max(lost_line - 1, 0) }
+    go_to(Cell { ..cell, line: min(line, @cursor.lines.size - 1) })
+  }
+
   // Call this once the grid has heard the press.
   pub fn point(press: PointerEvent) {
     pressed = browser.event_of(press.handle)?.target?.as<Element>()?.closest("td") else return
@@ -96,40 +101,5 @@ pub helper chosen_cell(
       @cursor.go_to(first)
       @cursor.end_drag()
     }
-  }
-
-  // The grid keeps the keys that it uses to itself, so this listens before it does.
-  pub fn hear_keys(box: HTMLElement) {
-    box.on_keydown(event => press_while_lost(event), capture: true)
-  }
-
-  fn press_while_lost(event: KeyboardEvent) {
-    was_typing = replace(edit @is_typing_nowhere, false)
-    line = @lost_at else return
-    cell = @cursor.cell else return
-    if event.target?.as<Element>()?.id != @cursor.id or event.ctrl_key or event.meta_key { return }
-    match event.key {
-      "ArrowDown" => go_to(Cell { ..cell, line: min(line, @cursor.lines.size - 1) })
-      "ArrowUp" => go_to(Cell { ..cell, line: min(max(line - 1, 0), @cursor.lines.size - 1) })
-
-      // It would have ended an edit, so it mustn't take the rest of the typing out of the grid.
-      "Tab" if was_typing => {}
-      "Enter" | "Delete" | "Backspace" => explain()
-      key if key.char_count() == 1 => {
-        @is_typing_nowhere = true
-        explain()
-      }
-      else => return
-    }
-
-    event.prevent_default()
-    event.stop_propagation()
-  }
-
-  action explain() {
-    skip if running
-
-    toasts.show("No cell is chosen, so nothing was changed. Click one, or press Up or Down.")
-    await sleep(5s)
   }
 }

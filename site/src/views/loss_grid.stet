@@ -8,10 +8,11 @@ import widgets/toasts
 import ../rules/lines { Line, filter_value, in_room, store_line }
 import ../state
 import ./add_row { AddRow, Prompts }
-import ./category_editor { CategoryEditor, hear_first_keys, no_category }
+import ./category_editor { CategoryEditor, no_category }
 import ./chosen_cell { chosen_cell }
 import ./device
 import ./grid_cells { CardCell, Cell, payment }
+import ./grid_keys { grid_keys }
 import ./row_actions { TickedActions, copy_rows }
 import ./row_dialogs { open_details, open_receipts }
 import ./words { money }
@@ -119,6 +120,8 @@ view Spreadsheet(table: data_table.table<Line>, is_grouped: Bool, rows_added: In
     on.open: open(value),
   )
 
+  live keys = grid_keys(@chosen)
+
   task follow_new_rows {
     run while rows_added > 0
     restart on rows_added
@@ -149,16 +152,13 @@ view Spreadsheet(table: data_table.table<Line>, is_grouped: Bool, rows_added: In
     empty={nothing_yet}
     cell={Cell}
     class.is-lost={@chosen.is_lost}
-    on.mount={
-      hear_first_keys(element)
-      @chosen.hear_keys(element)
-    }
+    on.mount={@keys.listen(element)}
     on.mousedown={@chosen.point(event)}
     on.keydown={press(event)}
   >
     view editor(editing) {
       if editing.column.field == "category" {
-        <CategoryEditor cursor={@chosen.cursor} editing={editing}/>
+        <CategoryEditor cursor={@chosen.cursor} editing={editing} keys={@keys}/>
       } else {
         <grid.Editor cursor={@chosen.cursor} editing={editing}/>
       }
