@@ -6,6 +6,7 @@ import extra/data_table/cells { Cell }
 import extra/data_table/grid
 import ../rules/lines { Line }
 import ../state
+import ./row_watch { row_watch }
 
 // The arguments are as for `grid.cursor`, but `can_edit` is given just the field.
 pub helper chosen_cell(
@@ -17,12 +18,7 @@ pub helper chosen_cell(
 ) {
   // This is the line that the chosen row was on, from when that goes until another is chosen.
   var lost_at: Size? = none
-
-  // These are `current` and the table's query, as `follow_the_row` last saw them.
-  var chosen: (Text, Cell)? = none
-  var query = table.shown_query
-
-  var edits: List<grid.Edit<Line>> = []
+  var held_edits: List<grid.Edit<Line>> = []
 
   pub live is_lost = @lost_at is not none
 
@@ -30,27 +26,37 @@ pub helper chosen_cell(
     table,
     can_edit: (_, field) => can_edit(field) and not @is_lost,
     group_by: group_by,
-    on.edit: @edits += value,
+    on.edit: @held_edits += value,
     on.open: if not @is_lost { on.open(value) },
   )
 
-  // The cursor's cell, with the key of the row that it's in.
-  live current = @cursor.cell.map(cell => (@cursor.key_of(@cursor.lines[cell.line]), cell))
+  live watch = row_watch(
+    @cursor,
+    table.shown_query,
+    on.move: @cursor.end_drag(),
+    on.lose: if not @is_lost { @lost_at = value },
+  )
 
-  // The grid reports an edit before it moves the cursor for the key or click that ended it. So the
-  // edit waits until here, where that move has been noted.
-  task follow_the_row {
-    restart on @current, table.shown_query, @edits.is_empty()
+  // The grid reports an edit before it moves the cursor for the key or click that ended it. An edit
+  // can move rows, so it's held until the watch knows which row the cursor has gone to.
+  task save_held_edits {
+    run while not @held_edits.is_empty() and @watch.is_up_to_date
 
-    // A row that the person's own search hides isn't lost, as they have to come back to the grid.
-    is_same_search = replace(edit @query, table.shown_query) == table.shown_query
-    if @chosen is some((row, cell)) and line_of(row) != cell.line {
-      @cursor.end_drag()
-      if line_of(row) is none and is_same_search and not @is_lost { @lost_at = cell.line }
-    }
+    save(replace(edit @held_edits, []))
+  }
 
-    @chosen = @current
-    if not @edits.is_empty() { store(replace(edit @edits, [])) }
+  // An edit can also move the whole grid, by changing what the page says above it.
+  action save(edits: List<grid.Edit<Line>>) {
+    overlap if running
+
+    before = top()
+    on.edit(edits)
+    await next_draw()
+    if top() != before { @cursor.end_drag() }
+  }
+
+  fn top() -> F64? {
+    document.get_element_by_id(@cursor.id)?.get_bounding_client_rect().top
   }
 
   // Another sheet's rows have the same ids.
@@ -58,24 +64,6 @@ pub helper chosen_cell(
     restart on state.swaps
 
     if @cursor.editing is not none { @cursor.cancel() }
-  }
-
-  fn line_of(row: Str) -> Size? {
-    @cursor.lines.find_where(line => @cursor.key_of(line) == row)
-  }
-
-  fn top() -> F64? {
-    document.get_element_by_id(@cursor.id)?.get_bounding_client_rect().top
-  }
-
-  // An edit can also move the whole grid, by changing what the page says above it.
-  action store(made: List<grid.Edit<Line>>) {
-    overlap if running
-
-    before = top()
-    on.edit(made)
-    await next_draw()
-    if top() != before { @cursor.end_drag() }
   }
 
   pub fn go_to(cell: Cell) {
@@ -96,7 +84,7 @@ pub helper chosen_cell(
     cell = @cursor.cell else return
     if press.click_count < 2 {
       if pressed.id == @cursor.id_of(cell) { @lost_at = none }
-    } else if @chosen is some((_, first)) and first != cell {
+    } else if @watch.noted_cell is some(first) and first != cell {
       // The first half of a double click has moved another row under the second.
       @cursor.go_to(first)
       @cursor.end_drag()
