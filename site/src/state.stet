@@ -20,7 +20,7 @@ var history = undo.History<Sheet>.new(max_steps: 100)
 var example: Sheet? = none
 pub var today = local_today()
 
-// This grows whenever the whole sheet may have become another, whose rows have the same ids.
+// This counts the calls of `swap_to`. After each, a row's id may belong to another sheet's row.
 pub var swaps = 0
 
 pub live sheet = @example else @saved.value
@@ -55,35 +55,44 @@ pub fn change(make_change: pure fn(edit Sheet)) {
 
 pub fn undo_change() {
   var earlier = copy @sheet
-  if @history.undo(edit earlier) { show(earlier) }
+  if @history.undo(edit earlier) { swap_to(:version(earlier)) }
 }
 
 pub fn redo_change() {
   var later = copy @sheet
-  if @history.redo(edit later) { show(later) }
+  if @history.redo(edit later) { swap_to(:version(later)) }
 }
 
-fn show(version: Sheet) {
+pub fn open_example() { swap_to(:example) }
+
+pub fn open_own_sheet() { swap_to(:own_sheet) }
+
+pub fn replace_own_sheet(replacement: Sheet) { swap_to(:replacement(replacement)) }
+
+// These are the ways that another whole sheet takes the place of the one that's showing.
+type Swap = version(Sheet) | example | own_sheet | replacement(Sheet)
+
+fn swap_to(next: Swap) {
   @swaps += 1
-  if @is_example { @example = version } else { @saved.set(version) }
+  match next {
+    :version(version) => if @is_example { @example = version } else { @saved.set(version) }
+    :example => {
+      @example = example_sheet(@today)
+      @history.clear()
+    }
+    :own_sheet => show_own_sheet()
+    :replacement(replacement) => {
+      show_own_sheet()
+      change(own => own = copy replacement)
+    }
+  }
 }
 
-pub fn open_example() {
-  @example = example_sheet(@today)
-  @swaps += 1
-  @history.clear()
-}
-
-pub fn open_own_sheet() {
+// A family that has no sheet yet gets an empty one.
+fn show_own_sheet() {
   if @is_example { @history.clear() }
   @example = none
-  @swaps += 1
   if @saved.found is none { @saved.set(Sheet()) }
-}
-
-pub fn replace_own_sheet(replacement: Sheet) {
-  open_own_sheet()
-  change(own => own = copy replacement)
 }
 
 // The saved texts that can't be read, the latest first. The slot leaves one where it is until the
