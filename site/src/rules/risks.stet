@@ -2,116 +2,19 @@
 import time { Date }
 import ./amounts { Cents }
 import ./estimate { Estimate, Row, estimate, totals_follow_the_wording }
-import ./gaps { Gap, best_gain, gaps_of, guessed_price, is_most_gained, typical_price }
-import ./item { Item }
+import ./gaps { best_gain, gaps_of, guessed_price, typical_price }
 import ./policy { Policy }
 import ./sheet { Sheet }
 import ./standing { standing_of, waiting_for }
+import ./risks/risk { Risk, Term, days_to_pay }
+import ./risks/stakes {
+  dates_the_lapse, due_on, is_true_follow_up, is_true_incomplete_row, is_true_of, lacks, lapsed_sum,
+  lost_after,
+}
 import ./valuation { deadline_of }
 import ./wording
 
 part proofs/risks
-
-// A deadline counts as approaching once it's this near.
-pub const approaching_days = 60
-
-// The insurer is worth chasing once they've had this long.
-pub const days_to_pay = 30
-
-pub type Term = deductible | overall_limit | list_due | replace_by | fire_date
-
-pub type Concern =
-  | send_list(by: Date)
-  | replace(by: Date, rows: Int)
-  | lapsed(since: Date)
-  | send_receipts
-  | chase
-  | missing_term(Term)
-  | incomplete(item: Item, gaps: List<Gap>)
-
-pub data Risk { concern: Concern, stake: Cents }
-
-pub fn Risk.is_distant(self, today: Date) -> Bool {
-  match @concern {
-    :send_list(by) | :replace(by, _) => time.days_between(today, by) > approaching_days
-    else => false
-  }
-}
-
-// True if the risk is one that this sheet has, with the stake that README.md gives it. `waiting` is
-// the rows with money still to recover.
-pub spec fn Risk.is_true_of(self, sheet: Sheet, waiting: [Row], today: Date) -> Bool {
-  policy = sheet.policy
-  all_payments = wording.paid(:recoverable, sheet.items, policy, today)
-  match @concern {
-    :send_list(by) => policy.list_due == by and not policy.is_list_sent and @stake == all_payments
-    :replace(by, rows) =>
-      rows > 0 and rows == due_on(by, waiting, policy).size and @stake == lost_after(by, sheet)
-    :lapsed(since) =>
-      dates_the_lapse(since, sheet, today) and @stake > 0 and @stake == lapsed_sum(sheet, today)
-    :send_receipts => policy.is_list_sent and @stake > 0 and @stake == wording.unasked(sheet, today)
-    :chase => @stake > 0 and @stake == wording.waiting(30, sheet, today)
-    :missing_term(:replace_by) => lacks(policy, :replace_by)
-      and @stake == all_payments - wording.paid(:claimable, sheet.items, policy, today)
-    :missing_term(:fire_date) => lacks(policy, :fire_date)
-      and @stake
-        == wording.paid(:claimable, sheet.items, policy, today)
-          - wording.paid(:first, sheet.items, policy, today)
-    :missing_term(term) => lacks(policy, term) and @stake == all_payments
-    :incomplete(item, gaps) => sheet.items.has(item)
-      and gaps == gaps_of(item, policy)
-      and not gaps.is_empty()
-      and is_most_gained(
-        @stake,
-        item,
-        guessed_price(item, typical_price(sheet.items)),
-        sheet,
-        today,
-      )
-  }
-}
-
-spec fn due_on(day: Date, rows: [Row], policy: Policy) -> [Row] {
-  rows.filter(row => deadline_of(row.item, policy) == day)
-}
-
-// How much less the claim is paid once `day` has passed, if nothing more has been replaced.
-spec fn lost_after(day: Date, sheet: Sheet) -> Int {
-  wording.paid(:recoverable, sheet.items, sheet.policy, day)
-    - wording.paid(:recoverable, sheet.items, sheet.policy, day.plus_days(1) else day)
-}
-
-// True if `since` is the first passed deadline that cost the claim something, or the first of them
-// all if none did.
-spec fn dates_the_lapse(since: Date, sheet: Sheet, today: Date) -> Bool {
-  since < today
-    and (any item in sheet.items { deadline_of(item, sheet.policy) == since })
-    and every item in sheet.items {
-      if deadline_of(item, sheet.policy) is some(day) and day < today {
-        if lost_after(since, sheet) > 0 {
-          since <= day or lost_after(day, sheet) <= 0
-        } else {
-          since <= day and lost_after(day, sheet) <= 0
-        }
-      }
-    }
-}
-
-// What the claim would gain if the policy's deadline were moved to today.
-spec fn lapsed_sum(sheet: Sheet, today: Date) -> Int {
-  wording.paid(:recoverable, sheet.items, Policy { ..sheet.policy, replace_by: today }, today)
-    - wording.paid(:recoverable, sheet.items, sheet.policy, today)
-}
-
-spec fn lacks(policy: Policy, term: Term) -> Bool {
-  match term {
-    :deductible => policy.deductible is none
-    :overall_limit => policy.overall_limit is none
-    :list_due => policy.list_due is none and not policy.is_list_sent
-    :replace_by => policy.replace_by is none and policy.pays_replacement
-    :fire_date => policy.fire_date is none
-  }
-}
 
 // The largest stake comes first, but distant deadlines come last. `found` is the sheet's estimate.
 pub fn risks_of(sheet: Sheet, found: Estimate, today: Date) -> List<Risk> {
@@ -127,7 +30,7 @@ pub fn risks_of(sheet: Sheet, found: Estimate, today: Date) -> List<Risk> {
 
   spec is_current = found.is_for(sheet.items, sheet.policy, today)
   claim if is_current {
-    every risk in result { risk.is_true_of(sheet, found.waiting(), today) }
+    every risk in result { is_true_of(risk, sheet, found.waiting(), today) }
   }
 
   // Nothing that puts money at stake is left off.
@@ -198,9 +101,7 @@ fn sending(policy: Policy, found: Estimate) -> List<Risk> {
 fn following_up(sheet: Sheet, found: Estimate, today: Date) -> List<Risk> {
   spec is_current = found.is_for(sheet.items, sheet.policy, today)
   claim if is_current {
-    every risk in result {
-      risk.concern is :send_receipts | :chase and risk.is_true_of(sheet, [], today)
-    }
+    every risk in result { is_true_follow_up(risk, sheet, today) }
   }
 
   claim if is_current and sheet.policy.is_list_sent and wording.unasked(sheet, today) > 0 {
@@ -377,9 +278,7 @@ fn missing_terms(policy: Policy, found: Estimate) -> List<Risk> {
 
 fn incomplete_rows(sheet: Sheet, found: Estimate, today: Date) -> List<Risk> {
   claim if found.is_for(sheet.items, sheet.policy, today) {
-    every risk in result {
-      risk.concern is :incomplete(_, _) and risk.is_true_of(sheet, [], today)
-    }
+    every risk in result { is_true_incomplete_row(risk, sheet, today) }
   }
 
   claim every item in sheet.items {

@@ -1,5 +1,5 @@
 import ./generators { Draw, GeneratedRow, items_from }
-import ./item { Receipt, Years }
+import ./item { Item, Receipt, Years }
 import ./model { last_day, plain_paid }
 import ./policy { Category, Dollars, Usd }
 import ./samples {

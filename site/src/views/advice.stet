@@ -3,7 +3,7 @@ import locale
 import time { Date }
 import ../rules/gaps { Gap, price_by_value }
 import ../rules/item { Item }
-import ../rules/risks { Concern, Risk, Term, days_to_pay }
+import ../rules/risks/risk { Concern, Risk, Term, days_to_pay }
 import ../state
 import ./policy_terms { mark_list }
 import ./row_dialogs { open_details }

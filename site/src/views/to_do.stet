@@ -1,6 +1,6 @@
 // The screen that says what to do next.
 import icons { Icon }
-import ../rules/risks { Risk, approaching_days }
+import ../rules/risks/risk { Risk, approaching_days }
 import ../state
 import ./advice { act_on, advice_for }
 import ./row_dialogs { open_receipts }
