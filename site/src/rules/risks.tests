@@ -1,4 +1,5 @@
 import ./generators { Draw, GeneratedRow, items_from }
+import ./estimate { estimate }
 import ./item { Item, Receipt, Years }
 import ./model { last_day, plain_paid }
 import ./policy { Category, Dollars, Usd }

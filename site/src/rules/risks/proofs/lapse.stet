@@ -1,4 +1,4 @@
-part of risks
+part of lapse
 
 spec fn all_paid(day: Date, sheet: Sheet) -> Int {
   wording.paid(:recoverable, sheet.items, sheet.policy, day)
