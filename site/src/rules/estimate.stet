@@ -4,6 +4,7 @@ import time { Date }
 import ./amounts { Amounts, Cents, Stage, add_up, adds_up, share_out }
 import ./item { Item }
 import ./policy { Category, Policy, cents }
+import ./thing_by_thing { adds_up_its_things, nothing_is_rounded }
 import ./valuation { owed_for }
 import ./wording { has_distinct_ids, is_due, net_of, placed }
 
@@ -99,6 +100,27 @@ pub proof fn order_makes_no_difference(items: [Item], sorted: [Item], policy: Po
   claim identical(estimate(sorted, policy, today), estimate(items, policy, today))
 
   permutation_sorted(in_id_order(sorted), in_id_order(items), (a, b) => a.id < b.id)
+}
+
+// A row with no adjuster's value is worked out thing by thing, in whole cents.
+pub proof fn rows_with_no_value_go_thing_by_thing(items: [Item], policy: Policy, today: Date) {
+  claim if estimate(items, policy, today) returns found {
+    every group in found.groups {
+      every row in group.rows {
+        row.item.agreed_value is not none or adds_up_its_things(row.owed, row.item, policy, today)
+      }
+    }
+  }
+
+  if estimate(items, policy, today) returns found {
+    prove every group in found.groups {
+      every row in group.rows {
+        row.item.agreed_value is not none or adds_up_its_things(row.owed, row.item, policy, today)
+      }
+    } by {
+      if row.item.agreed_value is none { nothing_is_rounded(row.owed, row.item, policy, today) }
+    }
+  }
 }
 
 // True if the totals are the same, and so is each row's share.
