@@ -2,6 +2,10 @@
 
 pub type Cents = Int where it >= 0
 
+// A thing's share of the adjuster's value may not be whole cents. So within a row, a cent is split
+// into one part for each thing, and one thing's share of so many cents is just that many parts.
+pub type CentParts = distinct Int
+
 // Money in the three stages at which a policy pays it. Limits and the deductible use up the stages
 // in this order, so nothing that happens at a later stage can change an earlier one.
 pub data Amounts {

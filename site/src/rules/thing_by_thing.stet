@@ -54,7 +54,7 @@ pub proof fn nothing_is_rounded(owed: Amounts, item: Item, policy: Policy, today
 
 proof fn parts_make_whole_cents(receipts: [Receipt], item: Item, policy: Policy) {
   require item.agreed_value is none
-  claim wording.released(receipts, item, policy) == cents_released(receipts, item, policy) * item.quantity
+  claim wording.parts_released(receipts, item, policy) == cents_released(receipts, item, policy) * item.quantity
 
   if receipts.last() is some(last) {
     spec earlier = receipts[..receipts.size - 1]
@@ -63,7 +63,7 @@ proof fn parts_make_whole_cents(receipts: [Receipt], item: Item, policy: Policy)
     prove wording.withheld(item, policy) == withheld_each(item, policy) * item.quantity
 
     // So the last receipt releases whole cents too.
-    prove wording.release(last, earlier, item, policy)
+    prove wording.parts_released_by(last, earlier, item, policy)
       == cents_released_by(last, earlier, item, policy) * item.quantity
   }
 }

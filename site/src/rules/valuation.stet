@@ -1,9 +1,11 @@
 // What the policy owes for one row taken alone, before any limit or the deductible.
 import time { Date }
-import ./amounts { Amounts, Cents }
+import ./amounts { Amounts, CentParts, Cents }
 import ./item { Item, Receipt, Years }
 import ./policy { Policy }
 import ./wording
+
+part proofs/valuation
 
 // Wear is counted in tenths of a percent, which is exact for ages in tenths of a year.
 pub type Wear = Int where 0 <= it <= 1000
@@ -134,43 +136,54 @@ pub fn owed_for(item: Item, policy: Policy, today: Date) -> Amounts {
 
   worth = worth_of(item, policy) else return Amounts {}
   withheld = if policy.pays_replacement { item.cost() - worth } else { 0 }
+  tally = tally_receipts(item, policy, worth, withheld)
+  to_come = CentParts(if is_in_time(today, item, policy) { withheld * tally.left } else { 0 })
+  spec spent = item.receipts.sum(receipt => receipt.amount.units)
+  proof wording.rounding_keeps_the_gap(Int(tally.released), 0, spent, item)
 
-  // A thing's share of the adjuster's value may not be whole cents. So `parts` counts a cent as one
-  // part for each of the row's things, which makes a thing worth just `worth` parts.
-  var parts = 0, left: Int = item.quantity
+  claimable = nearest_cent(tally.released, item)
+  recoverable = nearest_cent(tally.released + to_come, item) - claimable
+  Amounts { first: worth, claimable, recoverable }
+}
+
+fn nearest_cent(parts: CentParts, item: Item) -> Int { rounded(Int(parts), item.quantity) }
+
+// What a row's receipts release, and how many of its things they leave to be replaced.
+data Tally { released: CentParts, left: Int }
+
+// `worth` and `withheld` are for the whole row.
+fn tally_receipts(item: Item, policy: Policy, worth: Cents, withheld: Cents) -> Tally {
+  proved require worth == wording.first_due(item, policy)
+  proved require withheld == wording.withheld(item, policy)
+  claim result.is_for(item.receipts, item, policy)
+
+  var tally = Tally { released: 0, left: item.quantity }
   for at, receipt in item.receipts {
-    invariant 0 <= left <= item.quantity and 0 <= parts <= withheld * (item.quantity - left)
-
-    // No more has been released than was spent.
-    invariant parts <= item.receipts[..at].sum(counted => counted.amount.units) * item.quantity
-    invariant left == wording.unreplaced(item.receipts[..at], item, policy)
-    invariant parts == wording.released(item.receipts[..at], item, policy)
-    invariant if every it in item.receipts { it.amount.units >= item.price_each() * it.quantity } {
-      parts == withheld * (item.quantity - left)
-    }
+    invariant tally.is_for(item.receipts[..at], item, policy)
 
     if timing_of(receipt, item, policy) != :in_time { continue }
-    count = min(receipt.quantity, left)
-    parts += released_by(receipt, count, item, worth, withheld)
-    left -= count
+    count = min(receipt.quantity, tally.left)
+    tally.released += released_by(receipt, count, item, worth, withheld)
+    tally.left -= count
   }
 
-  to_come = if is_in_time(today, item, policy) { withheld * left } else { 0 }
-  claimable = rounded(parts, item.quantity)
-  proof wording.rounding_keeps_the_gap(parts, 0, item.receipts.sum(it => it.amount.units), item)
-  recoverable = rounded(parts + to_come, item.quantity) - claimable
-  Amounts { first: worth, claimable, recoverable }
+  tally
 }
 
 // A receipt releases what was spent beyond the first payment, up to what was withheld. Only `count`
 // of its things are on the row, which is fewer than it has if the quantity has since been lowered.
-// `worth` and `withheld` are for the whole row, and the result is in parts of a cent.
-fn released_by(receipt: Receipt, count: Size, item: Item, worth: Cents, withheld: Cents) -> Int {
+fn released_by(
+  receipt: Receipt,
+  count: Size,
+  item: Item,
+  worth: Cents,
+  withheld: Cents,
+) -> CentParts {
   require count <= receipt.quantity
-  claim 0 <= result <= withheld * count and result <= receipt.amount.units * item.quantity
+  claim 0 <= Int(result) <= withheld * count and Int(result) <= receipt.amount.units * item.quantity
   claim if worth + withheld == item.price_each() * item.quantity
       and receipt.amount.units >= item.price_each() * receipt.quantity {
-    result == withheld * count
+    Int(result) == withheld * count
   }
 
   spent = receipt.amount.units * count / receipt.quantity
@@ -178,5 +191,5 @@ fn released_by(receipt: Receipt, count: Size, item: Item, worth: Cents, withheld
     spent >= item.price_each() * count
   }
 
-  (spent * item.quantity - worth * count).clamp(0, withheld * count)
+  CentParts((spent * item.quantity - worth * count).clamp(0, withheld * count))
 }

@@ -44,7 +44,8 @@ pub spec fn comes_to(wear: Int, worth: Int, whole: Int) -> Bool {
 }
 
 // A cent has as many parts as the row has things, so one thing's equal share of a sum is that many
-// parts. Half a cent goes to the family.
+// parts. They're plain Ints here, as a proof's numbers may not fit in `CentParts`. Half a cent goes
+// to the family.
 pub spec fn nearest_cent(parts: Int, item: Item) -> Int {
   (2 * parts + item.quantity) / (2 * item.quantity)
 }
@@ -73,8 +74,8 @@ pub spec fn unreplaced(receipts: [Receipt], item: Item, policy: Policy) -> Int {
 }
 
 // What was spent beyond the worn value, up to what was withheld, on the things that the `earlier`
-// receipts left to be replaced. It's in parts of a cent, and so is `released`.
-pub spec fn release(receipt: Receipt, earlier: [Receipt], item: Item, policy: Policy) -> Int {
+// receipts left to be replaced.
+pub spec fn parts_released_by(receipt: Receipt, earlier: [Receipt], item: Item, policy: Policy) -> Int {
   if not counts(receipt, item.extended_to, policy) { return 0 }
   things = min(receipt.quantity, unreplaced(earlier, item, policy))
   spent = receipt.amount.units * things / receipt.quantity
@@ -82,22 +83,22 @@ pub spec fn release(receipt: Receipt, earlier: [Receipt], item: Item, policy: Po
   min(max(beyond, 0), withheld(item, policy) * things)
 }
 
-pub spec fn released(receipts: [Receipt], item: Item, policy: Policy) -> Int {
+pub spec fn parts_released(receipts: [Receipt], item: Item, policy: Policy) -> Int {
   claim result >= 0
   claim if withheld(item, policy) == 0 { result == 0 }
 
   last = receipts.last() else return 0
   earlier = receipts[..receipts.size - 1]
-  released(earlier, item, policy) + release(last, earlier, item, policy)
+  parts_released(earlier, item, policy) + parts_released_by(last, earlier, item, policy)
 }
 
 pub spec fn claimable_due(item: Item, policy: Policy) -> Int {
-  nearest_cent(released(item.receipts, item, policy), item)
+  nearest_cent(parts_released(item.receipts, item, policy), item)
 }
 
 // How many more cents the row could claim, taken alone, if it had `receipt` too.
 pub spec fn claimable_by(receipt: Receipt, item: Item, policy: Policy) -> Int {
-  parts = released(item.receipts, item, policy) + release(receipt, item.receipts, item, policy)
+  parts = parts_released(item.receipts, item, policy) + parts_released_by(receipt, item.receipts, item, policy)
   nearest_cent(parts, item) - claimable_due(item, policy)
 }
 
@@ -105,7 +106,7 @@ pub spec fn claimable_by(receipt: Receipt, item: Item, policy: Policy) -> Int {
 pub spec fn recoverable_due(item: Item, policy: Policy, today: Date) -> Int {
   if not meets_deadline(today, item.extended_to, policy) { return 0 }
   rest = withheld(item, policy) * unreplaced(item.receipts, item, policy)
-  nearest_cent(released(item.receipts, item, policy) + rest, item) - claimable_due(item, policy)
+  nearest_cent(parts_released(item.receipts, item, policy) + rest, item) - claimable_due(item, policy)
 }
 
 // What the row is owed by the end of `stage`, taken alone.

@@ -70,7 +70,7 @@ proof fn released_ignores_the_rows_receipts(
   policy: Policy,
 ) {
   require other == Item { ..item, receipts: other.receipts }
-  claim released(receipts, other, policy) == released(receipts, item, policy)
+  claim parts_released(receipts, other, policy) == parts_released(receipts, item, policy)
 
   if receipts.size > 0 {
     released_ignores_the_rows_receipts(receipts[..receipts.size - 1], item, other, policy)
@@ -91,10 +91,10 @@ pub proof fn one_more_receipt(receipt: Receipt, item: Item, replaced: Item, poli
     == claimable_due(item, policy) + claimable_by(receipt, item, policy)
   claim 0 <= claimable_by(receipt, item, policy) <= receipt.amount.units
 
-  spec before = released(item.receipts, item, policy)
-  spec after = before + release(receipt, item.receipts, item, policy)
+  spec before = parts_released(item.receipts, item, policy)
+  spec after = before + parts_released_by(receipt, item.receipts, item, policy)
   released_ignores_the_rows_receipts(replaced.receipts, item, replaced, policy)
-  prove 0 <= release(receipt, item.receipts, item, policy) <= receipt.amount.units * item.quantity
+  prove 0 <= parts_released_by(receipt, item.receipts, item, policy) <= receipt.amount.units * item.quantity
   rounding_keeps_the_gap(after, before, receipt.amount.units, item)
 }
 
@@ -104,8 +104,8 @@ proof fn less_wear_releases_enough(receipts: [Receipt], older: Item, newer: Item
     first_due(older, policy) <= first_due(newer, policy)
 
   spec replaced = older.quantity - unreplaced(receipts, older, policy)
-  claim first_due(older, policy) * replaced + released(receipts, older, policy)
-    <= first_due(newer, policy) * replaced + released(receipts, newer, policy)
+  claim first_due(older, policy) * replaced + parts_released(receipts, older, policy)
+    <= first_due(newer, policy) * replaced + parts_released(receipts, newer, policy)
 
   if receipts.last() is some(last) {
     spec earlier = receipts[..receipts.size - 1]
@@ -118,8 +118,8 @@ proof fn less_wear_releases_enough(receipts: [Receipt], older: Item, newer: Item
         0
       }
 
-    prove first_due(older, policy) * things + release(last, earlier, older, policy)
-      <= first_due(newer, policy) * things + release(last, earlier, newer, policy)
+    prove first_due(older, policy) * things + parts_released_by(last, earlier, older, policy)
+      <= first_due(newer, policy) * things + parts_released_by(last, earlier, newer, policy)
   }
 }
 
@@ -136,8 +136,8 @@ pub proof fn less_wear_is_owed_more(
 
   spec left = unreplaced(older.receipts, older, policy)
   spec gained = first_due(newer, policy) - first_due(older, policy)
-  spec was = released(older.receipts, older, policy)
-  spec now = released(older.receipts, newer, policy)
+  spec was = parts_released(older.receipts, older, policy)
+  spec now = parts_released(older.receipts, newer, policy)
   less_wear_releases_enough(older.receipts, older, newer, policy)
   prove 0 <= left <= older.quantity
   rounding_keeps_the_gap(was, now, gained, older)
@@ -183,7 +183,7 @@ pub proof fn more_time_pays_no_less(from: Date, to: Date, items: [Item], policy:
 proof fn marks_release_nothing(receipts: [Receipt], item: Item, policy: Policy) {
   spec bare = receipts.map(it => Receipt { ..it, request: none })
   claim unreplaced(bare, unmarked(item), policy) == unreplaced(receipts, item, policy)
-  claim released(bare, unmarked(item), policy) == released(receipts, item, policy)
+  claim parts_released(bare, unmarked(item), policy) == parts_released(receipts, item, policy)
 
   if receipts.size > 0 {
     spec earlier = receipts[..receipts.size - 1]
@@ -208,7 +208,7 @@ proof fn only_what_counts_is_released(
 ) {
   require every it in receipts { is_kept(it) or not counts(it, item.extended_to, policy) }
   claim unreplaced(receipts.filter(is_kept), item, policy) == unreplaced(receipts, item, policy)
-  claim released(receipts.filter(is_kept), item, policy) == released(receipts, item, policy)
+  claim parts_released(receipts.filter(is_kept), item, policy) == parts_released(receipts, item, policy)
 
   if receipts.last() is some(last) {
     spec earlier = receipts[..receipts.size - 1]
