@@ -203,7 +203,7 @@ fn settle(items: [Item], policy: Policy, today: Date) -> Estimate {
   claim result.is_shared_out()
   claim result.uncategorized == items_in(none, items, policy)
   claim every group in result.groups {
-    every row in group.rows { row.owed == owed_for(row.item, policy, today) }
+    every row in group.rows { is_due(row.owed, row.item, policy, today) }
   }
 
   unpaid = List.filled_by(policy.categories.size, at => {
@@ -240,7 +240,7 @@ fn items_in(category: Size?, items: [Item], policy: Policy) -> List<Item> {
 // Returns a group that hasn't been paid anything yet.
 fn gather(category: Category, items: [Item], policy: Policy, today: Date) -> Group {
   claim result.category == category and result.rows.map(row => row.item) == items
-  claim every row in result.rows { row.owed == owed_for(row.item, policy, today) }
+  claim every row in result.rows { is_due(row.owed, row.item, policy, today) }
 
   rows = items.map(item => Row { item, owed: owed_for(item, policy, today), paid: Amounts {} })
   owed = add_up(rows.map(row => row.owed))
