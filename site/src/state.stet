@@ -6,7 +6,6 @@ import time { Date }
 import extra/undo
 import ./rules/estimate as estimates
 import ./rules/example { example_sheet }
-import ./rules/gaps { typical_price }
 import ./rules/lines { by_room, lines_of }
 import ./rules/risks { risks_of }
 import ./rules/sheet { Sheet }
@@ -30,7 +29,6 @@ pub live lines = lines_of(@sheet, @rows)
 pub live lines_by_room = by_room(@lines, @sheet.rooms)
 pub live standing = standing_of(@sheet, @estimate, @today)
 pub live risks = risks_of(@sheet, @estimate, @today)
-pub live middle_price = typical_price(@sheet.items)
 pub live is_example = @example is not none
 pub live can_undo = @history.can_undo()
 pub live can_redo = @history.can_redo()

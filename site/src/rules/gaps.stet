@@ -27,7 +27,7 @@ pub fn gaps_of(item: Item, policy: Policy) -> List<Gap> {
 }
 
 // The middle one of the prices that have been given.
-pub fn typical_price(items: [Item]) -> Dollars? {
+pub fn middle_price(items: [Item]) -> Dollars? {
   spec given = items.filter_map(item => item.price)
   claim (result is none) == given.is_empty()
   claim if result is some(middle) {
@@ -41,37 +41,39 @@ pub fn typical_price(items: [Item]) -> Dollars? {
   if prices.is_empty() { none } else { prices[(prices.size - 1) / 2] }
 }
 
-// The lowest price at which the row costs at least the adjuster's value, unless `typical` is
-// higher.
-pub fn price_by_value(item: Item, typical: Dollars?) -> Dollars? {
-  claim if result is some(price) {
-    item.agreed_value is some(value)
-      and (price.units - 1) * item.quantity < value.units <= price.units * item.quantity
-      and price >= (typical else 0)
-  } else if item.agreed_value is some(value) {
-    typical is some(middle) and (middle.units - 1) * item.quantity >= value.units
-  } else {
-    true
+pub type Grounds = other_prices | adjusters_value
+
+// What stands in for a missing price, and what that goes by.
+pub data Guess { price: Dollars, grounds: Grounds }
+
+// It's the lowest price at which the row costs at least the adjuster's value, unless the sheet's
+// `middle` price is higher. This is none if the row has a price, or there's nothing to go by.
+pub fn guess_price(item: Item, middle: Dollars?) -> Guess? {
+  claim (result is none) == (item.price is not none or (item.agreed_value is none and middle is none))
+  claim if result is some(guess) and guess.grounds == :adjusters_value {
+    item.agreed_value is some(value) and (guess.price.units - 1) * item.quantity < value.units
   }
 
-  value = try item.agreed_value
-  lowest = Usd.units(value.units.ceil_div(item.quantity))
-  if lowest < (typical else 0) { none } else { lowest }
-}
-
-// What stands in for the row's price, if it has none.
-pub fn guessed_price(item: Item, typical: Dollars?) -> Dollars? {
-  // A guess never cuts the adjuster's value short, and is no higher than that or `typical` needs.
-  claim if item.agreed_value is some(value) {
-    result is some(price)
-      and price.units * item.quantity >= value.units
-      and price >= (typical else 0)
-      and (result == typical or (price.units - 1) * item.quantity < value.units)
-  } else {
-    result == typical
+  // The other prices are credited only if a cent less would still cover any value.
+  claim if result is some(guess) and guess.grounds == :other_prices {
+    middle == guess.price and if item.agreed_value is some(value) {
+      (guess.price.units - 1) * item.quantity >= value.units
+    }
   }
 
-  price_by_value(item, typical) else typical
+  // A guess is never below the middle price, and never cuts the adjuster's value short.
+  claim if result is some(guess) {
+    guess.price >= (middle else 0)
+      and guess.price.units * item.quantity >= (item.agreed_value?.units else 0)
+  }
+
+  if item.price is not none { return none }
+  if item.agreed_value is some(value) {
+    lowest = Usd.units(value.units.ceil_div(item.quantity))
+    if lowest >= (middle else 0) { return Guess { price: lowest, grounds: :adjusters_value } }
+  }
+
+  Guess { price: try middle, grounds: :other_prices }
 }
 
 // The row with its blanks filled in, and the details that it already has left alone.

@@ -32,7 +32,9 @@ pub fn risks_of(sheet: Sheet, found: Estimate, today: Date) -> List<Risk> {
   // Nothing that puts money at stake is left off.
   claim every item in sheet.items {
     gaps_of(item, sheet.policy).is_empty() or any risk in result {
-      risk.concern == :incomplete(item, gaps_of(item, sheet.policy))
+      risk.concern is :incomplete(row, gaps, _)
+        and row == item
+        and gaps == gaps_of(item, sheet.policy)
     }
   }
 

@@ -17,7 +17,7 @@ fn ranked(sheet: Sheet, on: Date = today) -> List<Text> {
       :send_receipts => "receipts"
       :chase => "chase"
       :missing_term(term) => "{term.name}"
-      :incomplete(item, _) => item.name
+      :incomplete(item, _, _) => item.name
     }
 
     "{what} ${risk.stake / 100}"
@@ -124,7 +124,7 @@ test "a missing age's stake is what the estimate gains if the thing was new" (
   found = estimate(sheet.items, sheet.policy, today)
   gain = estimate(filled.items, sheet.policy, today).paid.first - found.paid.first
   expect risks_of(sheet, found, today)
-    .has(Risk { concern: :incomplete(sheet.items[0], [:age]), stake: gain })
+    .has(Risk { concern: :incomplete(sheet.items[0], [:age], none), stake: gain })
 }
 
 test "a missing term's stake is the money that depends on it" {
@@ -240,7 +240,7 @@ test "the list has just what a plain model finds, once each" (seed: Int) {
       :send_receipts => listed.push(("receipts", risk.stake))
       :chase => listed.push(("chase", risk.stake))
       :missing_term(term) => listed.push(("{term.name}", risk.stake))
-      :incomplete(item, _) => listed.push(("row {item.id}", risk.stake))
+      :incomplete(item, _, _) => listed.push(("row {item.id}", risk.stake))
       :replace(by, _) => {
         expect by >= today and not days.has(by)
         days.push(by)
@@ -266,7 +266,7 @@ test "no price that fits a row's value adds more to the first payment than its s
   gain = plain_paid(others + [Item { ..blank, price: priced.price }], sheet.policy, today).first
     - plain_paid(sheet.items, sheet.policy, today).first
   expect risks_of(sheet, estimate(sheet.items, sheet.policy, today), today)
-    .any(risk => risk.concern is :incomplete(item, _) and item == blank and risk.stake >= gain)
+    .any(risk => risk.concern is :incomplete(item, _, _) and item == blank and risk.stake >= gain)
 }
 
 test "a deadline puts nothing at stake if a row that has longer would fill their limit" {

@@ -1,10 +1,9 @@
 // How each risk is put to the family, and what its button does.
 import locale
 import time { Date }
-import ../rules/gaps { Gap, price_by_value }
+import ../rules/gaps { Gap, Guess }
 import ../rules/item { Item }
 import ../rules/risks/risk { Concern, Risk, Term, days_to_pay }
-import ../state
 import ./policy_terms { mark_list }
 import ./row_dialogs { open_details }
 import ./screens
@@ -59,13 +58,13 @@ pub fn advice_for(risk: Risk, today: Date) -> Advice {
       measure: "depends on it",
       button: "Enter it",
     }
-    :incomplete(item, gaps) => row_advice(item, gaps, risk.stake)
+    :incomplete(item, gaps, guess) => row_advice(item, gaps, guess, risk.stake)
   }
 }
 
-fn row_advice(item: Item, gaps: [Gap], stake: Int) -> Advice {
-  effect = if gaps.has(:price) and stake > 0 {
-    "It isn't counted yet. This guess goes by {grounds_for_guess(item)}."
+fn row_advice(item: Item, gaps: [Gap], guess: Guess?, stake: Int) -> Advice {
+  effect = if guess is some(guessed) and stake > 0 {
+    "It isn't counted yet. This guess goes by {grounds_words(guessed)}."
   } else if gaps.has(:price) or gaps.has(:category) {
     "It isn't counted yet."
   } else if stake > 0 {
@@ -82,9 +81,11 @@ fn row_advice(item: Item, gaps: [Gap], stake: Int) -> Advice {
   }
 }
 
-fn grounds_for_guess(item: Item) -> Text {
-  price = price_by_value(item, state.middle_price) else return "your other prices"
-  "the adjuster's value, at {money(price.units)} each"
+fn grounds_words(guess: Guess) -> Text {
+  match guess.grounds {
+    :other_prices => "your other prices"
+    :adjusters_value => "the adjuster's value, at {money(guess.price.units)} each"
+  }
 }
 
 table term_words(term: Term) -> Str {
@@ -116,7 +117,7 @@ pub fn act_on(concern: Concern) {
     }
     :chase => screens.show(:payments)
     :missing_term(term) => go_to_term(term)
-    :incomplete(item, gaps) => {
+    :incomplete(item, gaps, _) => {
       open_details(item.id)
       if gaps.first() is some(gap) { Window.focus("details-{gap.name}") }
     }

@@ -1,7 +1,7 @@
 // The risks of what hasn't been filled in: the policy's terms, and the rows' details.
 import time { Date }
 import ../estimate { Estimate }
-import ../gaps { best_gain, gaps_of, guessed_price, typical_price }
+import ../gaps { best_gain, gaps_of, guess_price, middle_price }
 import ../policy { Policy }
 import ../sheet { Sheet }
 import ./risk { Risk, Term }
@@ -45,17 +45,16 @@ pub fn incomplete_row_risks(sheet: Sheet, found: Estimate, today: Date) -> List<
 
   claim every item in sheet.items {
     gaps_of(item, sheet.policy).is_empty() or any risk in result {
-      risk.concern == :incomplete(item, gaps_of(item, sheet.policy))
+      risk.concern is :incomplete(row, gaps, _) and row == item and gaps == gaps_of(item, sheet.policy)
     }
   }
 
-  typical = typical_price(sheet.items)
+  middle = middle_price(sheet.items)
   sheet.items.filter_map(item => {
     gaps = gaps_of(item, sheet.policy)
     if gaps.is_empty() { return none }
-    some(Risk {
-      concern: :incomplete(item, gaps),
-      stake: best_gain(item, guessed_price(item, typical), sheet, found, today),
-    })
+    guess = guess_price(item, middle)
+    stake = best_gain(item, guess?.price, sheet, found, today)
+    some(Risk { concern: :incomplete(item, gaps, guess), stake })
   })
 }

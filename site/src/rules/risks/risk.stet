@@ -1,7 +1,7 @@
 // One entry of the To do list: what the matter is, and the money that hangs on it.
 import time { Date }
 import ../amounts { Cents }
-import ../gaps { Gap }
+import ../gaps { Gap, Guess }
 import ../item { Item }
 
 // A deadline counts as approaching once it's this near.
@@ -19,7 +19,7 @@ pub type Concern =
   | send_receipts
   | chase
   | missing_term(Term)
-  | incomplete(item: Item, gaps: List<Gap>)
+  | incomplete(item: Item, gaps: List<Gap>, guess: Guess?)
 
 pub data Risk { concern: Concern, stake: Cents }
 

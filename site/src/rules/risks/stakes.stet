@@ -2,7 +2,7 @@
 // runs. Like wording.stet, it's kept apart from the code that it judges.
 import time { Date }
 import ../estimate { Row }
-import ../gaps { gaps_of, guessed_price, is_most_gained, typical_price }
+import ../gaps { gaps_of, guess_price, is_most_gained, middle_price }
 import ../policy { Policy }
 import ../sheet { Sheet }
 import ../valuation { deadline_of }
@@ -28,7 +28,7 @@ pub spec fn is_true_of(risk: Risk, sheet: Sheet, to_recover: [Row], today: Date)
         == wording.paid(:claimable, sheet.items, policy, today)
           - wording.paid(:first, sheet.items, policy, today)
     :missing_term(term) => lacks(policy, term) and stake == all_payments
-    :incomplete(_, _) => is_true_incomplete_row(risk, sheet, today)
+    :incomplete(_, _, _) => is_true_incomplete_row(risk, sheet, today)
   }
 }
 
@@ -41,12 +41,12 @@ pub spec fn is_true_follow_up(risk: Risk, sheet: Sheet, today: Date) -> Bool {
 }
 
 pub spec fn is_true_incomplete_row(risk: Risk, sheet: Sheet, today: Date) -> Bool {
-  :incomplete(item, gaps) = risk.concern else return false
-  guess = guessed_price(item, typical_price(sheet.items))
+  :incomplete(item, gaps, guess) = risk.concern else return false
   sheet.items.has(item)
     and gaps == gaps_of(item, sheet.policy)
     and not gaps.is_empty()
-    and is_most_gained(risk.stake, item, guess, sheet, today)
+    and guess == guess_price(item, middle_price(sheet.items))
+    and is_most_gained(risk.stake, item, guess?.price, sheet, today)
 }
 
 pub spec fn due_on(day: Date, rows: [Row], policy: Policy) -> [Row] {
