@@ -273,8 +273,8 @@ pub spec fn Estimate.has_each_row_once(self) -> Bool {
   }
 }
 
-// The rows whose withheld money is still waiting for a receipt.
-pub fn Estimate.waiting(self) -> List<Row> {
+// The rows that have money still to recover, once there's a receipt for it.
+pub fn Estimate.rows_to_recover(self) -> List<Row> {
   claim every row in result {
     row.paid.recoverable > 0 and any group in @groups { group.rows.has(row) }
   }
@@ -285,7 +285,7 @@ pub fn Estimate.waiting(self) -> List<Row> {
 
   claim result.sum(row => row.paid.recoverable) == @paid.recoverable
 
-  proof waiting_adds_up(@groups)
+  proof recoverable_adds_up(@groups)
   @groups.flat_map(group => group.rows.filter(row => row.paid.recoverable > 0))
 }
 

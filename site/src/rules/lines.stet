@@ -20,9 +20,8 @@ pub data Line {
   id: Int,
   name: Text,
   room: Text,
-  category: Text,
-  has_category: Bool,
-  filed_under: Text,
+  category: Text,     // It's as the row names it, even if the policy has no such category.
+  filed_under: Text,  // This is the `filter_value` of the category that it counts under.
   quantity: Quantity?,
   age: Years?,
   price: TypedSum?,
@@ -36,7 +35,10 @@ pub data Line {
 
 pub Line is fields.Fields { writes_null = true }
 
-// What the Category filter knows a category by, or the lack of one. It can't match a blank.
+pub fn Line.has_category(self) -> Bool { @filed_under != filter_value(none) }
+
+// What the Category filter knows a category by, or the lack of one. The filter can't match a blank,
+// so the lack is "none". A name gets brackets, so that even "none" or "" is told apart from that.
 pub fn filter_value(category: Text?) -> Text {
   claim not result.is_empty()
 
@@ -50,13 +52,14 @@ pub proof fn filter_values_differ(one: Text?, other: Text?) {
 
 // True if the line has just what was typed for `item`, and `paid` unless it can't be counted yet.
 pub spec fn Line.shows(self, item: Item, paid: Amounts, policy: Policy) -> Bool {
-  is_counted = item.price is not none and policy.find_category(item.category) is not none
+  is_placed = policy.find_category(item.category) is not none
+  is_counted = is_placed and item.price is not none
   @id == item.id
     and @name == item.name
     and @room == item.room
     and @category == item.category
-    and @has_category == (policy.find_category(item.category) is not none)
-    and @filed_under == filter_value(if @has_category { item.category } else { none })
+    and @has_category() == is_placed
+    and @filed_under == filter_value(if is_placed { item.category } else { none })
     and @quantity == item.quantity
     and @age == item.age
     and @price?.dollars == item.price
@@ -161,7 +164,6 @@ fn line_of(item: Item, paid: Amounts, policy: Policy) -> Line {
     name: item.name,
     room: item.room,
     category: item.category,
-    has_category,
     filed_under: filter_value(if has_category { item.category } else { none }),
     quantity: item.quantity,
     age: item.age,

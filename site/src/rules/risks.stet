@@ -26,7 +26,7 @@ pub fn risks_of(sheet: Sheet, found: Estimate, today: Date) -> List<Risk> {
 
   spec is_current = found.is_for(sheet.items, sheet.policy, today)
   claim if is_current {
-    every risk in result { is_true_of(risk, sheet, found.waiting(), today) }
+    every risk in result { is_true_of(risk, sheet, found.rows_to_recover(), today) }
   }
 
   // Nothing that puts money at stake is left off.
@@ -56,7 +56,7 @@ pub fn risks_of(sheet: Sheet, found: Estimate, today: Date) -> List<Risk> {
     any risk in result { risk.concern == :chase }
   }
 
-  claim every row in found.waiting() {
+  claim every row in found.rows_to_recover() {
     if deadline_of(row.item, sheet.policy) is some(by) {
       any risk in result { risk.concern is :replace(day, _) and day == by }
     }
@@ -77,7 +77,7 @@ pub fn risks_of(sheet: Sheet, found: Estimate, today: Date) -> List<Risk> {
 
   // Risks that tie stay in this order.
   unranked = list_deadline_risks(sheet.policy, found)
-    + replacement_deadline_risks(sheet, found.waiting())
+    + replacement_deadline_risks(sheet, found.rows_to_recover())
     + lapse_risks(sheet, found, today)
     + missing_term_risks(sheet.policy, found)
     + incomplete_row_risks(sheet, found, today)

@@ -148,7 +148,7 @@ test "a second category of the same name, which a saved sheet may have, adds to 
   expect ranked(sheet).has("Laptop $1100")
 }
 
-test "a deadline has its own stake, and counts only the rows that have money waiting" {
+test "a deadline has its own stake, and counts only the rows that have money to recover" {
   var sheet = sheet_of(capped_policy, [
     chairs,
     chairs,
@@ -232,7 +232,7 @@ test "the list has just what a plain model finds, once each" (seed: Int) {
   var draw = Draw(seed)
   sheet = draw.sheet()
   found = estimate(sheet.items, sheet.policy, today)
-  var listed = List<(Text, Int)>(), days = List<Date>(), waiting = 0
+  var listed = List<(Text, Int)>(), days = List<Date>(), to_recover = 0
   for risk in risks_of(sheet, found, today) {
     match risk.concern {
       :send_list(_) => listed.push(("send", risk.stake))
@@ -244,14 +244,14 @@ test "the list has just what a plain model finds, once each" (seed: Int) {
       :replace(by, _) => {
         expect by >= today and not days.has(by)
         days.push(by)
-        waiting += risk.stake
+        to_recover += risk.stake
       }
     }
   }
 
   expect listed.sorted() == plain_list(sheet).sorted()
   if sheet.policy.replace_by is not none {
-    expect waiting == plain_paid(sheet.items, sheet.policy, today).recoverable
+    expect to_recover == plain_paid(sheet.items, sheet.policy, today).recoverable
   }
 }
 

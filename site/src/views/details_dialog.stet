@@ -33,7 +33,7 @@ pub view DetailsDialog(row: Row, on.close) {
       <h2>{name_of(row.item.name)}</h2>
       <Basics item={row.item}/>
       <Agreements item={row.item}/>
-      <Working row={row}/>
+      <HowItCounts row={row}/>
       <RowFigures row={row}/>
       <div class="row">
         <button
@@ -131,7 +131,7 @@ view Agreements(item: Item) {
   </label>
 }
 
-view Working(row: Row) {
+view HowItCounts(row: Row) {
   <p class="outcome">
     if row.item.price is not none and wear_of(row.item, state.sheet.policy) is some(wear) {
       if row.item.agreed_value is some(value) and value.units > row.item.cost() {

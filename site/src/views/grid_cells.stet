@@ -17,7 +17,7 @@ pub fn payment(line: Line, field: Str) -> Int? {
 pub view Cell(line: Line, field: Str) {
   match field {
     "name" => if line.name.is_blank() { <Missing what="name"/> } else { {line.name} }
-    "category" => if line.has_category { {line.category} } else { <Missing what="category"/> }
+    "category" => if line.has_category() { {line.category} } else { <Missing what="category"/> }
     "actions" => <RowButtons line={line}/>
     "quantity" => "{line.quantity else 1}"
     "age" => if line.age is some(age) { "{tenths(age.units)} yr" } else { <Missing what="age"/> }

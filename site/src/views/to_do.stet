@@ -61,19 +61,19 @@ view RiskList(risks: [Risk]) {
 
 view ToReplace() {
   var shown = rows_at_first
-  live waiting = state.estimate.waiting().sorted_by(row => -row.paid.recoverable)
+  live rows = state.estimate.rows_to_recover().sorted_by(row => -row.paid.recoverable)
 
   <section class="paper" id="to-replace" tabindex="-1">
     <h2>"Most to recover"</h2>
     <p class="muted">
-      if @waiting.is_empty() {
+      if @rows.is_empty() {
         "No withheld money is waiting for a receipt."
       } else {
         "These have the most withheld. Keep the receipt when you replace one."
       }
     </p>
     <ol class="list">
-      for row in @waiting[..min(@shown, @waiting.size)] key row.item.id {
+      for row in @rows[..min(@shown, @rows.size)] key row.item.id {
         <li>
           <div><span>{name_of(row.item.name)}</span><small>{row.item.room}</small></div>
           <span class="number">{money(row.paid.recoverable)}</span>
@@ -87,7 +87,7 @@ view ToReplace() {
         </li>
       }
     </ol>
-    <ShowMore shown={edit @shown} total={@waiting.size}/>
+    <ShowMore shown={edit @shown} total={@rows.size}/>
   </section>
 }
 

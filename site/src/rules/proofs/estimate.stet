@@ -211,14 +211,14 @@ pub proof fn finds_every_row(
   }
 }
 
-proof fn waiting_adds_up(groups: [Group]) {
+proof fn recoverable_adds_up(groups: [Group]) {
   claim groups
       .flat_map(group => group.rows.filter(row => row.paid.recoverable > 0))
       .sum(row => row.paid.recoverable)
     == groups.sum(group => group.paid.recoverable)
 
   if groups.last() is some(last) {
-    waiting_adds_up(groups[..groups.size - 1])
+    recoverable_adds_up(groups[..groups.size - 1])
     prove last.rows.filter(row => row.paid.recoverable > 0).sum(row => row.paid.recoverable)
       == last.paid.recoverable
   }
