@@ -4,7 +4,7 @@ import time { Date }
 import ../rules/gaps { Gap, Guess }
 import ../rules/item { Item }
 import ../rules/risks/risk { Concern, Risk, Term, days_to_pay }
-import ./policy_terms { mark_list }
+import ./list_sent { mark_list }
 import ./row_dialogs { open_details }
 import ./screens
 import ./words { money, name_of }

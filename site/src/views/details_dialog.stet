@@ -6,8 +6,8 @@ import ../rules/item { Item }
 import ../rules/valuation { wear_of }
 import ../state
 import ./entry_fields { CategoryOptions, DateField, SumField }
-import ./receipt_dialog { RowFigures }
 import ./row_actions { delete_rows }
+import ./row_figures { RowFigures }
 import ./words { money, name_of, tenths }
 
 fn change(id: Int, make_change: pure fn(edit Item)) {

@@ -3,7 +3,8 @@ import time { Date }
 import ../rules/policy { Policy }
 import ../state
 import ./categories { Categories }
-import ./entry_fields { AfterToday, DateField, SumField }
+import ./entry_fields { DateField, SumField }
+import ./list_sent { ListSent }
 
 live policy = state.sheet.policy
 
@@ -111,44 +112,6 @@ view Dates() {
     </div>
     <ListSent/>
   </section>
-}
-
-pub fn mark_list(is_sent: Bool) {
-  today = state.today
-  change(it => it.mark_list(is_sent, today))
-}
-
-pub view ListSent() {
-  <label>
-    <input type="checkbox" checked={@policy.is_list_sent} on.change={mark_list(checked)}/>
-    "The list has been sent"
-  </label>
-  if @policy.is_list_sent { <ListDay/> }
-}
-
-view ListDay() {
-  var is_refused = false
-
-  fn correct(day: Date?) {
-    today = state.today
-    @is_refused = (day else today) > today
-    change(it => it.date_list(day, today))
-  }
-
-  <label>
-    "List sent on"
-    <DateField
-      aria-label="List sent on"
-      max="{state.today}"
-      date={@policy.list_sent_on}
-      on.enter={correct(value)}
-    />
-    if @is_refused {
-      <AfterToday/>
-    } else if @policy.list_sent_on is none {
-      <small>"With no day, it counts as sent long ago."</small>
-    }
-  </label>
 }
 
 // `usual` has the numbers of days after the fire that policies most often give.

@@ -10,6 +10,7 @@ import ../rules/receipts { Reason, add_receipt, outcome_of, remove_receipt }
 import ../rules/typed_sum { TypedSum }
 import ../rules/valuation { timing_of }
 import ../state
+import ./row_figures { RowFigures }
 import ./words { money, name_of }
 
 table explain(reason: Reason) -> Str {
@@ -45,16 +46,6 @@ pub view ReceiptDialog(row: Row, on.close) {
       }
     </div>
   </dialog.Dialog>
-}
-
-pub view RowFigures(row: Row) {
-  <dl class="row-figures">
-    <div><dt>"Cost new"</dt><dd>{money(row.item.cost())}</dd></div>
-    <div><dt>"Worn value"</dt><dd>{money(row.owed.first)}</dd></div>
-    <div><dt>"First payment"</dt><dd>{money(row.paid.first)}</dd></div>
-    <div><dt>"Claimable"</dt><dd>{money(row.paid.claimable)}</dd></div>
-    <div><dt>"Recoverable"</dt><dd>{money(row.paid.recoverable)}</dd></div>
-  </dl>
 }
 
 fn remove(id: Int, receipt: Receipt) {

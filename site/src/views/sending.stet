@@ -7,7 +7,7 @@ import ../rules/ledger { KeptRequest, Request }
 import ../rules/requests { next_request, send_request }
 import ../state
 import ./entry_fields { PastDayField }
-import ./policy_terms { ListSent }
+import ./list_sent { ListSent }
 import ./printed_request { PrintedRequest }
 import ./words { money }
 
