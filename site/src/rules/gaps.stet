@@ -49,16 +49,18 @@ pub data Guess { price: Dollars, grounds: Grounds }
 // It's the lowest price at which the row costs at least the adjuster's value, unless the sheet's
 // `middle` price is higher. This is none if the row has a price, or there's nothing to go by.
 pub fn guess_price(item: Item, middle: Dollars?) -> Guess? {
-  claim (result is none) == (item.price is not none or (item.agreed_value is none and middle is none))
+  claim (result is none)
+    == (item.price is not none or (item.agreed_value is none and middle is none))
   claim if result is some(guess) and guess.grounds == :adjusters_value {
     item.agreed_value is some(value) and (guess.price.units - 1) * item.quantity < value.units
   }
 
   // The other prices are credited only if a cent less would still cover any value.
   claim if result is some(guess) and guess.grounds == :other_prices {
-    middle == guess.price and if item.agreed_value is some(value) {
-      (guess.price.units - 1) * item.quantity >= value.units
-    }
+    middle == guess.price
+      and if item.agreed_value is some(value) {
+        (guess.price.units - 1) * item.quantity >= value.units
+      }
   }
 
   // A guess is never below the middle price, and never cuts the adjuster's value short.

@@ -54,7 +54,8 @@ pub proof fn nothing_is_rounded(owed: Amounts, item: Item, policy: Policy, today
 
 proof fn parts_make_whole_cents(receipts: [Receipt], item: Item, policy: Policy) {
   require item.agreed_value is none
-  claim wording.parts_released(receipts, item, policy) == cents_released(receipts, item, policy) * item.quantity
+  claim wording.parts_released(receipts, item, policy)
+    == cents_released(receipts, item, policy) * item.quantity
 
   if receipts.last() is some(last) {
     spec earlier = receipts[..receipts.size - 1]

@@ -75,7 +75,12 @@ pub spec fn unreplaced(receipts: [Receipt], item: Item, policy: Policy) -> Int {
 
 // What was spent beyond the worn value, up to what was withheld, on the things that the `earlier`
 // receipts left to be replaced.
-pub spec fn parts_released_by(receipt: Receipt, earlier: [Receipt], item: Item, policy: Policy) -> Int {
+pub spec fn parts_released_by(
+  receipt: Receipt,
+  earlier: [Receipt],
+  item: Item,
+  policy: Policy,
+) -> Int {
   if not counts(receipt, item.extended_to, policy) { return 0 }
   things = min(receipt.quantity, unreplaced(earlier, item, policy))
   spent = receipt.amount.units * things / receipt.quantity
@@ -98,7 +103,8 @@ pub spec fn claimable_due(item: Item, policy: Policy) -> Int {
 
 // How many more cents the row could claim, taken alone, if it had `receipt` too.
 pub spec fn claimable_by(receipt: Receipt, item: Item, policy: Policy) -> Int {
-  parts = parts_released(item.receipts, item, policy) + parts_released_by(receipt, item.receipts, item, policy)
+  parts = parts_released(item.receipts, item, policy)
+    + parts_released_by(receipt, item.receipts, item, policy)
   nearest_cent(parts, item) - claimable_due(item, policy)
 }
 
@@ -106,7 +112,8 @@ pub spec fn claimable_by(receipt: Receipt, item: Item, policy: Policy) -> Int {
 pub spec fn recoverable_due(item: Item, policy: Policy, today: Date) -> Int {
   if not meets_deadline(today, item.extended_to, policy) { return 0 }
   rest = withheld(item, policy) * unreplaced(item.receipts, item, policy)
-  nearest_cent(parts_released(item.receipts, item, policy) + rest, item) - claimable_due(item, policy)
+  nearest_cent(parts_released(item.receipts, item, policy) + rest, item)
+    - claimable_due(item, policy)
 }
 
 // What the row is owed by the end of `stage`, taken alone.

@@ -94,7 +94,9 @@ pub proof fn one_more_receipt(receipt: Receipt, item: Item, replaced: Item, poli
   spec before = parts_released(item.receipts, item, policy)
   spec after = before + parts_released_by(receipt, item.receipts, item, policy)
   released_ignores_the_rows_receipts(replaced.receipts, item, replaced, policy)
-  prove 0 <= parts_released_by(receipt, item.receipts, item, policy) <= receipt.amount.units * item.quantity
+  prove 0
+    <= parts_released_by(receipt, item.receipts, item, policy)
+    <= receipt.amount.units * item.quantity
   rounding_keeps_the_gap(after, before, receipt.amount.units, item)
 }
 
@@ -208,7 +210,8 @@ proof fn only_what_counts_is_released(
 ) {
   require every it in receipts { is_kept(it) or not counts(it, item.extended_to, policy) }
   claim unreplaced(receipts.filter(is_kept), item, policy) == unreplaced(receipts, item, policy)
-  claim parts_released(receipts.filter(is_kept), item, policy) == parts_released(receipts, item, policy)
+  claim parts_released(receipts.filter(is_kept), item, policy)
+    == parts_released(receipts, item, policy)
 
   if receipts.last() is some(last) {
     spec earlier = receipts[..receipts.size - 1]

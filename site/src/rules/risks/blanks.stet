@@ -45,7 +45,9 @@ pub fn incomplete_row_risks(sheet: Sheet, found: Estimate, today: Date) -> List<
 
   claim every item in sheet.items {
     gaps_of(item, sheet.policy).is_empty() or any risk in result {
-      risk.concern is :incomplete(row, gaps, _) and row == item and gaps == gaps_of(item, sheet.policy)
+      risk.concern is :incomplete(row, gaps, _)
+        and row == item
+        and gaps == gaps_of(item, sheet.policy)
     }
   }
 
