@@ -1,11 +1,1 @@
-.facts { gap: 0.25rem 1.5rem; margin-block: 0.75rem; }
 small { display: block; margin-top: 0.75rem; }
-
-@media screen {
-  .printed-list :global(table) { table-layout: auto; }
-  .printed-list { width: 58rem; max-width: calc(100vw - 1.5rem); }
-}
-
-@media print {
-  button { display: none; }
-}

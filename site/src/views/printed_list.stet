@@ -2,9 +2,9 @@
 // wear.
 import locale
 import extra/data_table { Column, column }
-import widgets/dialog
 import ../rules/lines { Line }
 import ../state
+import ./printed_page { Facts, PrintedPage }
 import ./words { money, name_of, tenths }
 
 fn columns() -> List<Column> {
@@ -24,18 +24,16 @@ pub view PrintedList(on.close) {
   live table =
     data_table.table(state.lines_by_room, line => "{line.id}", columns(), is_paged: false)
 
-  <dialog.Dialog aria-label="Printed list" class="printed-list" on.close={on.close()}>
-    <div class="row">
-      <h2>"Personal property lost in a fire"</h2>
-      <button class="primary end" on.click={Window.print()}>"Print or save as PDF"</button>
-      <button on.click={on.close()}>"Close"</button>
-    </div>
-    <p class="row facts">
-      if not @policy.family.is_blank() { <span>{@policy.family}</span> }
-      if not @policy.claim_number.is_blank() { <span>"Claim {@policy.claim_number}"</span> }
+  <PrintedPage
+    title="Personal property lost in a fire"
+    aria-label="Printed list"
+    class="printed-list"
+    on.close={on.close()}
+  >
+    <Facts family={@policy.family} claim_number={@policy.claim_number}>
       if @policy.fire_date is some(day) { <span>"Fire on {locale.date(day)}"</span> }
       <strong>"Cost to replace: {money(state.sheet.cost())}"</strong>
-    </p>
+    </Facts>
     <data_table.Table
       table={@table}
       label="Lost property"
@@ -46,7 +44,7 @@ pub view PrintedList(on.close) {
     </data_table.Table>
     <Replacements/>
     <small>"Listed as of {locale.date(state.today)}. More may be added as it's remembered."</small>
-  </dialog.Dialog>
+  </PrintedPage>
 }
 
 view Replacements() {

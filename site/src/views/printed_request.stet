@@ -3,8 +3,8 @@ import fields
 import locale
 import time { Date }
 import extra/data_table { Column, column }
-import widgets/dialog
 import ../rules/ledger { Request }
+import ./printed_page { Facts, PrintedPage }
 import ./words { money, name_of }
 
 // Two receipts can be exactly alike, so the table tells them apart by their place.
@@ -52,23 +52,21 @@ pub view PrintedRequest(request: Request, sent_on: Date?, on.close, children: vi
   live lines = printed_lines(request)
   live table = data_table.table(@lines, line => "{line.at}", columns(), is_paged: false)
 
-  <dialog.Dialog aria-label="Request" class="printed-request" on.close={on.close()}>
-    <div class="row">
-      <h2>"Request for payment"</h2>
-      <button class="primary end" on.click={Window.print()}>"Print or save as PDF"</button>
-      <button on.click={on.close()}>"Close"</button>
-    </div>
+  <PrintedPage
+    title="Request for payment"
+    aria-label="Request"
+    class="printed-request"
+    on.close={on.close()}
+  >
     <div class="controls">children()</div>
-    <p class="row facts">
-      if not request.family.is_blank() { <span>{request.family}</span> }
-      if not request.claim_number.is_blank() { <span>"Claim {request.claim_number}"</span> }
+    <Facts family={request.family} claim_number={request.claim_number}>
       if sent_on is some(day) { <span>"Sent on {locale.date(day)}"</span> }
-    </p>
+    </Facts>
     <p class="asking">
       "We have replaced the things below, and enclose the receipts. We ask for "
       <strong>{money(request.asked)}</strong>
       ", by our estimate."
     </p>
     <data_table.Table table={@table} label="Receipts enclosed"/>
-  </dialog.Dialog>
+  </PrintedPage>
 }
